@@ -1,0 +1,52 @@
+// Cells, and the edges between them.
+import ./motion { Direction }
+
+pub data Cell { x: Int, y: Int }
+
+pub fn Cell.step(self, side: Direction) -> Cell { Cell { x: @x + side.dx, y: @y + side.dy } }
+
+pub fn Cell.neighbors(self) -> List<Cell> { Direction.all.map(side => @step(side)) }
+
+// Cells touch if they share a side. A shared corner isn't enough.
+pub fn Cell.touches(self, other: Cell) -> Bool { (@x - other.x).abs() + (@y - other.y).abs() == 1 }
+
+// One side of the cell `near`. The same edge can also be seen from the cell beyond it.
+pub data Edge { near: Cell, side: Direction }
+
+pub fn Edge.far(self) -> Cell { @near.step(@side) }
+
+pub fn Edge.flipped(self) -> Edge { Edge { near: @far(), side: @side.opposite() } }
+
+// The edge as it's seen from the west or the north, so that both views of it compare as equal.
+pub fn Edge.normalized(self) -> Edge {
+  if @side is :east | :south { self } else { @flipped() }
+}
+
+// Each edge that lies between two of these cells, once.
+pub fn inner_edges(cells: Set<Cell>) -> List<Edge> {
+  var edges = List<Edge>()
+  for near in cells {
+    if cells.has(near.step(:east)) { edges.push(Edge { near, side: :east }) }
+    if cells.has(near.step(:south)) { edges.push(Edge { near, side: :south }) }
+  }
+
+  edges
+}
+
+// The cells that can be reached from `starts` in at most `max_steps`, nearest first.
+pub fn flood(starts: [Cell], max_steps: Int, can_cross: fn(Edge) -> Bool) -> List<Cell> {
+  var found: List<Cell> = starts, done = 0
+  for _ in 0..max_steps {
+    frontier_end = found.size
+    for index in done..frontier_end {
+      for side in Direction.all {
+        edge = Edge { near: found[index], side }
+        if not found.has(edge.far()) and can_cross(edge) { found.push(edge.far()) }
+      }
+    }
+
+    done = frontier_end
+  }
+
+  found
+}
