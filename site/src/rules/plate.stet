@@ -1,0 +1,53 @@
+// One plate, as far as it's known. Its type keeps its cells connected, and the direction belongs
+// to the plate and not to its cells, so they can't help sharing it.
+import ./grid { Cell }
+import ./motion { Direction }
+import ./puzzle { Clue }
+
+pub type Plate {
+  pub readonly clue: Clue,
+  pub readonly cells: List<Cell>,
+  // The directions that haven't been ruled out. To choose one is to rule out the rest.
+  pub readonly options: List<Direction>,
+}
+  claim 1 <= @cells.size <= @clue.size and @cells[0] == @clue.home
+  // Each cell touches an earlier one, so there's a path through the plate from any cell to its
+  // home.
+  claim every later in 1..@cells.size {
+    any earlier in 0..later { @cells[earlier].touches(@cells[later]) }
+  }
+  claim every later in 1..@cells.size {
+    every earlier in 0..later { @cells[earlier] != @cells[later] }
+  }
+  claim not @options.is_empty()
+
+pub fn Plate.new(clue: Clue) -> Plate { Plate { clue, cells: [clue.home], options: Direction.all } }
+
+// How many more cells the plate needs.
+pub fn Plate.shortfall(self) -> Int { @clue.size - @cells.size }
+
+pub fn Plate.is_full(self) -> Bool { @cells.size == @clue.size }
+
+pub fn Plate.direction(self) -> Direction? {
+  if @options.size == 1 { @options[0] } else { none }
+}
+
+pub fn Plate.touches(self, cell: Cell) -> Bool { @cells.any(own => own.touches(cell)) }
+
+pub fn Plate.borders(self, other: Plate) -> Bool { other.cells.any(cell => @touches(cell)) }
+
+pub fn Plate.can_add(self, cell: Cell) -> Bool {
+  not @is_full() and not @cells.has(cell) and @touches(cell)
+}
+
+pub fn Plate.add(edit self, cell: Cell) {
+  proved require @can_add(cell)
+
+  @cells.push(cell)
+}
+
+// The last direction can't be ruled out, so this does nothing if none would be left.
+pub fn Plate.allow_only(edit self, directions: [Direction]) {
+  options = Direction.all.filter(direction => directions.has(direction))
+  if not options.is_empty() { @options = options }
+}

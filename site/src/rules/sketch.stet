@@ -1,0 +1,89 @@
+// A lake that's partly worked out, whether by the player or by the solver.
+import ./grid { Cell, Edge, flood }
+import ./motion { Direction }
+import ./plate { Plate }
+import ./puzzle { Puzzle }
+
+pub type Sketch { pub readonly puzzle: Frozen<Puzzle>, pub readonly plates: List<Plate> }
+  claim @plates.size == @puzzle.clues.size
+  claim every id in 0..@plates.size { @plates[id].clue == @puzzle.clues[id] }
+  // Plates stay on the lake, and never overlap.
+  claim every plate in @plates {
+    every cell in plate.cells { @puzzle.cells.has(cell) }
+  }
+  claim every id in 0..@plates.size {
+    every other in 0..@plates.size {
+      every cell in @plates[id].cells { id == other or not @plates[other].cells.has(cell) }
+    }
+  }
+
+// Each plate starts as just the cell that has its number.
+pub fn Sketch.new(puzzle: Puzzle) -> Sketch {
+  require every later in 0..puzzle.clues.size {
+    puzzle.cells.has(puzzle.clues[later].home)
+      and every earlier in 0..later { puzzle.clues[earlier].home != puzzle.clues[later].home }
+  }
+
+  Sketch { puzzle: Frozen.of(puzzle), plates: puzzle.clues.map(clue => Plate(clue)) }
+}
+
+pub fn Sketch.owner(self, cell: Cell) -> Int? { @plates.find_where(plate => plate.cells.has(cell)) }
+
+// The directions in which a cell might be drifting. A bare cell might go any way.
+pub fn Sketch.options_at(self, cell: Cell) -> List<Direction> {
+  id = @owner(cell) else return Direction.all
+  @plates[id].options
+}
+
+pub fn Sketch.direction_at(self, cell: Cell) -> Direction? { @plates[try @owner(cell)].direction() }
+
+// Why a plate can't have a cell.
+pub type Refusal = off_the_lake | taken | apart | across_a_seam | full
+
+pub fn Sketch.refusal(self, id: Int, cell: Cell) -> Refusal? {
+  plate = @plates[id]
+  if not @puzzle.cells.has(cell) { return :off_the_lake }
+  if @owner(cell) is not none { return :taken }
+  if not plate.touches(cell) { return :apart }
+  for side in Direction.all {
+    edge = Edge { near: cell, side }
+    if plate.cells.has(edge.far()) and @puzzle.seam_at(edge) is not none { return :across_a_seam }
+  }
+
+  if plate.is_full() { :full } else { none }
+}
+
+// Gives a plate a bare cell, or says why it can't have it.
+pub fn Sketch.extend(edit self, id: Int, cell: Cell) -> ignorable Refusal? {
+  claim if result is none { @plates[id].cells == old @plates[id].cells + [cell] }
+  claim if result is not none { identical(self, old self) }
+
+  refusal = @refusal(id, cell)
+  if refusal is none { @plates[id].add(cell) }
+  refusal
+}
+
+// Gives a plate these cells, in whichever order joins them on. It skips any that are refused.
+pub fn Sketch.extend_over(edit self, id: Int, cells: [Cell]) {
+  for cell in flood(@plates[id].cells, cells.size, edge => cells.has(edge.far())) {
+    @extend(id, cell)
+  }
+}
+
+// Lays a plate out afresh, over those of the cells that join up with its number.
+pub fn Sketch.reshape(edit self, id: Int, cells: [Cell]) {
+  var plate = Plate(@plates[id].clue)
+  plate.allow_only(@plates[id].options)
+  @plates[id] = plate
+  @extend_over(id, cells)
+}
+
+// Bares a cell, and any others that were joined to their number only through it.
+pub fn Sketch.release(edit self, cell: Cell) {
+  id = @owner(cell) else return
+  @reshape(id, @plates[id].cells.filter(other => other != cell))
+}
+
+pub fn Sketch.allow_only(edit self, id: Int, directions: [Direction]) {
+  @plates[id].allow_only(directions)
+}
