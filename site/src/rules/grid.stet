@@ -7,8 +7,10 @@ pub fn Cell.step(self, side: Direction) -> Cell { Cell { x: @x + side.dx, y: @y 
 
 pub fn Cell.neighbors(self) -> List<Cell> { Direction.all.map(side => @step(side)) }
 
+pub fn Cell.distance(self, other: Cell) -> Int { (@x - other.x).abs() + (@y - other.y).abs() }
+
 // Cells touch if they share a side. A shared corner isn't enough.
-pub fn Cell.touches(self, other: Cell) -> Bool { (@x - other.x).abs() + (@y - other.y).abs() == 1 }
+pub fn Cell.touches(self, other: Cell) -> Bool { @distance(other) == 1 }
 
 // One side of the cell `near`. The same edge can also be seen from the cell beyond it.
 pub data Edge { near: Cell, side: Direction }

@@ -29,6 +29,13 @@ pub fn Sketch.new(puzzle: Puzzle) -> Sketch {
 
 pub fn Sketch.owner(self, cell: Cell) -> Int? { @plates.find_where(plate => plate.cells.has(cell)) }
 
+pub fn Sketch.covered_count(self) -> Int { @plates.sum(plate => plate.cells.size) }
+
+pub fn Sketch.bare_cells(self) -> Set<Cell> {
+  covered = Set.of(@plates.flat_map(plate => plate.cells))
+  @puzzle.cells.filter(cell => not covered.has(cell))
+}
+
 // The directions in which a cell might be drifting. A bare cell might go any way.
 pub fn Sketch.options_at(self, cell: Cell) -> List<Direction> {
   id = @owner(cell) else return Direction.all

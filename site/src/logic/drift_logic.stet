@@ -1,0 +1,56 @@
+// What follows from comparing motions.
+import ../rules/motion { Direction, fitting }
+import ../rules/sketch { Sketch }
+import ./deduction { Bar, Limit, Narrowing }
+
+// Those of a plate's directions that suit a limit.
+fn suited(sketch: Sketch, id: Int, limit: Limit) -> List<Direction> {
+  options = sketch.plates[id].options
+  match limit {
+    :seam(seam) => fitting(options, sketch.options_at(seam.edge.far()), seam.edge.side, seam.kind)
+    :neighbor(other) => options.filter(direction => sketch.plates[other].direction() != direction)
+  }
+}
+
+// Every way in which a seam or a neighbor rules out some of a plate's directions.
+pub fn narrowings(sketch: Sketch) -> List<Narrowing> {
+  var found = List<Narrowing>()
+  faces = sketch.puzzle.seam_faces()
+  for id, plate in sketch.plates {
+    if plate.direction() is not none { continue }
+    var limits = faces.filter(face => plate.cells.has(face.edge.near)).map(face => Limit.seam(face))
+    for other_id, other in sketch.plates {
+      if other.direction() is not none and plate.borders(other) { limits.push(:neighbor(other_id)) }
+    }
+
+    for limit in limits {
+      left = suited(sketch, id, limit)
+      if 0 < left.size < plate.options.size { found.push(Narrowing { plate: id, left, limit }) }
+    }
+  }
+
+  found
+}
+
+// The bare cells that plates are kept from by their motions.
+pub fn bars(sketch: Sketch) -> List<Bar> {
+  var limits = sketch.puzzle.seam_faces().map(face => (face.edge.near, Limit.seam(face)))
+  for id, plate in sketch.plates {
+    if plate.direction() is none { continue }
+    for cell in plate.cells.flat_map(own => own.neighbors()) { limits.push((cell, :neighbor(id))) }
+  }
+
+  var found = List<Bar>()
+  bare = sketch.bare_cells()
+  for (cell, limit) in limits {
+    if not bare.has(cell) { continue }
+    for id, plate in sketch.plates {
+      if plate.is_full() or limit == :neighbor(id) { continue }
+      if plate.clue.home.distance(cell) < plate.clue.size and suited(sketch, id, limit).is_empty() {
+        found.push(Bar { plate: id, cell, limit })
+      }
+    }
+  }
+
+  found
+}

@@ -1,0 +1,66 @@
+// Works a lake out as a person would, one sure step at a time. It never guesses, so a lake that it
+// finishes has just one answer.
+import ../rules/sketch { Sketch }
+import ./deduction { Bar, Deduction, Growth }
+import ./drift_logic
+import ./shape_logic { Survey }
+
+// How hard the solver may think: how many shapes of one plate it compares, and whether it lets
+// motions bar plates from cells.
+pub data Skill { max_shapes: Int, uses_bars: Bool }
+
+pub const expert = Skill { max_shapes: 6, uses_bars: true }
+
+// Everything that follows from a sketch.
+pub fn solve(take sketch: Sketch, skill: Skill) -> Sketch {
+  loop {
+    narrowings = drift_logic.narrowings(sketch)
+    for narrowing in narrowings { narrowing.apply(edit sketch) }
+    if not narrowings.is_empty() { continue }
+
+    bars: List<Bar> = if skill.uses_bars { drift_logic.bars(sketch) } else { [] }
+    found = growths(sketch, bars, skill.max_shapes)
+    before = sketch.covered_count()
+    for growth in found { growth.apply(edit sketch) }
+    if sketch.covered_count() == before { return sketch }
+  }
+}
+
+// The easiest step that can be taken next.
+pub fn next_step(sketch: Sketch) -> Deduction? {
+  if drift_logic.narrowings(sketch).min_by(narrowing => narrowing.left.size) is some(narrowing) {
+    return :narrow(narrowing)
+  }
+
+  if easiest_growth(sketch, []) is some(growth) { return :grow(growth, []) }
+
+  // A hint explains each bar that it leans on, so leave out all that it can do without.
+  var bars = drift_logic.bars(sketch)
+  for index in reverse 0..bars.size {
+    fewer = bars[..index] + bars[index + 1..]
+    if easiest_growth(sketch, fewer) is not none { bars = fewer }
+  }
+
+  :grow(try easiest_growth(sketch, bars), bars)
+}
+
+fn growths(sketch: Sketch, bars: [Bar], max_shapes: Int) -> List<Growth> {
+  survey = Survey(sketch, bars)
+  var found = List<Growth>()
+  for id, plate in sketch.plates {
+    if plate.is_full() { continue }
+    growth = survey.growth_by_reach(sketch, id)
+      else survey.growth_by_shapes(sketch, id, max_shapes)
+      else continue
+    found.push(growth)
+  }
+
+  found
+}
+
+fn easiest_growth(sketch: Sketch, bars: [Bar]) -> Growth? {
+  growths(sketch, bars, expert.max_shapes).min_by(growth => match growth.grounds {
+    :no_other_reaches => 2
+    :in_every_shape(shapes, _) => shapes.size
+  })
+}

@@ -1,0 +1,40 @@
+import ../rules/samples { at, blank, pond, solved_pond }
+import ../rules/verdict
+
+test "the pond is worked out to the answer that was found by hand" {
+  answer = solve(pond(), expert)
+  expect verdict.is_solved(answer)
+  for cell in answer.puzzle.cells {
+    expect answer.owner(cell) == solved_pond().owner(cell)
+    expect answer.direction_at(cell) == solved_pond().direction_at(cell)
+  }
+}
+
+test "it doesn't guess between two answers" {
+  answer = solve(blank("2 .\n\n. 2"), expert)
+  expect answer.covered_count() == 2
+  expect next_step(answer) is none
+  expect solve(blank("1=1"), expert).plates.all(plate => plate.options == [:north, :south])
+}
+
+test "a neighbor's direction is ruled out" {
+  var sketch = blank("1 1")
+  sketch.allow_only(0, [:east])
+  expect solve(sketch, expert).plates[1].options == [:north, :south, :west]
+}
+
+test "a plate's motion keeps it away from a seam that it wouldn't suit" {
+  var sketch = blank("2 .o1\n\n. 2")
+  sketch.allow_only(0, [:east])
+  sketch = solve(sketch, Skill { ..expert, uses_bars: false })
+  expect next_step(sketch) is some(:grow(growth, bars))
+    and (growth.plate, growth.cells) == (0, [at(0, 1)])
+    and bars.map(bar => (bar.plate, bar.cell)) == [(0, at(1, 0))]
+}
+
+test "a plate keeps away from another that has its direction" {
+  var sketch = blank("2 . 1\n\n. 2")
+  sketch.allow_only(0, [:east])
+  sketch.allow_only(1, [:east])
+  expect solve(sketch, expert).owner(at(1, 0)) == 2
+}
