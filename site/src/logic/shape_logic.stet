@@ -81,7 +81,7 @@ fn Search.explore(edit self, rivals: Rivals, shape: [Cell], open: [Cell]) {
   if @shapes.size > @max_shapes { return }
   if shape.size + @duties.count(duty => not shape.has(duty)) > @size { return }
   if shape.size == @size {
-    @shapes.push(shape)
+    @shapes.push(copy shape)
     return
   }
 

@@ -1,0 +1,30 @@
+// The lakes that can be played. Each volcano has its own size and difficulty, and each of its
+// numbered lakes is the same for everyone.
+import ../rules/puzzle { Puzzle }
+import ./generator { Recipe }
+import ./solver { Skill }
+
+pub table Volcano | title: Str   | level: Str {
+  erebus          | "Erebus"     | "Gentle"
+  masaya          | "Masaya"     | "Easy"
+  ambrym          | "Ambrym"     | "Medium"
+  kilauea         | "Kīlauea"    | "Hard"
+  nyiragongo      | "Nyiragongo" | "Fierce"
+}
+
+const novice = Skill { max_shapes: 2, uses_bars: false }
+const adept = Skill { max_shapes: 3, uses_bars: true }
+
+pub table recipe(volcano: Volcano) -> Recipe {
+  :erebus     => Recipe { columns: 5, rows: 4, smallest_plate: 3, largest_plate: 5, skill: novice }
+  :masaya     => Recipe { columns: 6, rows: 5, smallest_plate: 3, largest_plate: 5, skill: novice }
+  :ambrym     => Recipe { columns: 7, rows: 6, smallest_plate: 3, largest_plate: 6, skill: adept }
+  :kilauea    => Recipe { columns: 8, rows: 7, smallest_plate: 3, largest_plate: 7, skill: adept }
+  :nyiragongo => Recipe { columns: 9, rows: 8, smallest_plate: 3, largest_plate: 7, skill: solver.expert }
+}
+
+pub type LakeNumber = Int where 1 <= it <= 9999
+
+pub data Lake { volcano: Volcano, number: LakeNumber }
+
+pub fn Lake.puzzle(self) -> Puzzle { generator.generate(recipe(@volcano), @number) }

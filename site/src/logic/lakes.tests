@@ -1,0 +1,27 @@
+import ../rules/sketch { Sketch }
+import ../rules/verdict
+import ./brute_force
+
+fn expect_one_answer(puzzle: Puzzle) {
+  solved = solver.solve(Sketch(puzzle), solver.expert)
+  answers = brute_force.all_answers(puzzle)
+  expect verdict.is_solved(solved)
+  expect answers.size == 1
+  expect answers[0].all((cell, direction) => solved.direction_at(cell) == direction)
+}
+
+test "each volcano's first lakes have just one answer, which is the solver's" {
+  set_time_limit(120s)
+  expect_one_answer(Lake { volcano: each(Volcano.all), number: each(1..=3) }.puzzle())
+}
+
+test "so does any small lake that needs all of the solver's skill" (seed: u32) {
+  set_time_limit(120s)
+  expect_one_answer(generator.generate(Recipe { ..recipe(:masaya), skill: solver.expert }, seed))
+}
+
+test "a lake depends on its number and on nothing else" {
+  first = Lake { volcano: :masaya, number: 1 }
+  expect first.puzzle() == first.puzzle()
+  expect first.puzzle() != Lake { ..first, number: 2 }.puzzle()
+}
