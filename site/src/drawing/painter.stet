@@ -1,0 +1,52 @@
+// Puts a whole picture of the lake together, from the lava upward.
+import browser
+import ../geometry/frame { Frame }
+import ../rules/grid { Cell }
+import ../rules/sketch { Sketch }
+import ./crater
+import ./crust
+import ./ink { Pen, aim, region }
+import ./textures { Texture }
+
+// Sharper than this costs more than it shows.
+const max_pixel_ratio = 2.0
+
+pub data Scene { sketch: Sketch, frame: Frame }
+
+// What the crater's picture depends on.
+type Setting { cells: Set<Cell>, frame: Frame, pixel_ratio: F64 }
+type Backdrop { setting: Setting, walls: HTMLCanvasElement, lake: Path2D }
+
+pub type Painter { pen: Pen, lava: Texture, rock: Texture, backdrop: Backdrop? = none }
+
+pub fn Painter.new(pen: Pen) -> Painter {
+  Painter { pen, lava: textures.lava(), rock: textures.rock() }
+}
+
+// `time` is in seconds.
+pub fn Painter.draw(edit self, scene: Scene, time: F64) {
+  backdrop = @backdrop_for(scene)
+  pen = @pen
+  aim(pen, scene.frame)
+  crust.draw_lava(pen, backdrop.lake, @lava, time)
+  crust.draw_skin(pen, scene.sketch.bare_cells().keys(), @rock)
+
+  pen.reset_transform()
+  pen.draw_image(backdrop.walls, 0, 0)
+}
+
+// Sizes the canvas and repaints the crater, if the lake or the window has changed.
+fn Painter.backdrop_for(edit self, scene: Scene) -> Backdrop {
+  pixel_ratio = min(window.device_pixel_ratio, max_pixel_ratio)
+  setting = Setting { cells: scene.sketch.puzzle.cells, frame: scene.frame, pixel_ratio }
+  if @backdrop is some(kept) and kept.setting == setting { return kept }
+
+  width = (scene.frame.width * pixel_ratio).to_int_clamped(1, 8192)
+  height = (scene.frame.height * pixel_ratio).to_int_clamped(1, 8192)
+  @pen.canvas.width = width
+  @pen.canvas.height = height
+  walls = crater.paint(scene.sketch.puzzle, scene.frame, width, height)
+  backdrop = Backdrop { setting, walls, lake: region(setting.cells.keys(), -0.08) }
+  @backdrop = copy backdrop
+  backdrop
+}
