@@ -1,7 +1,11 @@
 // The lava, and the crust that floats on it.
 import browser
-import ../rules/grid { Cell }
-import ./ink { Pen, fill, region }
+import ../geometry/outline
+import ../rules/grid { inner_edges }
+import ../rules/plate { Plate }
+import ../rules/sketch { Sketch }
+import ./colors
+import ./ink { Pen, fill, line, region, stroke }
 import ./textures { Texture }
 
 // Two layers slide over each other, so that the lava churns.
@@ -12,10 +16,28 @@ pub fn draw_lava(pen: Pen, lake: Path2D, lava: Texture, time: F64) {
   pen.global_alpha = 1
 }
 
-// Cells that are in no plate yet are a dark skin, with the grid glowing dully through it.
-pub fn draw_skin(pen: Pen, cells: [Cell], rock: Texture) {
+// The unbroken crust is a dark skin, with the grid glowing dully through it. A plate only breaks
+// free of it, and shows bright lava all round, once it has all its cells.
+pub fn draw_skin(pen: Pen, sketch: Sketch, rock: Texture) {
+  cells = sketch.puzzle.cells.keys().filter(cell => sketch.full_owner(cell) is none)
   skin = region(cells, 0.0)
   fill(pen, skin, "rgb(40 8 6 / 0.68)")
   for cell in cells { fill(pen, region([cell], 0.012), "rgb(16 12 15 / 0.88)") }
   rock.fill(pen, skin)
+}
+
+const plate_gap = 0.022
+
+pub fn draw_plate(pen: Pen, plate: Plate, rock: Texture) {
+  slab = region(plate.cells, plate_gap)
+  fill(pen, slab, colors.of_slab(plate.direction()))
+  rock.fill(pen, slab, F64(plate.clue.home.y), F64(plate.clue.home.x))
+  if not plate.is_full() { fill(pen, slab, "rgb(16 8 10 / 0.3)") }
+  for edge in inner_edges(Set.of(plate.cells)) {
+    stroke(pen, line(outline.crack(edge)), "rgb(0 0 0 / 0.2)", 0.014)
+  }
+
+  // The rim is scorched by the lava round it.
+  stroke(pen, region(plate.cells, plate_gap + 0.04), "rgb(40 6 0 / 0.25)", 0.08)
+  stroke(pen, region(plate.cells, plate_gap + 0.01), "rgb(150 30 6 / 0.8)", 0.024)
 }

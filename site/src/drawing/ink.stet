@@ -5,6 +5,7 @@ import ../geometry/frame { Frame }
 import ../geometry/outline
 import ../geometry/point { Point }
 import ../rules/grid { Cell }
+import ../rules/motion { Direction }
 
 pub type Pen = CanvasRenderingContext2D
 
@@ -58,4 +59,33 @@ pub fn stroke(pen: Pen, path: Path2D, color: Str, width: F64) {
   pen.stroke_style = color
   pen.line_width = width
   pen.stroke(path)
+}
+
+// An arrowhead that's centered on a point.
+pub fn arrowhead(middle: Point, toward: Direction, length: F64, width: F64) -> List<Point> {
+  base = middle.moved(toward, -length / 2.0)
+  across = toward.clockwise()
+  [base.moved(across, -width / 2.0), base.moved(toward, length), base.moved(across, width / 2.0)]
+}
+
+// Browsers round tiny fonts, so the text is set large and then scaled down.
+pub fn write(pen: Pen, text: Str, middle: Point, size: F64, color: Str) {
+  pen.save()
+  pen.translate(middle.x, middle.y)
+  pen.scale(size / 100.0, size / 100.0)
+  pen.font = "700 100px system-ui, sans-serif"
+  pen.text_align = :center
+  pen.fill_style = color
+  pen.fill_text(text, 0, 36)
+  pen.restore()
+}
+
+// A line with a halo, which is much cheaper than a blurred shadow.
+pub fn glow(pen: Pen, path: Path2D, color: Str, width: F64, strength: F64 = 1.0) {
+  pen.save()
+  pen.global_composite_operation = :lighter
+  pen.global_alpha = pen.global_alpha * 0.07 * strength
+  for spread in [0.16, 0.12, 0.08, 0.04] { stroke(pen, path, color, width + spread) }
+  pen.restore()
+  stroke(pen, path, color, width)
 }

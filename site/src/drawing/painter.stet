@@ -6,6 +6,7 @@ import ../rules/sketch { Sketch }
 import ./crater
 import ./crust
 import ./ink { Pen, aim, region }
+import ./marks
 import ./textures { Texture }
 
 // Sharper than this costs more than it shows.
@@ -29,10 +30,14 @@ pub fn Painter.draw(edit self, scene: Scene, time: F64) {
   pen = @pen
   aim(pen, scene.frame)
   crust.draw_lava(pen, backdrop.lake, @lava, time)
-  crust.draw_skin(pen, scene.sketch.bare_cells().keys(), @rock)
+  crust.draw_skin(pen, scene.sketch, @rock)
+  for plate in scene.sketch.plates { crust.draw_plate(pen, plate, @rock) }
 
   pen.reset_transform()
   pen.draw_image(backdrop.walls, 0, 0)
+  aim(pen, scene.frame)
+  for seam in scene.sketch.puzzle.seams { marks.draw_seam(pen, seam, time) }
+  for id, plate in scene.sketch.plates { marks.draw_labels(pen, id, plate) }
 }
 
 // Sizes the canvas and repaints the crater, if the lake or the window has changed.

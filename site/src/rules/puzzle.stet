@@ -28,7 +28,8 @@ pub fn Puzzle.seam_at(self, edge: Edge) -> Seam? {
 // Every seam twice, as it's seen from each of its cells.
 pub fn Puzzle.seam_faces(self) -> List<Seam> { @seams + @seams.map(seam => seam.flipped()) }
 
-pub fn letter(plate: Int) -> Str { "ABCDEFGHIJKLMNOPQRSTUVWXYZ"[plate..plate + 1] }
+// No plate is called N, E, S or W, which would be taken for its direction.
+pub fn letter(plate: Int) -> Str { "ABCDFGHIJKLMOPQRTUVXYZ"[plate..plate + 1] }
 
 // Reads a puzzle that's drawn in the source. Cells are at even rows and columns, as a dot or a
 // plate's size. Between them, `o` is a separating seam, `x` a closing one and `=` a slipping one.

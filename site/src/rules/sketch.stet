@@ -29,6 +29,11 @@ pub fn Sketch.new(puzzle: Puzzle) -> Sketch {
 
 pub fn Sketch.owner(self, cell: Cell) -> Int? { @plates.find_where(plate => plate.cells.has(cell)) }
 
+// The cell's plate, if that has all its cells.
+pub fn Sketch.full_owner(self, cell: Cell) -> Int? {
+  @plates.find_where(plate => plate.is_full() and plate.cells.has(cell))
+}
+
 pub fn Sketch.covered_count(self) -> Int { @plates.sum(plate => plate.cells.size) }
 
 pub fn Sketch.bare_cells(self) -> Set<Cell> {

@@ -1,0 +1,73 @@
+// What's written on the crust: sizes, directions and seams.
+import browser
+import math { tau }
+import ../geometry/outline
+import ../geometry/point { Point, center, middle }
+import ../rules/motion { Direction }
+import ../rules/plate { Plate }
+import ../rules/puzzle { Seam, letter }
+import ./colors { chalk, soot }
+import ./ink { Pen, arrowhead, circle, fill, glow, line, polygon, stroke, write }
+
+const badge_radius = 0.215
+
+pub fn draw_labels(pen: Pen, id: Int, plate: Plate) {
+  home = center(plate.clue.home)
+  draw_compass_points(pen, home, plate)
+  fill(pen, circle(home, badge_radius + 0.025), soot)
+  draw_tally(pen, home, plate)
+  write(pen, "{plate.clue.size}", home, 0.28, if plate.is_full() { soot } else { chalk })
+  write(pen, letter(id), home.moved(:north, 0.255).moved(:west, 0.255), 0.18, chalk)
+
+  direction = plate.direction() else return
+  for cell in plate.cells[1..] {
+    chevron = line(arrowhead(center(cell), direction, 0.13, 0.26))
+    stroke(pen, chevron, colors.of_arrow(direction), 0.05)
+  }
+}
+
+// A point for each direction that's still open, which grows once it's the only one.
+fn draw_compass_points(pen: Pen, home: Point, plate: Plate) {
+  size = if plate.direction() is none { 0.11 } else { 0.2 }
+  for direction in plate.options {
+    petal = arrowhead(home.moved(direction, 0.235 + size / 2.0), direction, size, size * 1.3)
+    fill(pen, polygon(petal), colors.of_arrow(direction))
+  }
+}
+
+// A ring with a segment for each cell, which turns solid when the plate has them all.
+fn draw_tally(pen: Pen, home: Point, plate: Plate) {
+  if plate.is_full() { return fill(pen, circle(home, badge_radius), chalk) }
+  turn = tau / F64(plate.clue.size)
+  for index in 0..plate.clue.size {
+    start = F64(index) * turn - tau / 4.0
+    segment = Path2D()
+    segment.arc(home.x, home.y, badge_radius - 0.015, start + 0.16, start + turn - 0.16)
+    stroke(pen, segment, if index < plate.cells.size { chalk } else { "#4d4242" }, 0.028)
+  }
+}
+
+pub fn draw_seam(pen: Pen, seam: Seam, time: F64) {
+  color = colors.of_seam(seam.kind)
+  spot = middle(seam.edge)
+  pulse = 1.0 + 0.35 * (time * 1.7 + spot.x * 2.0 + spot.y * 3.0).sin()
+  glow(pen, line(outline.crack(seam.edge)), color, 0.055, strength: pulse)
+  for face in [seam, seam.flipped()] {
+    for sign in signs(face) {
+      stroke(pen, polygon(sign), soot, 0.03)
+      fill(pen, polygon(sign), color)
+    }
+  }
+}
+
+// The arrowheads on a seam's near side. A slipping seam's point both ways along it, so as not to
+// give away which plate goes where.
+fn signs(face: Seam) -> List<List<Point>> {
+  side = face.edge.side
+  spot = middle(face.edge).moved(side, -0.115)
+  [side.clockwise(), side.clockwise().opposite()].map(along => match face.kind {
+    :separating => arrowhead(spot.moved(along, 0.2), side.opposite(), 0.125, 0.18)
+    :closing => arrowhead(spot.moved(along, 0.2), side, 0.125, 0.18)
+    :slipping => arrowhead(spot.moved(along, 0.23), along, 0.22, 0.105)
+  })
+}
