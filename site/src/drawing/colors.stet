@@ -7,15 +7,15 @@ pub const alarm = "#ff3838"
 
 pub table of_seam(kind: SeamKind) -> Literal {
   :separating => "#ffe14d"
-  :closing => "#ff6fb5"
-  :slipping => "#5fe3ff"
+  :closing    => "#ff6fb5"
+  :slipping   => "#5fe3ff"
 }
 
 pub table of_arrow(direction: Direction) -> Literal {
   :north => "#a3c8ff"
-  :east => "#ffd596"
+  :east  => "#ffd596"
   :south => "#dcb4ff"
-  :west => "#9be8c2"
+  :west  => "#9be8c2"
 }
 
 // A plate is plain ash until it has a direction.

@@ -1,17 +1,13 @@
 // The ragged outlines of groups of cells. The raggedness depends only on the position, so
 // neighboring plates fit together like the pieces of one broken crust.
-import ../rules/grid { Cell, Edge }
-import ../rules/motion { Direction }
+import ../rules/grid { Cell, Edge, outer_edges }
 import ./point { Point, ends, scatter }
 
 const roughness = 0.055
 
 // Each loop round the cells, drawn `inset` inside their edges. A hole has a loop of its own.
 pub fn loops(cells: [Cell], inset: F64) -> List<List<Point>> {
-  var unwalked = cells
-    .flat_map(near => Direction.all.map(side => Edge { near, side }))
-    .filter(edge => not cells.has(edge.far()))
-  var found = List<List<Point>>()
+  var unwalked = outer_edges(cells), found = List<List<Point>>()
   while unwalked.first() is some(start) {
     walk = walk_round(cells, start)
     found.push(walk.flat_map(edge => points_along(edge, following(cells, edge), inset)))

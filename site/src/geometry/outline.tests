@@ -1,3 +1,4 @@
+import ../rules/motion { Direction }
 import ../rules/puzzle
 
 fn area(points: [Point]) -> F64 {

@@ -35,6 +35,13 @@ pub fn inner_edges(cells: Set<Cell>) -> List<Edge> {
   edges
 }
 
+// Each edge that leads out of these cells.
+pub fn outer_edges(cells: [Cell]) -> List<Edge> {
+  cells
+    .flat_map(near => Direction.all.map(side => Edge { near, side }))
+    .filter(edge => not cells.has(edge.far()))
+}
+
 // The cells that can be reached from `starts` in at most `max_steps`, nearest first.
 pub fn flood(starts: [Cell], max_steps: Int, can_cross: fn(Edge) -> Bool) -> List<Cell> {
   var found: List<Cell> = starts, done = 0

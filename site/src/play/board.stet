@@ -1,0 +1,105 @@
+// The player's work on a lake, and the moves that change it.
+import ../rules/grid { Cell, Edge, flood, outer_edges }
+import ../rules/motion { Direction }
+import ../rules/puzzle { Puzzle }
+import ../rules/sketch { Refusal, Sketch }
+
+// `cracks` are the borders that were drawn by hand, normalized. They're a way to mark plates out,
+// and only the plates are judged.
+pub data Board { sketch: Sketch, cracks: Set<Edge> = Set() }
+
+pub fn Board.new(puzzle: Puzzle) -> Board { Board { sketch: Sketch(puzzle) } }
+
+// Spreads a plate over a cell, taking it from another plate if need be.
+pub fn Board.spread(edit self, id: Int, cell: Cell) -> ignorable Refusal? {
+  claim if result is not none { identical(self, old self) }
+
+  if @sketch.owner(cell) == id { return none }
+  var sketch = @sketch
+  sketch.release(cell)
+  if sketch.extend(id, cell) is some(refusal) { return refusal }
+  @sketch = sketch
+  for side in Direction.all {
+    edge = Edge { near: cell, side }
+    if @sketch.owner(edge.far()) == id { @cracks.swap_remove(edge.normalized()) }
+  }
+
+  none
+}
+
+// Choosing a plate's direction a second time opens all four again.
+pub fn Board.choose(edit self, id: Int, direction: Direction) {
+  is_chosen = @sketch.plates[id].direction() == direction
+  @sketch.allow_only(id, Direction.all.filter(other => is_chosen or other == direction))
+}
+
+// Crosses a direction off, or restores one that's crossed off.
+pub fn Board.cross_off(edit self, id: Int, direction: Direction) {
+  options = @sketch.plates[id].options
+  toggled = Direction.all.filter(other => options.has(other) != (other == direction))
+  @sketch.allow_only(id, toggled)
+}
+
+pub fn Board.is_border(self, edge: Edge) -> Bool {
+  @cracks.has(edge.normalized()) or @sketch.full_owner(edge.near) != @sketch.full_owner(edge.far())
+}
+
+// The shore and the seams are given, so they can't be drawn or erased.
+pub fn Board.can_draw_on(self, edge: Edge) -> Bool {
+  @sketch.puzzle.is_inner(edge) and @sketch.puzzle.seam_at(edge) is none
+}
+
+// A plate loses whatever the new border cuts off from its number.
+pub fn Board.draw_border(edit self, edge: Edge) {
+  @cracks.add(edge.normalized())
+  id = @sketch.owner(edge.near) else return
+  plate = @sketch.plates[id]
+  kept = flood([plate.clue.home], plate.clue.size, step => {
+    plate.cells.has(step.far()) and not @cracks.has(step.normalized())
+  })
+
+  if kept.size < plate.cells.size { @sketch.reshape(id, kept) }
+}
+
+// A finished plate that's opened up drains back to its number, and leaves the rest of its outline.
+pub fn Board.erase_border(edit self, edge: Edge) {
+  for cell in [edge.near, edge.far()] {
+    id = @sketch.full_owner(cell) else continue
+    outline = outer_edges(@sketch.plates[id].cells).map(outer => outer.normalized())
+    if not outline.has(edge.normalized()) { continue }
+    drawable = outline.filter(outer => @can_draw_on(outer))
+    @cracks.extend(drawable)
+    @sketch.reshape(id, [])
+  }
+
+  @cracks.swap_remove(edge.normalized())
+}
+
+pub fn Board.toggle_border(edit self, edge: Edge) {
+  if not @can_draw_on(edge) { return }
+  if @is_border(edge) { @erase_border(edge) } else { @draw_border(edge) }
+  @fill_enclosures()
+}
+
+// Fills each area that's fenced in round one number, if it's the right size. A plate that's filled
+// may complete the fence round another.
+pub fn Board.fill_enclosures(edit self) {
+  for id in 0..@sketch.plates.size {
+    @sketch = @with_enclosure_filled(id) else continue
+    return @fill_enclosures()
+  }
+}
+
+fn Board.with_enclosure_filled(self, id: Int) -> Sketch? {
+  plate = @sketch.plates[id]
+  if plate.is_full() { return none }
+  area = flood([plate.clue.home], plate.clue.size, edge => {
+    @can_draw_on(edge) and not @is_border(edge)
+  })
+
+  if area.size != plate.clue.size { return none }
+  var sketch = @sketch
+  for cell in area { sketch.release(cell) }
+  sketch.reshape(id, area)
+  if sketch.plates[id].is_full() { sketch } else { none }
+}
