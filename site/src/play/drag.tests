@@ -1,0 +1,42 @@
+import ../rules/samples { at, blank, pond }
+
+fn dragged(board: Board, tool: Tool, path: [(F64, F64)]) -> Drag {
+  var drag = Drag(board, tool, Point { x: path[0].0, y: path[0].1 })
+  for (x, y) in path[1..] { drag.move_to(Point { x, y }) }
+  drag
+}
+
+fn strip() -> Board { Board { sketch: blank("3 . . . . 3") } }
+
+test "a quick drag takes every cell on its way, and stops when the plate is full" {
+  drag = dragged(strip(), :fill, [(0.5, 0.5), (4.5, 0.5)])
+  expect drag.finish().sketch.plates[0].cells == [at(0, 0), at(1, 0), at(2, 0)]
+  expect drag.refusal == :full
+}
+
+test "a drag may run from bare crust toward the number" {
+  drag = dragged(strip(), :fill, [(3.5, 0.5), (5.5, 0.5)])
+  expect drag.finish().sketch.plates[1].is_full()
+}
+
+test "a finger that trembles over an edge is still a tap" {
+  drag = dragged(strip(), :fill, [(0.9, 0.5), (1.1, 0.5)])
+  expect drag.is_tap and drag.finish() == strip()
+}
+
+test "a drag that comes back to where it began isn't a tap" {
+  expect not dragged(strip(), :fill, [(0.5, 0.5), (1.5, 0.5), (0.5, 0.5)]).is_tap
+}
+
+test "clipping a cell's corner doesn't take it" {
+  drag = dragged(Board { sketch: pond() }, :fill, [(0.5, 0.5), (1.1, 0.95), (0.5, 1.5)])
+  expect drag.finish().sketch.plates[0].cells == [at(0, 0), at(0, 1)]
+}
+
+test "a drag along the grid draws borders, and the same drag erases them" {
+  path = [(1.0, 1.0), (1.1, 1.9), (2.0, 2.1)]
+  drawn = dragged(Board { sketch: pond() }, :border, path).finish()
+  expect drawn.sketch.covered_count() == 9
+  erased = dragged(drawn, :border, path).finish()
+  expect erased == Board { sketch: pond() }
+}
