@@ -2,4 +2,4 @@
 import ./logic/lakes { Lake }
 import ./rules/sketch { Sketch }
 
-pub var sketch = Sketch(Lake { volcano: :ambrym, number: 1 }.puzzle())
+pub var sketch = Sketch(Lake.lesson(1).puzzle())

@@ -2,6 +2,7 @@
 // numbered lakes is the same for everyone.
 import ../rules/puzzle { Puzzle }
 import ./generator { Recipe }
+import ./lessons { Lesson }
 import ./solver { Skill }
 
 pub table Volcano | title: Str   | level: Str {
@@ -23,8 +24,25 @@ pub table recipe(volcano: Volcano) -> Recipe {
   :nyiragongo => Recipe { columns: 9, rows: 8, smallest_plate: 3, largest_plate: 7, skill: solver.expert }
 }
 
-pub type LakeNumber = Int where 1 <= it <= 9999
+pub type LessonNumber = Int where 1 <= it <= 3
+pub type LakeNumber = Int where it >= 1
 
-pub data Lake { volcano: Volcano, number: LakeNumber }
+pub type Lake = lesson(LessonNumber) | wild(Volcano, LakeNumber)
 
-pub fn Lake.puzzle(self) -> Puzzle { generator.generate(recipe(@volcano), @number) }
+pub fn Lake.puzzle(self) -> Puzzle {
+  match self {
+    :lesson(number) => puzzle.from_picture(lessons.all[number - 1].picture)
+    :wild(volcano, number) => generator.generate(recipe(volcano), number)
+  }
+}
+
+pub fn Lake.title(self) -> Text {
+  match self {
+    :lesson(number) => "Lesson {number}"
+    :wild(volcano, number) => "{volcano.title} {number}"
+  }
+}
+
+pub fn Lake.teaching(self) -> Lesson? {
+  if self is :lesson(number) { lessons.all[number - 1] } else { none }
+}

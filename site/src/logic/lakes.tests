@@ -12,8 +12,10 @@ fn expect_one_answer(puzzle: Puzzle) {
 
 test "each volcano's first lakes have just one answer, which is the solver's" {
   set_time_limit(120s)
-  expect_one_answer(Lake { volcano: each(Volcano.all), number: each(1..=3) }.puzzle())
+  expect_one_answer(Lake.wild(each(Volcano.all), each(1..=3)).puzzle())
 }
+
+test "so does each lesson" { expect_one_answer(Lake.lesson(each(1..=3)).puzzle()) }
 
 test "so does any small lake that needs all of the solver's skill" (seed: u32) {
   set_time_limit(120s)
@@ -21,7 +23,7 @@ test "so does any small lake that needs all of the solver's skill" (seed: u32) {
 }
 
 test "a lake depends on its number and on nothing else" {
-  first = Lake { volcano: :masaya, number: 1 }
+  first = Lake.wild(:masaya, 1)
   expect first.puzzle() == first.puzzle()
-  expect first.puzzle() != Lake { ..first, number: 2 }.puzzle()
+  expect first.puzzle() != Lake.wild(:masaya, 2).puzzle()
 }
