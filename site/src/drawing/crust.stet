@@ -1,7 +1,7 @@
 // The lava, and the crust that floats on it.
 import browser
 import ../geometry/outline
-import ../rules/grid { inner_edges }
+import ../rules/grid { Edge, inner_edges }
 import ../rules/plate { Plate }
 import ../rules/sketch { Sketch }
 import ./colors
@@ -40,4 +40,12 @@ pub fn draw_plate(pen: Pen, plate: Plate, rock: Texture) {
   // The rim is scorched by the lava round it.
   stroke(pen, region(plate.cells, plate_gap + 0.04), "rgb(40 6 0 / 0.25)", 0.08)
   stroke(pen, region(plate.cells, plate_gap + 0.01), "rgb(150 30 6 / 0.8)", 0.024)
+}
+
+// A border that was drawn by hand. Along a finished plate, the lava already shows.
+pub fn draw_crack(pen: Pen, sketch: Sketch, edge: Edge) {
+  if sketch.full_owner(edge.near) != sketch.full_owner(edge.far()) { return }
+  path = line(outline.crack(edge))
+  stroke(pen, path, "#961e06", 0.085)
+  stroke(pen, path, "#fa7c20", 0.045)
 }

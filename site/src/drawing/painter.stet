@@ -1,7 +1,7 @@
 // Puts a whole picture of the lake together, from the lava upward.
 import browser
 import ../geometry/frame { Frame }
-import ../rules/grid { Cell }
+import ../rules/grid { Cell, Edge }
 import ../rules/sketch { Sketch }
 import ./crater
 import ./crust
@@ -12,7 +12,7 @@ import ./textures { Texture }
 // Sharper than this costs more than it shows.
 const max_pixel_ratio = 2.0
 
-pub data Scene { sketch: Sketch, frame: Frame }
+pub data Scene { sketch: Sketch, cracks: Set<Edge>, frame: Frame }
 
 // What the crater's picture depends on.
 type Setting { cells: Set<Cell>, frame: Frame, pixel_ratio: F64 }
@@ -32,6 +32,7 @@ pub fn Painter.draw(edit self, scene: Scene, time: F64) {
   crust.draw_lava(pen, backdrop.lake, @lava, time)
   crust.draw_skin(pen, scene.sketch, @rock)
   for plate in scene.sketch.plates { crust.draw_plate(pen, plate, @rock) }
+  for edge in scene.cracks { crust.draw_crack(pen, scene.sketch, edge) }
 
   pen.reset_transform()
   pen.draw_image(backdrop.walls, 0, 0)

@@ -8,7 +8,7 @@ import ../rules/sketch { Refusal, Sketch }
 // and only the plates are judged.
 pub data Board { sketch: Sketch, cracks: Set<Edge> = Set() }
 
-pub fn Board.new(puzzle: Puzzle) -> Board { Board { sketch: Sketch(puzzle) } }
+pub fn Board.new(take puzzle: Puzzle) -> Board { Board { sketch: Sketch(puzzle) } }
 
 // Spreads a plate over a cell, taking it from another plate if need be.
 pub fn Board.spread(edit self, id: Int, cell: Cell) -> ignorable Refusal? {
@@ -25,6 +25,13 @@ pub fn Board.spread(edit self, id: Int, cell: Cell) -> ignorable Refusal? {
   }
 
   none
+}
+
+// The plate that a tap gives a bare cell to: the preferred one, or else the only one that can have it.
+pub fn Board.taker(self, cell: Cell, preferred: Int? = none) -> Int? {
+  ids = List.filled_by(@sketch.plates.size, id => id)
+  able = ids.filter(id => @sketch.refusal(id, cell) is none)
+  if able.size == 1 { able[0] } else { able.first_where(id => preferred == id) }
 }
 
 // Choosing a plate's direction a second time opens all four again.

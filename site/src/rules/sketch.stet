@@ -18,7 +18,7 @@ pub type Sketch { pub readonly puzzle: Frozen<Puzzle>, pub readonly plates: List
   }
 
 // Each plate starts as just the cell that has its number.
-pub fn Sketch.new(puzzle: Puzzle) -> Sketch {
+pub fn Sketch.new(take puzzle: Puzzle) -> Sketch {
   require every later in 0..puzzle.clues.size {
     puzzle.cells.has(puzzle.clues[later].home)
       and every earlier in 0..later { puzzle.clues[earlier].home != puzzle.clues[later].home }

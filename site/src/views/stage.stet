@@ -1,14 +1,18 @@
 // The canvas that shows the lake.
 import browser
+import ../controls
 import ../drawing/painter { Painter, Scene }
 import ../game
 import ../geometry/frame { Frame }
+import ../geometry/point { Point }
+import ../play/words
+import ./compass { Compass }
 
 var width = 800.0
 var height = 600.0
 
-live frame = Frame(game.sketch.puzzle, @width, @height)
-live scene = Scene { sketch: game.sketch, frame: @frame }
+live frame = Frame(game.work.sketch.puzzle, @width, @height)
+live scene = Scene { sketch: controls.shown.sketch, cracks: controls.shown.cracks, frame: @frame }
 
 fn measure(canvas: HTMLCanvasElement) {
   @width = F64(max(canvas.client_width, 1))
@@ -25,8 +29,25 @@ fn animate(canvas: HTMLCanvasElement) {
   }
 }
 
+fn spot_of(event: PointerEvent) -> Point { @frame.to_lake(event.x, event.y) }
+
 pub view Stage() {
   <div class="stage">
-    <canvas role="img" aria-label="The lava lake" on.mount={await animate(element)}></canvas>
+    <canvas
+      role="img"
+      aria-label="The lava lake"
+      on.mount={await animate(element)}
+      on.pointerdown={if event.button == 0 { controls.pointer_down(event.id, spot_of(event)) }}
+      on.pointermove={controls.pointer_move(event.id, spot_of(event))}
+      on.pointerup={controls.pointer_up(event.id)}
+      on.pointercancel={controls.pointer_cancel(event.id)}
+    ></canvas>
+    if controls.steered is some(id) {
+      <Compass key={id} id={id} frame={@frame} on.close={controls.let_go()}/>
+    }
+    <p class="notice" class.silent={controls.notice.is_empty()} role="status">{controls.notice}</p>
+    <ul class="plates sr-only" aria-label="Plates">
+      for id in 0..game.work.sketch.plates.size { <li>{words.plate(game.work.sketch, id)}</li> }
+    </ul>
   </div>
 }

@@ -1,0 +1,25 @@
+// Everything that a button in the toolbar or a shortcut can do.
+import widgets/shortcuts
+import ./controls
+import ./game
+
+pub table Command | label: Str | keys: Str {
+  fill | "Fill" | "f"
+  border | "Border" | "b"
+  undo | "Undo" | "mod+z"
+  redo | "Redo" | "mod+shift+z"
+  start_over | "Start over" | ""
+}
+
+pub const with_shortcuts = Command.all.map(id => shortcuts.Command { id, label: id.label, keys: id.keys })
+
+pub fn run(command: Command) {
+  controls.let_go()
+  match command {
+    :fill => controls.pick_tool(:fill)
+    :border => controls.pick_tool(:border)
+    :undo => game.step_back()
+    :redo => game.step_forward()
+    :start_over => game.start_over()
+  }
+}

@@ -1,0 +1,35 @@
+// How the page speaks of plates and moves.
+import ../rules/motion { Direction }
+import ../rules/puzzle { letter }
+import ../rules/sketch { Refusal, Sketch }
+
+// Such as "north, east or west".
+pub fn either(directions: [Direction]) -> Text {
+  names = directions.map(direction => Text(direction.name))
+  if names.size < 2 { return names.join("") }
+  "{names[..names.size - 1].join(", ")} or {names[names.size - 1]}"
+}
+
+pub fn plate(sketch: Sketch, id: Int) -> Text {
+  known = sketch.plates[id]
+  drift = match known.options.size {
+    1 => "drifts {either(known.options)}"
+    4 => "has no direction yet"
+    else => "may drift {either(known.options)}"
+  }
+
+  "Plate {letter(id)} has {known.cells.size} of {known.clue.size} cells, and {drift}."
+}
+
+pub fn refusal(sketch: Sketch, id: Int, reason: Refusal) -> Text {
+  match reason {
+    :off_the_lake => "That's the crater's wall."
+    :taken => "A plate holds just one number."
+    :apart => "That cell doesn't touch plate {letter(id)}."
+    :across_a_seam => "Plate {letter(id)} can't lie on both sides of a seam."
+    :full => "Plate {letter(id)} has all {sketch.plates[id].clue.size} cells. Tap one to let it go."
+  }
+}
+
+expect either([:north]) == "north"
+expect either([:north, :east, :west]) == "north, east or west"

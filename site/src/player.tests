@@ -1,0 +1,87 @@
+// A player's hands and eyes, for the page tests. Positions are in cells from the lake's corner.
+import test_tabs { BrowserTab, TestColor, css, open_blank_tab, wait }
+import ./geometry/frame { Frame }
+import ./geometry/point { Point }
+import ./logic/lakes { Lake }
+
+pub data Player { tab: BrowserTab, frame: Frame }
+
+pub fn quiet_tab() -> BrowserTab {
+  tab = open_blank_tab()
+  tab.set_frame_rate(2)
+  tab
+}
+
+// The first lesson's answer has A drifting north and B south. The numbers are on the capitals.
+//
+//       a A b
+//     a a b b
+//     a b B
+pub fn first_visit() -> Player {
+  tab = quiet_tab()
+  tab.visit("/")
+  facing(tab, :lesson(1))
+}
+
+pub fn facing(tab: BrowserTab, lake: Lake) -> Player {
+  box = tab.bounding_box(css("canvas"))
+  Player { tab, frame: Frame(lake.puzzle(), box.width, box.height) }
+}
+
+pub fn Player.pixels(self, x: F64, y: F64) -> (F64, F64) { @frame.to_pixels(Point { x, y }) }
+
+pub fn Player.point_at(self, x: F64, y: F64) {
+  (left, top) = @pixels(x, y)
+  @tab.point_at(css("canvas"), left, top)
+}
+
+// Presses at the first point and moves through the rest, without letting go.
+pub fn Player.hold(self, path: [(F64, F64)]) {
+  for index, (x, y) in path {
+    @point_at(x, y)
+    if index == 0 { @tab.pointer_down() }
+  }
+}
+
+pub fn Player.drag(self, path: [(F64, F64)]) {
+  @hold(path)
+  @tab.pointer_up()
+}
+
+pub fn Player.tap(self, x: F64, y: F64) { @drag([(x, y)]) }
+
+pub fn Player.steer(self, x: F64, y: F64, direction: Str) {
+  @tap(x, y)
+  @tab.click("Drift {direction}")
+}
+
+pub fn Player.plates(self) -> List<Text> { @tab.texts(css(".plates li")) }
+
+// How many cells each plate is said to have.
+pub fn Player.sizes(self) -> List<Int> { @plates().filter_map(line => line.words().list()[3].to_int()) }
+
+pub fn Player.color_at(self, x: F64, y: F64) -> TestColor {
+  wait(1s)
+  (left, top) = @pixels(x, y)
+  @tab.color_at(css("canvas"), left, top)
+}
+
+// What a person would call the color at a point.
+pub fn Player.sees(self, x: F64, y: F64) -> Text {
+  TestColor { r, g, b, .. } = @color_at(x, y)
+  (most, least) = (max(r, max(g, b)), min(r, min(g, b)))
+  if least > 200 { return "white" }
+  if most < 45 { return "dark" }
+  if most - least < 16 { return "ash" }
+  if most > 180 {
+    if b > 150 { return if r > b { "pink" } else { "cyan" } }
+    return if g > 215 { "yellow" } else if g - b < 15 { "red" } else { "lava" }
+  }
+
+  if most == r { "ochre" } else if most == g { "green" } else if r > g { "violet" } else { "blue" }
+}
+
+pub fn Player.lay_out_first_lesson(self) {
+  @drag([(2.5, 0.5), (1.5, 0.5), (1.5, 1.5), (0.5, 1.5), (0.5, 2.5)])
+  @drag([(1.5, 2.5), (2.5, 2.5), (2.5, 1.5), (3.5, 1.5), (3.5, 0.5)])
+}

@@ -1,0 +1,46 @@
+.compass {
+  position: absolute;
+  z-index: 1;
+  left: clamp(80px, var(--x), 100% - 80px);
+  top: clamp(80px, var(--y), 100% - 118px);
+  display: grid;
+  grid-template: ". north ." 46px "west hub east" 46px ". south ." 46px / 46px 46px 46px;
+  padding: 8px;
+  translate: -50% -50%;
+  border-radius: 50%;
+  background: #171013f2;
+  box-shadow: 0 0 0 1px #ffffff30, 0 10px 36px #000c;
+  animation: open 0.12s ease-out;
+}
+
+@keyframes open { from { opacity: 0; } }
+
+button { display: flex; align-items: center; justify-content: center; border-radius: 99px; cursor: pointer; }
+.hub { grid-area: hub; font-size: 1.2rem; font-weight: 700; }
+
+.point { color: var(--tint); background: color-mix(in srgb, var(--tint) 20%, transparent); font-size: 1.3rem; }
+.point:hover { background: color-mix(in srgb, var(--tint) 38%, transparent); }
+.point[aria-pressed="true"] { color: var(--night); background: var(--tint); }
+.point.crossed-off {
+  color: #ffffff60;
+  background: linear-gradient(45deg, #ffffff0c 48%, #ffffff50 48% 52%, #ffffff0c 52%);
+}
+
+.north { grid-area: north; }
+.east { grid-area: east; rotate: 90deg; }
+.south { grid-area: south; rotate: 180deg; }
+.west { grid-area: west; rotate: 270deg; }
+
+.mode {
+  position: absolute;
+  top: calc(100% + 4px);
+  left: 50%;
+  translate: -50% 0;
+  gap: 6px;
+  padding: 7px 14px;
+  font-size: 0.82rem;
+  white-space: nowrap;
+  background: #171013f2;
+  box-shadow: 0 0 0 1px #ffffff30;
+}
+.mode[aria-pressed="true"] { color: var(--night); background: var(--chalk); }
