@@ -10,4 +10,35 @@
 
 body { background: var(--night); }
 
-.game { display: grid; grid-template: "stage" 1fr "toolbar" auto; height: 100dvh; }
+.game {
+  display: grid;
+  grid-template:
+    "stage masthead" auto
+    "stage notes" minmax(0, 1fr)
+    "toolbar notes" auto / minmax(0, 1fr) clamp(19rem, 31vw, 25rem);
+  height: 100dvh;
+  background: var(--night);
+}
+
+.masthead { grid-area: masthead; display: grid; gap: 0.8rem; padding: 1.4rem 1.5rem 1rem 0.5rem; }
+.masthead h1 { margin: 0; font-size: clamp(1.25rem, 2.4vw, 1.95rem); font-weight: 500; line-height: 1.1; }
+.masthead em { color: #ff9440; white-space: nowrap; text-shadow: 0 0 22px #ff4d0099; }
+
+.notes {
+  grid-area: notes;
+  display: flex;
+  flex-direction: column;
+  gap: 1rem;
+  padding: 0 1.5rem 1.4rem 0.5rem;
+  overflow-y: auto;
+}
+
+@media (max-width: 640px), (orientation: portrait) {
+  .game {
+    grid-template: "masthead" auto "stage" min(96vw, 58svh) "toolbar" auto "notes" auto / minmax(0, 1fr);
+    height: auto;
+  }
+
+  .masthead { grid-template-columns: 1fr auto; align-items: center; padding: 0.75rem 1rem 0.25rem; }
+  .notes { padding: 0 1rem 1.5rem; }
+}

@@ -1,6 +1,8 @@
 import widgets/shortcuts
 import widgets/tooltips
 import ./commands
+import ./views/coach { Coach, Tally }
+import ./views/legend { Legend }
 import ./views/stage { Stage }
 import ./views/toolbar { Toolbar }
 
@@ -13,8 +15,14 @@ view Page() {
       if @listener.press(event, commands.with_shortcuts) is some(command) { commands.run(command) }
     }
   >
+    <header class="masthead"><h1>"Plates on the " <em>"Lava Lake"</em></h1></header>
     <Stage/>
     <Toolbar/>
+    <aside class="notes">
+      <Tally/>
+      <Coach/>
+      <Legend/>
+    </aside>
     <tooltips.Tooltips/>
   </main>
 }

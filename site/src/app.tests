@@ -87,3 +87,32 @@ test "an undo in the middle of a drag abandons the drag" {
   you.tab.pointer_up()
   expect you.sizes() == [1, 1]
 }
+
+test "the tally counts what's done, and a false seam is marked on the lake" {
+  you = first_visit()
+  expect you.tab.texts(css(".tally div")) == ["Plates 0/2", "Drifts 0/2", "Seams 0/2"]
+  you.lay_out_first_lesson()
+  you.steer(2.5, 0.5, "north")
+  expect you.tab.texts(css(".tally dd")) == ["2/2", "1/2", "0/2"]
+  you.steer(2.5, 2.5, "east")
+  expect you.tab.texts(css(".tally dd")) == ["2/2", "2/2", "1/2"]
+  expect (you.sees(3.08, 0.5), you.sees(2.58, 1.0)) == ("red", "yellow")
+}
+
+test "the border between neighbors that drift alike turns red" {
+  you = first_visit()
+  you.lay_out_first_lesson()
+  you.steer(2.5, 0.5, "north")
+  expect you.sees(2.0, 1.25) == "lava"
+  you.steer(2.5, 2.5, "north")
+  expect you.sees(2.0, 1.25) == "red"
+}
+
+test "the legend has every pair of motions under its kind" {
+  tab = first_visit().tab
+  expect ["separating", "closing", "slipping"].map(
+    kind => tab.count(css(".kind-{kind} .pairs svg"))
+  ) == [5, 5, 2]
+  expect tab.name_of(css(".kind-closing .pairs svg:first-child"))
+    == "north on the left, west on the right"
+}

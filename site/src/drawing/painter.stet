@@ -8,6 +8,7 @@ import ./crust
 import ./ink { Pen, aim, region }
 import ./marks
 import ./textures { Texture }
+import ./warnings
 
 // Sharper than this costs more than it shows.
 const max_pixel_ratio = 2.0
@@ -39,6 +40,7 @@ pub fn Painter.draw(edit self, scene: Scene, time: F64) {
   aim(pen, scene.frame)
   for seam in scene.sketch.puzzle.seams { marks.draw_seam(pen, seam, time) }
   for id, plate in scene.sketch.plates { marks.draw_labels(pen, id, plate) }
+  warnings.draw(pen, scene.sketch)
 }
 
 // Sizes the canvas and repaints the crater, if the lake or the window has changed.
