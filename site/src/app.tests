@@ -1,4 +1,4 @@
-import test_tabs { css }
+import test_tabs { css, wait }
 import ./player { first_visit }
 
 with test_tabs
@@ -115,4 +115,20 @@ test "the legend has every pair of motions under its kind" {
   ) == [5, 5, 2]
   expect tab.name_of(css(".kind-closing .pairs svg:first-child"))
     == "north on the left, west on the right"
+}
+
+test "a solved lake drifts the way its plates point, and can't be spoiled by a stray tap" {
+  you = first_visit()
+  you.solve_first_lesson()
+  you.tap(0.5, 2.5)
+  expect you.tab.texts(css(".coach p")) == [
+    "Every seam has come true. Your 2 plates meet along 5 edges: 2 separating, 0 closing, 3 slipping.",
+  ]
+  wait(4s)
+
+  // Lava opens behind each plate, and not ahead of it.
+  expect (you.sees(0.25, 2.9), you.sees(0.25, 1.1)) == ("lava", "blue")
+  expect (you.sees(3.8, 0.1), you.sees(3.8, 1.9)) == ("lava", "violet")
+  you.tab.click("Undo")
+  expect not you.tab.is_visible("The lake is adrift") and you.sees(0.25, 2.85) == "blue"
 }

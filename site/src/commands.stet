@@ -3,15 +3,16 @@ import widgets/shortcuts
 import ./controls
 import ./game
 
-pub table Command | label: Str | keys: Str {
-  fill | "Fill" | "f"
-  border | "Border" | "b"
-  undo | "Undo" | "mod+z"
-  redo | "Redo" | "mod+shift+z"
-  start_over | "Start over" | ""
+pub table Command | label: Str   | keys: Str {
+  fill            | "Fill"       | "f"
+  border          | "Border"     | "b"
+  undo            | "Undo"       | "mod+z"
+  redo            | "Redo"       | "mod+shift+z"
+  start_over      | "Start over" | ""
 }
 
-pub const with_shortcuts = Command.all.map(id => shortcuts.Command { id, label: id.label, keys: id.keys })
+pub const with_shortcuts =
+  Command.all.map(id => shortcuts.Command { id, label: id.label, keys: id.keys })
 
 pub fn run(command: Command) {
   controls.let_go()

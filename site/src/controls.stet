@@ -10,11 +10,14 @@ import ./rules/motion { Direction }
 type Press { pointer: Int, drag: Drag }
 
 pub var tool = Tool.fill
+
 // The plate whose compass is open.
 pub var steered: Int? = none
+
 // Why the last move did nothing.
 pub var notice = ""
 var press: Press? = none
+
 // A tapped cell goes to this plate, if it can.
 var last_plate: Int? = none
 
@@ -45,7 +48,9 @@ pub fn pointer_move(pointer: Int, spot: Point) {
 pub fn pointer_up(pointer: Int) {
   if @press?.pointer != pointer { return }
   finished = (@press.take() else return).drag
-  if finished.is_tap { return tap(target_at(game.work.sketch.puzzle, @tool, finished.start)) }
+  if finished.is_tap {
+    return tap(target_at(game.work.sketch.puzzle, @tool, finished.start))
+  }
 
   game.change(it => it = finished.finish())
   id = finished.plate else return

@@ -5,11 +5,12 @@ import ./play/board { Board }
 import ./rules/verdict
 
 pub var lake = Lake.lesson(1)
-pub var work = Board(@lake.puzzle())
+var blank = Board(@lake.puzzle())
+pub var work = @blank
 var history = undo.History<Board>.new()
 
 pub live is_solved = verdict.is_solved(@work.sketch)
-pub live is_untouched = @work == Board(@work.sketch.puzzle)
+pub live is_untouched = @work == @blank
 pub live can_undo = @history.can_undo()
 pub live can_redo = @history.can_redo()
 
@@ -22,4 +23,4 @@ pub fn change(make_change: fn(edit Board)) {
 
 pub fn step_back() { @history.undo(edit @work) }
 pub fn step_forward() { @history.redo(edit @work) }
-pub fn start_over() { change(it => it = Board(it.sketch.puzzle)) }
+pub fn start_over() { change(it => it = copy @blank) }

@@ -58,7 +58,9 @@ pub fn Player.steer(self, x: F64, y: F64, direction: Str) {
 pub fn Player.plates(self) -> List<Text> { @tab.texts(css(".plates li")) }
 
 // How many cells each plate is said to have.
-pub fn Player.sizes(self) -> List<Int> { @plates().filter_map(line => line.words().list()[3].to_int()) }
+pub fn Player.sizes(self) -> List<Int> {
+  @plates().filter_map(line => line.words().list()[3].to_int())
+}
 
 pub fn Player.color_at(self, x: F64, y: F64) -> TestColor {
   wait(1s)
@@ -74,7 +76,10 @@ pub fn Player.sees(self, x: F64, y: F64) -> Text {
   if most < 45 { return "dark" }
   if most - least < 16 { return "ash" }
   if most > 180 {
-    if b > 150 { return if r > b { "pink" } else { "cyan" } }
+    if b > 150 {
+      return if r > b { "pink" } else { "cyan" }
+    }
+
     return if g > 215 { "yellow" } else if g - b < 15 { "red" } else { "lava" }
   }
 
@@ -84,4 +89,10 @@ pub fn Player.sees(self, x: F64, y: F64) -> Text {
 pub fn Player.lay_out_first_lesson(self) {
   @drag([(2.5, 0.5), (1.5, 0.5), (1.5, 1.5), (0.5, 1.5), (0.5, 2.5)])
   @drag([(1.5, 2.5), (2.5, 2.5), (2.5, 1.5), (3.5, 1.5), (3.5, 0.5)])
+}
+
+pub fn Player.solve_first_lesson(self) {
+  @lay_out_first_lesson()
+  @steer(2.5, 0.5, "north")
+  @steer(2.5, 2.5, "south")
 }

@@ -1,6 +1,7 @@
 // The lava, and the crust that floats on it.
 import browser
 import ../geometry/outline
+import ../geometry/point { center }
 import ../rules/grid { Edge, inner_edges }
 import ../rules/plate { Plate }
 import ../rules/sketch { Sketch }
@@ -28,14 +29,14 @@ pub fn draw_skin(pen: Pen, sketch: Sketch, rock: Texture) {
 
 const plate_gap = 0.022
 
-pub fn draw_plate(pen: Pen, plate: Plate, rock: Texture) {
+// `stream` is how far the plate's surface has flowed in its direction.
+pub fn draw_plate(pen: Pen, plate: Plate, rock: Texture, stream: F64 = 0.0) {
   slab = region(plate.cells, plate_gap)
+  var grain = center(plate.clue.home)
+  if plate.direction() is some(direction) { grain = grain.moved(direction, stream) }
   fill(pen, slab, colors.of_slab(plate.direction()))
-  rock.fill(pen, slab, F64(plate.clue.home.y), F64(plate.clue.home.x))
+  rock.fill(pen, slab, grain.x, grain.y)
   if not plate.is_full() { fill(pen, slab, "rgb(16 8 10 / 0.3)") }
-  for edge in inner_edges(Set.of(plate.cells)) {
-    stroke(pen, line(outline.crack(edge)), "rgb(0 0 0 / 0.2)", 0.014)
-  }
 
   // The rim is scorched by the lava round it.
   stroke(pen, region(plate.cells, plate_gap + 0.04), "rgb(40 6 0 / 0.25)", 0.08)
@@ -48,4 +49,11 @@ pub fn draw_crack(pen: Pen, sketch: Sketch, edge: Edge) {
   path = line(outline.crack(edge))
   stroke(pen, path, "#961e06", 0.085)
   stroke(pen, path, "#fa7c20", 0.045)
+}
+
+// The faint lines by which a plate's cells can be counted.
+pub fn draw_joints(pen: Pen, plate: Plate) {
+  for edge in inner_edges(Set.of(plate.cells)) {
+    stroke(pen, line(outline.crack(edge)), "rgb(0 0 0 / 0.2)", 0.014)
+  }
 }

@@ -20,10 +20,11 @@ pub fn draw_labels(pen: Pen, id: Int, plate: Plate) {
   write(pen, letter(id), home.moved(:north, 0.255).moved(:west, 0.255), 0.18, chalk)
 
   direction = plate.direction() else return
-  for cell in plate.cells[1..] {
-    chevron = line(arrowhead(center(cell), direction, 0.13, 0.26))
-    stroke(pen, chevron, colors.of_arrow(direction), 0.05)
-  }
+  for cell in plate.cells[1..] { draw_chevron(pen, center(cell), direction) }
+}
+
+pub fn draw_chevron(pen: Pen, spot: Point, direction: Direction) {
+  stroke(pen, line(arrowhead(spot, direction, 0.12, 0.24)), colors.of_arrow(direction), 0.045)
 }
 
 // A point for each direction that's still open, which grows once it's the only one.

@@ -5,6 +5,7 @@ import ../rules/grid { Cell, Edge }
 import ../rules/sketch { Sketch }
 import ./crater
 import ./crust
+import ./drift
 import ./ink { Pen, aim, region }
 import ./marks
 import ./textures { Texture }
@@ -25,22 +26,46 @@ pub fn Painter.new(pen: Pen) -> Painter {
   Painter { pen, lava: textures.lava(), rock: textures.rock() }
 }
 
-// `time` is in seconds.
-pub fn Painter.draw(edit self, scene: Scene, time: F64) {
+// `time` is in seconds, and so is `adrift`, which is how long ago the lake was solved.
+pub fn Painter.draw(edit self, scene: Scene, time: F64, adrift: F64?) {
   backdrop = @backdrop_for(scene)
-  pen = @pen
-  aim(pen, scene.frame)
-  crust.draw_lava(pen, backdrop.lake, @lava, time)
-  crust.draw_skin(pen, scene.sketch, @rock)
-  for plate in scene.sketch.plates { crust.draw_plate(pen, plate, @rock) }
-  for edge in scene.cracks { crust.draw_crack(pen, scene.sketch, edge) }
+  aim(@pen, scene.frame)
+  crust.draw_lava(@pen, backdrop.lake, @lava, time)
+  if adrift is some(seconds) {
+    for plate in scene.sketch.plates { drift.draw_plate(@pen, plate, @rock, seconds) }
+    @draw_walls(backdrop)
+    drift.draw_eruptions(@pen, scene.sketch, seconds)
+    if seconds < 1.0 { @draw_marks(scene, time, opacity: 1.0 - seconds) }
+  } else {
+    @draw_crust(scene)
+    @draw_walls(backdrop)
+    @draw_marks(scene, time)
+  }
+}
 
-  pen.reset_transform()
-  pen.draw_image(backdrop.walls, 0, 0)
-  aim(pen, scene.frame)
-  for seam in scene.sketch.puzzle.seams { marks.draw_seam(pen, seam, time) }
-  for id, plate in scene.sketch.plates { marks.draw_labels(pen, id, plate) }
-  warnings.draw(pen, scene.sketch)
+fn Painter.draw_crust(self, scene: Scene) {
+  crust.draw_skin(@pen, scene.sketch, @rock)
+  for plate in scene.sketch.plates {
+    crust.draw_plate(@pen, plate, @rock)
+    crust.draw_joints(@pen, plate)
+  }
+
+  for edge in scene.cracks { crust.draw_crack(@pen, scene.sketch, edge) }
+}
+
+fn Painter.draw_walls(self, backdrop: Backdrop) {
+  @pen.save()
+  @pen.reset_transform()
+  @pen.draw_image(backdrop.walls, 0, 0)
+  @pen.restore()
+}
+
+fn Painter.draw_marks(self, scene: Scene, time: F64, opacity: F64 = 1.0) {
+  @pen.global_alpha = opacity
+  for seam in scene.sketch.puzzle.seams { marks.draw_seam(@pen, seam, time) }
+  for id, plate in scene.sketch.plates { marks.draw_labels(@pen, id, plate) }
+  warnings.draw(@pen, scene.sketch)
+  @pen.global_alpha = 1
 }
 
 // Sizes the canvas and repaints the crater, if the lake or the window has changed.

@@ -27,7 +27,8 @@ pub fn Board.spread(edit self, id: Int, cell: Cell) -> ignorable Refusal? {
   none
 }
 
-// The plate that a tap gives a bare cell to: the preferred one, or else the only one that can have it.
+// The plate that a tap gives a bare cell to: the preferred one, or else the only one that can have
+// it.
 pub fn Board.taker(self, cell: Cell, preferred: Int? = none) -> Int? {
   ids = List.filled_by(@sketch.plates.size, id => id)
   able = ids.filter(id => @sketch.refusal(id, cell) is none)

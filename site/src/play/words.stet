@@ -1,4 +1,5 @@
 // How the page speaks of plates and moves.
+import ../rules/grid { Cell }
 import ../rules/motion { Direction }
 import ../rules/puzzle { letter }
 import ../rules/sketch { Refusal, Sketch }
@@ -9,6 +10,8 @@ pub fn either(directions: [Direction]) -> Text {
   if names.size < 2 { return names.join("") }
   "{names[..names.size - 1].join(", ")} or {names[names.size - 1]}"
 }
+
+pub fn place(cell: Cell) -> Text { "row {cell.y + 1}, column {cell.x + 1}" }
 
 pub fn plate(sketch: Sketch, id: Int) -> Text {
   known = sketch.plates[id]

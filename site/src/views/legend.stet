@@ -4,15 +4,15 @@ import ../rules/motion { Direction, SeamKind, seam_kind }
 
 table meaning(kind: SeamKind) -> Str {
   :separating => "The gap widens."
-  :closing => "The gap narrows."
-  :slipping => "They pass side by side."
+  :closing    => "The gap narrows."
+  :slipping   => "They pass side by side."
 }
 
 // The arrowheads that a seam has on the lake.
 table signs(kind: SeamKind) -> Literal {
   :separating => "M12 5v9l-7-4.5z M12 18v9l-7-4.5z M20 5v9l7-4.5z M20 18v9l7-4.5z"
-  :closing => "M5 5v9l7-4.5z M5 18v9l7-4.5z M27 5v9l-7-4.5z M27 18v9l-7-4.5z"
-  :slipping => "M6 13h6l-3-10z M6 19h6l-3 10z M20 13h6l-3-10z M20 19h6l-3 10z"
+  :closing    => "M5 5v9l7-4.5z M5 18v9l7-4.5z M27 5v9l-7-4.5z M27 18v9l-7-4.5z"
+  :slipping   => "M6 13h6l-3-10z M6 19h6l-3 10z M20 13h6l-3-10z M20 19h6l-3 10z"
 }
 
 pub view Legend() {
@@ -27,7 +27,11 @@ pub view Legend() {
         <div class="pairs">
           for west in Direction.all {
             for east in Direction.all if seam_kind(west, east, :east) == kind {
-              <svg viewBox="0 0 43 20" role="img" aria-label="{west.name} on the left, {east.name} on the right">
+              <svg
+                viewBox="0 0 43 20"
+                role="img"
+                aria-label="{west.name} on the left, {east.name} on the right"
+              >
                 <Tile x={0} direction={west}/>
                 <rect x="20.5" width="2" height="20" fill="currentColor"/>
                 <Tile x={23} direction={east}/>

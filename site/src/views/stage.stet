@@ -8,6 +8,9 @@ import ../geometry/point { Point }
 import ../play/words
 import ./compass { Compass }
 
+// For someone who has asked for less motion, the clock stands at this many seconds.
+const still_moment = 4.0
+
 var width = 800.0
 var height = 600.0
 
@@ -23,9 +26,15 @@ fn animate(canvas: HTMLCanvasElement) {
   var painter = Painter(canvas.get_context("2d") else return)
   measure(canvas)
   ResizeObserver(_ => measure(canvas)).observe(canvas)
+  var solved_at: F64? = none
   loop {
-    now = await Window.next_frame()
-    painter.draw(@scene, now / 1000.0)
+    now = await Window.next_frame() / 1000.0
+    solved_at = if game.is_solved { solved_at else now } else { none }
+    if Window.matches_media("(prefers-reduced-motion: reduce)") {
+      painter.draw(@scene, still_moment, solved_at.map(_ => still_moment))
+    } else {
+      painter.draw(@scene, now, solved_at.map(start => now - start))
+    }
   }
 }
 

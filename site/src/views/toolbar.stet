@@ -6,23 +6,43 @@ import ../game
 pub view Toolbar() {
   <div class="toolbar">
     <div class="segmented" role="group" aria-label="Tool">
-      <button aria-pressed={controls.tool == :fill} data-tip="Drag from a number to spread its plate" on.click={commands.run(:fill)}>
+      <button
+        aria-pressed={controls.tool == :fill}
+        data-tip="Drag from a number to spread its plate"
+        on.click={commands.run(:fill)}
+      >
         <Icon name={icons.paint_bucket}/>"Fill"
       </button>
-      <button aria-pressed={controls.tool == :border} data-tip="Drag along the grid to draw borders" on.click={commands.run(:border)}>
+      <button
+        aria-pressed={controls.tool == :border}
+        data-tip="Drag along the grid to draw borders"
+        on.click={commands.run(:border)}
+      >
         <Icon name={icons.pickaxe}/>"Border"
       </button>
     </div>
     <div class="history">
-      <IconButton command={:undo} is_enabled={game.can_undo}><Icon name={icons.undo_2}/></IconButton>
-      <IconButton command={:redo} is_enabled={game.can_redo}><Icon name={icons.redo_2}/></IconButton>
-      <IconButton command={:start_over} is_enabled={not game.is_untouched}><Icon name={icons.rotate_ccw}/></IconButton>
+      <IconButton command={:undo} is_enabled={game.can_undo}>
+        <Icon name={icons.undo_2}/>
+      </IconButton>
+      <IconButton command={:redo} is_enabled={game.can_redo}>
+        <Icon name={icons.redo_2}/>
+      </IconButton>
+      <IconButton command={:start_over} is_enabled={not game.is_untouched}>
+        <Icon name={icons.rotate_ccw}/>
+      </IconButton>
     </div>
   </div>
 }
 
 view IconButton(command: Command, is_enabled: Bool, children: view()) {
-  <button class="ghost icon" aria-label={command.label} data-tip={command.label} disabled={not is_enabled} on.click={commands.run(command)}>
+  <button
+    class="ghost icon"
+    aria-label={command.label}
+    data-tip={command.label}
+    disabled={not is_enabled}
+    on.click={commands.run(command)}
+  >
     children()
   </button>
 }

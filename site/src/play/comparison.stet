@@ -1,0 +1,60 @@
+// The motions that are still possible on a seam's two sides, set against each other.
+import ../rules/motion { Direction, SeamKind, seam_kind, widening }
+import ../rules/puzzle { Seam, letter }
+import ../rules/sketch { Sketch }
+import ./words { either }
+
+// One side of a seam. `plate` is none for bare crust.
+pub data Bank { plate: Int?, options: List<Direction> }
+
+pub fn Bank.new(sketch: Sketch, plate: Int?) -> Bank {
+  Bank { plate, options: if plate is some(id) { sketch.plates[id].options } else { Direction.all } }
+}
+
+pub fn Bank.name(self) -> Text {
+  if @plate is some(id) { "plate {letter(id)}" } else { "bare crust" }
+}
+
+pub data Comparison { seam: Seam, near: Bank, far: Bank }
+
+pub fn Comparison.new(sketch: Sketch, seam: Seam) -> Comparison {
+  near = Bank(sketch, sketch.owner(seam.edge.near))
+  Comparison { seam, near, far: Bank(sketch, sketch.owner(seam.edge.far())) }
+}
+
+pub data Outcome { widening: Int, kind: SeamKind?, fits: Bool }
+
+pub fn Comparison.outcome(self, near: Direction, far: Direction) -> Outcome {
+  // A hint accepts just the motions that the verdict will, and its figure agrees with its word.
+  claim result.fits == (seam_kind(near, far, @seam.edge.side) == @seam.kind)
+  claim (result.kind == :separating) == (result.widening > 0)
+  claim (result.kind == :closing) == (result.widening < 0)
+
+  kind = seam_kind(near, far, @seam.edge.side)
+  Outcome { widening: widening(near, far, @seam.edge.side), kind, fits: kind == @seam.kind }
+}
+
+pub fn Comparison.fitting_pairs(self) -> Int {
+  @near.options.sum(near => @far.options.count(far => @outcome(near, far).fits))
+}
+
+// Says what the seam would be if the near side drifted in one of these directions.
+pub fn Comparison.supposing(self, directions: [Direction]) -> Text {
+  kinds = SeamKind.all.filter(kind => {
+    directions.any(near => @far.options.any(far => @outcome(near, far).kind == kind))
+  })
+
+  across = if @far.options.size == 4 {
+    ""
+  } else {
+    ", with {@far.name()} going {either(@far.options)}"
+  }
+
+  upshot = if kinds.is_empty() {
+    "they would move as one"
+  } else {
+    "it would be {kinds.map(kind => Text(kind.name)).join(" or ")}"
+  }
+
+  "If {@near.name()} drifted {either(directions)}{across}, {upshot}."
+}

@@ -1,0 +1,172 @@
+// Puts a hint into words, and says what to light up on the lake.
+import ../logic/deduction { Bar, Growth, Narrowing }
+import ../rules/grid { Cell, Edge }
+import ../rules/puzzle { Seam, letter }
+import ../rules/sketch { Sketch }
+import ./comparison { Bank, Comparison }
+import ./hint { Hint, Mistake, Symptom }
+import ./words { either }
+
+pub data Focus {
+  plates: List<Int> = [],
+  edges: List<Edge> = [],
+  ringed: List<Cell> = [],
+  crossed: List<Cell> = [],
+  dotted: List<Cell> = [],
+  shapes: List<List<Cell>> = [],
+}
+
+pub data Explanation {
+  title: Text = "",
+  lines: List<Text> = [],
+  comparison: Comparison? = none,
+  focus: Focus = Focus {},
+}
+
+pub fn of_hint(sketch: Sketch, hint: Hint) -> Explanation {
+  var told = Explanation {}
+  match hint {
+    :mistake(mistake, symptom) => {
+      if symptom is some(seen) { told.add_symptom(sketch, seen) }
+      told.add_mistake(sketch, mistake)
+    }
+    :step(:narrow(narrowing)) => told.add_narrowing(sketch, narrowing)
+    :step(:grow(growth, bars)) => {
+      for bar in bars { told.add_bar(sketch, bar) }
+      told.add_growth(growth)
+    }
+  }
+
+  told
+}
+
+// For a seam that the player has tapped. It goes only by what's on the board.
+pub fn of_seam(sketch: Sketch, seam: Seam) -> Explanation {
+  compared = Comparison(sketch, seam)
+  count = compared.fitting_pairs()
+  var told = Explanation { title: "A {seam.kind.name} seam" }
+  told.lines.push(match count {
+    0 => "None of the motions that you've left open would make it."
+    1 => "Just one pair of the motions that are open makes it."
+    else => "{count} pairs of the motions that are open would make it."
+  })
+
+  told.show(compared)
+  told
+}
+
+fn Explanation.show(edit self, compared: Comparison) {
+  @comparison = compared
+  @focus.edges.push(compared.seam.edge)
+  @focus.plates.extend([compared.near, compared.far].filter_map(bank => bank.plate))
+}
+
+fn Explanation.add_symptom(edit self, sketch: Sketch, symptom: Symptom) {
+  match symptom {
+    :false_seam(seam) => {
+      compared = Comparison(sketch, seam)
+      @lines.push(
+        "The circled seam is {seam.kind.name}. {compared.supposing(compared.near.options)}"
+      )
+      @show(compared)
+    }
+    :alike(id, neighbor) => {
+      drift = either(sketch.plates[id].options)
+      @lines.push("Plates {letter(id)} and {letter(neighbor)} can't touch and both drift {drift}.")
+      @focus.plates.extend([id, neighbor])
+    }
+  }
+}
+
+fn Explanation.add_mistake(edit self, sketch: Sketch, mistake: Mistake) {
+  match mistake {
+    :stray_cell(id, cell) => {
+      @title = "Plate {letter(id)} has strayed"
+      @lines.push("The crossed cell, in {words.place(cell)}, belongs to another plate.")
+      @focus.plates.push(id)
+      @focus.crossed.push(cell)
+    }
+    :lost_direction(id) => {
+      @title = "Plate {letter(id)} is off course"
+      @lines.push("Plate {letter(id)} doesn't drift {either(sketch.plates[id].options)}.")
+      @focus.plates.push(id)
+    }
+    :stray_border(edge) => {
+      @title = "One border too many"
+      @lines.push(
+        "The circled border, {edge.side.name} of {words.place(edge.near)}, runs through a plate."
+      )
+      @focus.edges.push(edge)
+    }
+  }
+}
+
+fn Explanation.add_narrowing(edit self, sketch: Sketch, narrowing: Narrowing) {
+  name = "Plate {letter(narrowing.plate)}"
+  ruled_out =
+    sketch.plates[narrowing.plate].options.filter(option => not narrowing.left.has(option))
+  @title = if narrowing.left.size == 1 {
+    "{name} drifts {either(narrowing.left)}"
+  } else {
+    "{name} can't drift {either(ruled_out)}"
+  }
+
+  match narrowing.limit {
+    :seam(seam) => {
+      compared = Comparison(sketch, seam)
+      @lines.push("The circled seam is {seam.kind.name}. {compared.supposing(ruled_out)}")
+      @show(compared)
+    }
+    :neighbor(other) => {
+      @lines.push(
+        "It touches plate {letter(other)}, which drifts {either(ruled_out)}, and neighbors never drift alike."
+      )
+      @focus.plates.extend([narrowing.plate, other])
+    }
+  }
+}
+
+fn Explanation.add_bar(edit self, sketch: Sketch, bar: Bar) {
+  barred = "Plate {letter(bar.plate)} can't take the crossed cell in {words.place(bar.cell)}"
+  options = sketch.plates[bar.plate].options
+  @focus.crossed.push(bar.cell)
+  match bar.limit {
+    :seam(seam) => {
+      compared = Comparison { ..Comparison(sketch, seam), near: Bank(sketch, bar.plate) }
+      @lines.push("{barred}, whose seam is {seam.kind.name}. {compared.supposing(options)}")
+      @show(compared)
+    }
+    :neighbor(other) => {
+      @lines.push(
+        "{barred}. It would touch plate {letter(other)}, and both drift {either(options)}."
+      )
+      @focus.plates.extend([bar.plate, other])
+    }
+  }
+}
+
+fn Explanation.add_growth(edit self, growth: Growth) {
+  name = letter(growth.plate)
+  ringed = if growth.cells.size == 1 { "the ringed cell" } else { "the ringed cells" }
+  @title = "Plate {name} takes {ringed}"
+  @focus.plates.push(growth.plate)
+  @focus.ringed = growth.cells
+  :in_every_shape(shapes, duties) = growth.grounds else {
+    @lines.push("Only plate {name} can reach {ringed} with the cells that it has left.")
+    return
+  }
+
+  @focus.shapes = shapes
+  @focus.dotted = duties
+  if not duties.is_empty() {
+    @lines.push("Plate {name} has to cover each dot, since no other plate can reach there.")
+  }
+
+  @lines.push(
+    if shapes.size == 1 {
+      "Just one shape fits plate {name}."
+    } else {
+      "Only {shapes.size} shapes fit plate {name}, and each covers {ringed}."
+    }
+  )
+}

@@ -1,0 +1,60 @@
+import ../logic/solver
+import ../rules/samples { at, blank, solved_pond }
+import ./board { Board }
+
+fn next_words(sketch: Sketch) -> List<Text> {
+  told = of_hint(sketch, :step(solver.next_step(sketch) else panic("there's no next step")))
+  [told.title] + told.lines
+}
+
+expect next_words(blank("1o1")) == [
+  "Plate A can't drift east",
+  "The circled seam is separating. If plate A drifted east, it would be closing.",
+]
+
+test "a hint compares a plate's motion with what's known across the seam" {
+  var sketch = blank("1x1")
+  sketch.allow_only(0, [:north])
+  expect next_words(sketch) == [
+    "Plate B drifts west",
+    "The circled seam is closing. If plate B drifted north, east or south, with plate A going north, it would be separating or slipping.",
+  ]
+}
+
+test "plates that would move as one make no seam" {
+  var sketch = blank("1=1")
+  sketch.allow_only(0, [:north])
+  sketch.allow_only(1, [:north, :south])
+  expect next_words(sketch)[1].ends_with("with plate A going north, they would move as one.")
+}
+
+test "a hint explains the motion that keeps a plate out of a cell" {
+  var sketch = blank("2 .o1\n\n. 2")
+  sketch.allow_only(0, [:east])
+  sketch.allow_only(1, [:north, :south])
+  expect next_words(sketch) == [
+    "Plate A takes the ringed cell",
+    "Plate A can't take the crossed cell in row 1, column 2, whose seam is separating. If plate A drifted east, with plate B going north or south, it would be closing.",
+    "Just one shape fits plate A.",
+  ]
+}
+
+test "a hint shows the shapes that it speaks of" {
+  sketch = blank("3 . . 3\n\n  . .")
+  told = of_hint(sketch, :step(solver.next_step(sketch) else panic("there's no next step")))
+  expect told.lines == [
+    "Plate A has to cover each dot, since no other plate can reach there.",
+    "Just one shape fits plate A.",
+  ]
+  expect told.focus.dotted == [at(1, 1)] and told.focus.shapes == [[at(0, 0), at(1, 0), at(1, 1)]]
+}
+
+test "a false seam is explained by the motions that were chosen" {
+  var sketch = solved_pond()
+  sketch.allow_only(1, [:east])
+  found = hint.find(Board { sketch }, solved_pond()) else panic("there's no hint")
+  expect of_hint(sketch, found).lines == [
+    "The circled seam is separating. If plate B drifted east, with plate C going south, it would be closing.",
+    "Plate B doesn't drift east.",
+  ]
+}

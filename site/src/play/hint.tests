@@ -1,0 +1,74 @@
+import ../logic/generator { Recipe }
+import ../logic/lakes { Lake, Volcano }
+import ../rules/samples { at, pond, solved_pond }
+
+type Move =
+  | spread(plate: u8, from: u8, side: Direction)
+  | release(cell: u8)
+  | border(cell: u8, side: Direction)
+  | choose(plate: u8, direction: Direction)
+  | cross_off(plate: u8, direction: Direction)
+
+fn Move.make(self, edit board: Board) {
+  cells = board.sketch.puzzle.cells.keys()
+  count = board.sketch.plates.size
+  match self {
+    :spread(plate, from, side) => {
+      own = board.sketch.plates[plate % count].cells
+      board.spread(plate % count, own[from % own.size].step(side))
+    }
+    :release(cell) => board.sketch.release(cells[cell % cells.size])
+    :border(cell, side) => board.toggle_border(Edge { near: cells[cell % cells.size], side })
+    :choose(plate, direction) => board.choose(plate % count, direction)
+    :cross_off(plate, direction) => board.cross_off(plate % count, direction)
+  }
+}
+
+// Follows hints to the end. Once the mistakes are gone, no hint may lead to another.
+fn expect_hints_to_finish(take board: Board) {
+  answer = solver.solve(Sketch(board.sketch.puzzle), solver.expert)
+  var is_deducing = false
+  while find(board, answer) is some(hint) {
+    expect hint is :step(_) or not is_deducing
+    is_deducing = hint is :step(_)
+    before = copy board
+    hint.apply(edit board)
+    expect board != before
+  }
+
+  expect verdict.is_solved(board.sketch)
+}
+
+test "hints lead to the answer, whatever the player has done" (seed: u16, moves: List<Move>) {
+  set_time_limit(120s)
+  var board =
+    Board(generator.generate(Recipe { ..lakes.recipe(:masaya), skill: solver.expert }, seed))
+  for move in moves { move.make(edit board) }
+  expect_hints_to_finish(board)
+}
+
+test "hints alone finish a lake at every volcano" {
+  set_time_limit(120s)
+  expect_hints_to_finish(Board(Lake.wild(each(Volcano.all), each(1..=6)).puzzle()))
+}
+
+test "a false seam is traced to a mistake in one of its own plates" {
+  var sketch = solved_pond()
+  sketch.allow_only(0, [:east, :west])
+  sketch.allow_only(1, [:east])
+  expect find(Board { sketch }, solved_pond())
+    == :mistake(:lost_direction(1), :false_seam(sketch.puzzle.seams[3]))
+}
+
+test "a mistake is pointed out before it has broken any rule" {
+  var board = Board { sketch: pond() }
+  for cell in [at(0, 1), at(1, 1)] { expect board.spread(0, cell) is none }
+  expect find(board, solved_pond()) == :mistake(:stray_cell(0, at(1, 1)), none)
+}
+
+test "so is a border through the middle of a plate" {
+  var board = Board { sketch: pond() }
+  edge = Edge { near: at(0, 0), side: :east }
+  board.toggle_border(edge)
+  expect find(board, solved_pond()) == :mistake(:stray_border(edge), none)
+}
