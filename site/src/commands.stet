@@ -1,11 +1,15 @@
 // Everything that a button in the toolbar or a shortcut can do.
 import widgets/shortcuts
+import ./advice
 import ./controls
 import ./game
 
 pub table Command | label: Str   | keys: Str {
   fill            | "Fill"       | "f"
   border          | "Border"     | "b"
+  hint | "Hint" | "h"
+  follow_hint | "Do what the hint says" | "d"
+  close | "Close the hint or the compass" | "escape"
   undo            | "Undo"       | "mod+z"
   redo            | "Redo"       | "mod+shift+z"
   start_over      | "Start over" | ""
@@ -19,6 +23,9 @@ pub fn run(command: Command) {
   match command {
     :fill => controls.pick_tool(:fill)
     :border => controls.pick_tool(:border)
+    :hint => advice.ask_for_hint()
+    :follow_hint => advice.follow_hint()
+    :close => advice.dismiss()
     :undo => game.step_back()
     :redo => game.step_forward()
     :start_over => game.start_over()

@@ -1,4 +1,5 @@
 // What the player is in the middle of, and how their gestures become moves.
+import ./advice
 import ./game
 import ./geometry/point { Point }
 import ./play/drag { Drag }
@@ -70,7 +71,7 @@ fn tap(tapped: Target?) {
       @steered = id
       @last_plate = id
     }
-    :seam(_) => {}
+    :seam(seam) => advice.ask_about(seam)
     :cell(cell) => if not was_steering { toggle_cell(cell) }
     :edge(edge) => if not was_steering { game.change(it => it.toggle_border(edge)) }
   }

@@ -5,7 +5,7 @@ import ./play/board { Board }
 import ./rules/verdict
 
 pub var lake = Lake.lesson(1)
-var blank = Board(@lake.puzzle())
+pub var blank = Board(@lake.puzzle())
 pub var work = @blank
 var history = undo.History<Board>.new()
 

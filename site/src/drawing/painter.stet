@@ -1,6 +1,7 @@
 // Puts a whole picture of the lake together, from the lava upward.
 import browser
 import ../geometry/frame { Frame }
+import ../play/explanation { Focus }
 import ../rules/grid { Cell, Edge }
 import ../rules/sketch { Sketch }
 import ./crater
@@ -8,13 +9,14 @@ import ./crust
 import ./drift
 import ./ink { Pen, aim, region }
 import ./marks
+import ./spotlight
 import ./textures { Texture }
 import ./warnings
 
 // Sharper than this costs more than it shows.
 const max_pixel_ratio = 2.0
 
-pub data Scene { sketch: Sketch, cracks: Set<Edge>, frame: Frame }
+pub data Scene { sketch: Sketch, cracks: Set<Edge>, frame: Frame, focus: Focus? }
 
 // What the crater's picture depends on.
 type Setting { cells: Set<Cell>, frame: Frame, pixel_ratio: F64 }
@@ -40,6 +42,7 @@ pub fn Painter.draw(edit self, scene: Scene, time: F64, adrift: F64?) {
     @draw_crust(scene)
     @draw_walls(backdrop)
     @draw_marks(scene, time)
+    if scene.focus is some(focus) { spotlight.draw(@pen, scene.sketch, focus, time) }
   }
 }
 

@@ -20,3 +20,5 @@ p { margin: 0; font-size: 0.92rem; line-height: 1.5; }
 }
 dt { color: var(--muted-foreground); font-weight: 400; }
 dd { margin: 0; font-variant-numeric: tabular-nums; }
+
+.buttons { display: flex; flex-wrap: wrap; gap: 0.5rem; margin-top: 0.2rem; }

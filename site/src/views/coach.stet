@@ -1,13 +1,17 @@
 // The card beside the lake, which says whatever is most useful just now.
+import ../advice
+import ../commands { Command }
 import ../controls
 import ../game
+import ../play/explanation { Explanation }
 import ../rules/grid { inner_edges }
 import ../rules/motion { SeamKind }
 import ../rules/verdict
+import ./motion_chart { MotionChart }
 
 pub view Coach() {
   <section class="coach" aria-live="polite">
-    if game.is_solved { <Adrift/> } else { <Advice/> }
+    if game.is_solved { <Adrift/> } else if advice.told is some(told) { <Answer told={told}/> } else { <Advice/> }
   </section>
 }
 
@@ -20,6 +24,24 @@ view Adrift() {
   <p>
     "Every seam has come true. Your {sketch.plates.size} plates meet along {kinds.size} edges: {lengths.join(", ")}."
   </p>
+}
+
+view Answer(told: Explanation) {
+  // The button that was pressed is about to go, so the focus needs somewhere else to be.
+  fn finish(command: Command) {
+    commands.run(command)
+    Window.focus("hint")
+  }
+
+  <h2>{told.title}</h2>
+  for index, line in told.lines key index { <p>{line}</p> }
+  if told.comparison is some(compared) { <MotionChart compared={compared}/> }
+  <div class="buttons">
+    if advice.offered is some(offered) {
+      <button on.click={finish(:follow_hint)}>if offered is :step(_) { "Do it" } else { "Take it back" }</button>
+    }
+    <button class="ghost" on.click={finish(:close)}>"Close"</button>
+  </div>
 }
 
 view Advice() {
@@ -36,6 +58,8 @@ view Advice() {
     <p class="muted">
       "Drag along the grid, or tap an edge. A plate fills in once it's fenced off at the right size."
     </p>
+  } else {
+    <p class="muted">"Tap any seam to compare the motions across it."</p>
   }
 }
 

@@ -1,5 +1,6 @@
 // The canvas that shows the lake.
 import browser
+import ../advice
 import ../controls
 import ../drawing/painter { Painter, Scene }
 import ../game
@@ -15,7 +16,7 @@ var width = 800.0
 var height = 600.0
 
 live frame = Frame(game.work.sketch.puzzle, @width, @height)
-live scene = Scene { sketch: controls.shown.sketch, cracks: controls.shown.cracks, frame: @frame }
+live scene = Scene { sketch: controls.shown.sketch, cracks: controls.shown.cracks, frame: @frame, focus: advice.told?.focus }
 
 fn measure(canvas: HTMLCanvasElement) {
   @width = F64(max(canvas.client_width, 1))

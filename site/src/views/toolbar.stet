@@ -32,6 +32,9 @@ pub view Toolbar() {
         <Icon name={icons.rotate_ccw}/>
       </IconButton>
     </div>
+    <button id="hint" class="primary" disabled={game.is_solved} on.click={commands.run(:hint)}>
+      <Icon name={icons.lightbulb}/>"Hint"
+    </button>
   </div>
 }
 

@@ -1,0 +1,47 @@
+// Points out on the lake whatever an explanation speaks of.
+import browser
+import ../geometry/point { Point, center, middle }
+import ../play/explanation { Focus }
+import ../rules/sketch { Sketch }
+import ./colors { alarm, chalk }
+import ./ink { Pen, circle, fill, glow, line, region, stroke }
+
+const seconds_per_shape = 1.2
+
+pub fn draw(pen: Pen, sketch: Sketch, focus: Focus, time: F64) {
+  dim_the_rest(pen, sketch, focus)
+  draw_shape(pen, focus, time)
+  swell = 0.006 * (time * 4.0).sin()
+  for edge in focus.edges { stroke(pen, circle(middle(edge), 0.4), chalk, 0.03 + swell) }
+  for cell in focus.ringed { glow(pen, circle(center(cell), 0.2), chalk, 0.045 + swell) }
+  for cell in focus.dotted { fill(pen, circle(center(cell), 0.07), chalk) }
+  for cell in focus.crossed { draw_cross(pen, center(cell)) }
+}
+
+fn dim_the_rest(pen: Pen, sketch: Sketch, focus: Focus) {
+  var lit = focus.ringed + focus.crossed
+  for id in focus.plates { lit.extend(sketch.plates[id].cells) }
+  for edge in focus.edges { lit.extend([edge.near, edge.far()]) }
+  for shape in focus.shapes { lit.extend(shape) }
+  unlit = sketch.puzzle.cells.keys().filter(cell => not lit.has(cell))
+  fill(pen, region(unlit, 0.0), "rgb(6 3 5 / 0.5)")
+}
+
+// A plate's possible shapes take turns.
+fn draw_shape(pen: Pen, focus: Focus, time: F64) {
+  if focus.shapes.is_empty() { return }
+  turn = (time / seconds_per_shape).floor().to_int() else return
+  ghost = region(focus.shapes[turn % focus.shapes.size], 0.09)
+  fill(pen, ghost, "rgb(255 246 234 / 0.1)")
+  pen.save()
+  pen.set_line_dash([0.07, 0.07])
+  stroke(pen, ghost, chalk, 0.022)
+  pen.restore()
+}
+
+fn draw_cross(pen: Pen, spot: Point) {
+  for lean in [-0.14, 0.14] {
+    ends = [spot.moved(:north, 0.14).moved(:east, lean), spot.moved(:south, 0.14).moved(:west, lean)]
+    glow(pen, line(ends), alarm, 0.07)
+  }
+}
