@@ -23,6 +23,10 @@ body { background: var(--night); }
 .masthead { grid-area: masthead; display: grid; gap: 0.8rem; padding: 1.4rem 1.5rem 1rem 0.5rem; }
 .masthead h1 { margin: 0; font-size: clamp(1.25rem, 2.4vw, 1.95rem); font-weight: 500; line-height: 1.1; }
 .masthead em { color: #ff9440; white-space: nowrap; text-shadow: 0 0 22px #ff4d0099; }
+.masthead nav { display: flex; justify-content: space-between; gap: 0.25rem; }
+
+.dialog-title { display: flex; align-items: center; justify-content: space-between; }
+h2 { font-family: var(--font-heading); }
 
 .notes {
   grid-area: notes;

@@ -1,10 +1,15 @@
+import site
 import widgets/shortcuts
 import widgets/tooltips
 import ./commands
+import ./views/atlas { Atlas }
 import ./views/coach { Coach, Tally }
 import ./views/legend { Legend }
 import ./views/stage { Stage }
 import ./views/toolbar { Toolbar }
+
+// The built page works from any folder of a site.
+const config = site.Config { base: "./" }
 
 var listener = shortcuts.Listener()
 
@@ -15,7 +20,10 @@ view Page() {
       if @listener.press(event, commands.with_shortcuts) is some(command) { commands.run(command) }
     }
   >
-    <header class="masthead"><h1>"Plates on the " <em>"Lava Lake"</em></h1></header>
+    <header class="masthead">
+      <h1>"Plates on the " <em>"Lava Lake"</em></h1>
+      <nav><Atlas/></nav>
+    </header>
     <Stage/>
     <Toolbar/>
     <aside class="notes">

@@ -96,3 +96,9 @@ pub fn Player.solve_first_lesson(self) {
   @steer(2.5, 0.5, "north")
   @steer(2.5, 2.5, "south")
 }
+
+pub fn visit(lake: Lake) -> Player {
+  tab = quiet_tab()
+  tab.visit("/?lake={lake.slug()}")
+  facing(tab, lake)
+}

@@ -25,7 +25,7 @@ pub table recipe(volcano: Volcano) -> Recipe {
 }
 
 pub type LessonNumber = Int where 1 <= it <= 3
-pub type LakeNumber = Int where it >= 1
+pub type LakeNumber = Int where 1 <= it <= 999_999_999
 
 pub type Lake = lesson(LessonNumber) | wild(Volcano, LakeNumber)
 
@@ -45,4 +45,26 @@ pub fn Lake.title(self) -> Text {
 
 pub fn Lake.teaching(self) -> Lesson? {
   if self is :lesson(number) { lessons.all[number - 1] } else { none }
+}
+
+pub fn Lake.next(self) -> Lake {
+  match self {
+    :lesson(number) => :lesson(LessonNumber.of(number + 1) else return :wild(:erebus, 1))
+    :wild(volcano, number) => :wild(volcano, LakeNumber.of(number + 1) else 1)
+  }
+}
+
+// A lake's name in an address or in saved progress, such as "masaya-3".
+pub fn Lake.slug(self) -> Text {
+  match self {
+    :lesson(number) => "lesson-{number}"
+    :wild(volcano, number) => "{volcano.name}-{number}"
+  }
+}
+
+pub fn from_slug(slug: Str) -> Lake? {
+  (name, some(digits)) = slug.cut('-') else return none
+  number = try digits.to_int()
+  if name == "lesson" { return :lesson(try LessonNumber.of(number)) }
+  :wild(try Volcano.from_name(name), try LakeNumber.of(number))
 }

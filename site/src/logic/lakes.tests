@@ -27,3 +27,9 @@ test "a lake depends on its number and on nothing else" {
   expect first.puzzle() == first.puzzle()
   expect first.puzzle() != Lake.wild(:masaya, 2).puzzle()
 }
+
+test "a slug leads back to its lake" (lake: Lake) { expect from_slug(lake.slug()) == lake }
+
+expect ["", "masaya", "masaya-0", "lesson-4", "etna-1"].all(slug => from_slug(slug) is none)
+expect Lake.lesson(3).next() == :wild(:erebus, 1)
+expect Lake.wild(:ambrym, 7).next() == :wild(:ambrym, 8)

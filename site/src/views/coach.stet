@@ -7,6 +7,7 @@ import ../play/explanation { Explanation }
 import ../rules/grid { inner_edges }
 import ../rules/motion { SeamKind }
 import ../rules/verdict
+import ../travel
 import ./motion_chart { MotionChart }
 
 pub view Coach() {
@@ -24,6 +25,9 @@ view Adrift() {
   <p>
     "Every seam has come true. Your {sketch.plates.size} plates meet along {kinds.size} edges: {lengths.join(", ")}."
   </p>
+  <div class="buttons">
+    <button class="primary" on.click={travel.go_to(game.lake.next())}>"On to {game.lake.next().title()}"</button>
+  </div>
 }
 
 view Answer(told: Explanation) {
