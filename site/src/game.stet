@@ -1,16 +1,21 @@
 // The state of play: which lake it is, the work that's been done on it, and its history.
-import extra/undo
 import router
+import storage
+import extra/undo
 import ./logic/lakes { Lake }
 import ./play/board { Board }
+import ./play/progress { Progress }
 import ./rules/verdict
+
+live saved = storage.slot("lava-lake.progress", Progress(), on.outside_change: catch_up())
+live last_opened = storage.slot("lava-lake.last", Text(""))
 
 // The lake that the page's address names, if it names one.
 pub live addressed = lakes.from_slug(router.query("lake") else "")
 
-pub var lake = @addressed else Lake.lesson(1)
+pub var lake = @addressed else lakes.from_slug(@last_opened.value) else Lake.lesson(1)
 pub var blank = Board(@lake.puzzle())
-pub var work = @blank
+pub var work: Board = @saved.value.resume(@lake.slug(), @blank)
 var history = undo.History<Board>.new()
 
 pub live is_solved = verdict.is_solved(@work.sketch)
@@ -18,20 +23,45 @@ pub live is_untouched = @work == @blank
 pub live can_undo = @history.can_undo()
 pub live can_redo = @history.can_redo()
 
+pub fn has_solved(some_lake: Lake) -> Bool { @saved.value.has_solved(some_lake.slug()) }
+
 pub fn open(opened: Lake) {
   @lake = opened
   @blank = Board(opened.puzzle())
-  @work = @blank
+  @work = @saved.value.resume(opened.slug(), @blank)
   @history.clear()
+  @last_opened.set(opened.slug())
 }
 
 // Makes one step that can be undone, unless nothing changes.
 pub fn change(make_change: fn(edit Board)) {
   var changed = @work
   make_change(edit changed)
-  if changed != @work { @history.record(replace(edit @work, changed)) }
+  if changed == @work { return }
+  @history.record(replace(edit @work, changed))
+  save()
 }
 
-pub fn step_back() { @history.undo(edit @work) }
-pub fn step_forward() { @history.redo(edit @work) }
+pub fn step_back() {
+  if @history.undo(edit @work) { save() }
+}
+
+pub fn step_forward() {
+  if @history.redo(edit @work) { save() }
+}
+
 pub fn start_over() { change(it => it = copy @blank) }
+
+fn save() {
+  (slug, board) = (@lake.slug(), copy @work)
+  @saved.change(it => it.record(slug, board))
+  @last_opened.set(slug)
+}
+
+// If another tab has played this lake, an undo here would erase its work.
+fn catch_up() {
+  theirs = @saved.value.resume(@lake.slug(), @blank)
+  if theirs == @work { return }
+  @work = theirs
+  @history.clear()
+}

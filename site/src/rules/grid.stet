@@ -1,7 +1,9 @@
 // Cells, and the edges between them.
+import json { Json }
 import ./motion { Direction }
 
 pub data Cell { x: Int, y: Int }
+pub Cell is Json
 
 pub fn Cell.step(self, side: Direction) -> Cell { Cell { x: @x + side.dx, y: @y + side.dy } }
 
@@ -14,6 +16,7 @@ pub fn Cell.touches(self, other: Cell) -> Bool { @distance(other) == 1 }
 
 // One side of the cell `near`. The same edge can also be seen from the cell beyond it.
 pub data Edge { near: Cell, side: Direction }
+pub Edge is Json
 
 pub fn Edge.far(self) -> Cell { @near.step(@side) }
 

@@ -1,5 +1,6 @@
 // How plates move, and the one rule that says what happens where two of them meet. Clues, hints,
 // the verdict and the drifting lake all ask `seam_kind`.
+import json { Json }
 
 // Every plate drifts at the same speed. As on a screen, y grows toward the south.
 pub table Direction | dx: Int | dy: Int {
@@ -8,6 +9,8 @@ pub table Direction | dx: Int | dy: Int {
   south             | 0       | 1
   west              | -1      | 0
 }
+
+pub Direction is Json
 
 pub fn Direction.clockwise(self) -> Direction {
   match self {

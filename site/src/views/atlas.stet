@@ -28,8 +28,11 @@ pub view Atlas() {
   }
 }
 
+// Another row appears once the last lake of a row is solved.
 fn lakes_at(volcano: Volcano) -> List<Lake> {
-  List.filled_by(lakes_per_row, index => Lake.wild(volcano, index + 1))
+  var count = lakes_per_row
+  while game.has_solved(:wild(volcano, count)) { count += lakes_per_row }
+  List.filled_by(count, index => Lake.wild(volcano, index + 1))
 }
 
 view Range(title: Str, detail: Str, listed: [Lake], on.pick) {
@@ -39,7 +42,8 @@ view Range(title: Str, detail: Str, listed: [Lake], on.pick) {
       for index, lake in listed key index {
         <button
           class="lake"
-          aria-label={lake.title()}
+          class.primary={game.has_solved(lake)}
+          aria-label={if game.has_solved(lake) { "{lake.title()}, solved" } else { lake.title() }}
           aria-current={if lake == game.lake { "true" }}
           on.click={
             travel.go_to(lake)

@@ -1,0 +1,58 @@
+import test_tabs { css, wait }
+import ./player { first_visit }
+
+with test_tabs
+
+test "work outlasts a reload, and so does an undo" {
+  you = first_visit()
+  you.lay_out_first_lesson()
+  you.tab.click("Undo")
+  you.tab.reload()
+  expect you.sizes() == [5, 1]
+}
+
+test "the next visit starts at the last lake, and the list shows which are solved" {
+  you = first_visit()
+  you.solve_first_lesson()
+  you.tab.click("On to Lesson 2")
+  you.tab.visit("/")
+  you.tab.click("Lesson 2")
+  expect you.tab.count(css(".lake.primary")) == 1
+  you.tab.click("Lesson 1, solved")
+  expect you.tab.is_visible("The lake is adrift")
+}
+
+test "solving the last lake of a row opens another row" {
+  tab = first_visit().tab
+  tab.click("Lesson 1")
+  expect not tab.is_visible("Erebus 9")
+  tab.store(:local, "lava-lake.progress", `{"solved":["erebus-8"],"drafts":{}}`)
+  expect tab.is_visible("Erebus 16") and not tab.is_visible("Masaya 9")
+}
+
+test "two tabs on one lake share the work, and neither can undo the other's" {
+  (first, second) = (first_visit(), first_visit())
+  first.tap(1.5, 0.5)
+  wait(1s)
+  second.tap(1.5, 2.5)
+  wait(1s)
+  expect first.sizes() == [2, 2] and first.tab.is_disabled("Undo")
+}
+
+test "two tabs on different lakes leave each other alone" {
+  (first, second) = (first_visit(), player.visit(:lesson(2)))
+  first.tap(1.5, 0.5)
+  wait(1s)
+  second.tap(3.5, 0.5)
+  wait(1s)
+  expect first.tab.is_enabled("Undo")
+  for you in [first, second] { you.tab.reload() }
+  expect first.sizes() == [2, 1] and second.sizes() == [1, 2, 1]
+}
+
+test "a lake can still be played when nothing can be saved" {
+  you = first_visit()
+  you.tab.set_storage_full(true)
+  you.solve_first_lesson()
+  expect you.tab.is_visible("The lake is adrift")
+}

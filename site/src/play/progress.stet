@@ -1,0 +1,58 @@
+// What's kept between visits. Lakes are named by their slugs.
+import json { Json }
+import ../logic/solver
+import ../rules/grid { Cell, Edge, inner_edges }
+import ../rules/motion { Direction }
+import ../rules/verdict
+import ./board { Board }
+
+data PlateDraft { cells: List<Cell>, options: List<Direction> }
+PlateDraft is Json
+
+data Draft { plates: List<PlateDraft>, cracks: List<Edge> }
+Draft is Json
+
+// A solved lake needs no draft, since it has only one answer.
+pub type Progress { solved: Set<Text> = Set(), drafts: Map<Text, Draft> = Map() }
+pub Progress is Json
+
+pub fn Progress.new() -> Progress { Progress {} }
+
+pub fn Progress.has_solved(self, slug: Str) -> Bool { @solved.has(slug) }
+
+pub fn Progress.record(edit self, slug: Str, board: Board) {
+  // Playing a lake again never takes away the credit for having solved it.
+  claim every earlier in old @solved { @solved.has(earlier) }
+
+  if verdict.is_solved(board.sketch) {
+    @solved.add(slug)
+    @drafts.swap_remove(slug)
+  } else {
+    plates =
+      board.sketch.plates.map(plate => PlateDraft { cells: plate.cells, options: plate.options })
+    @drafts[slug] = Draft { plates, cracks: board.cracks.keys() }
+  }
+}
+
+// Makes a draft's moves over again, so that one that was edited by hand can't break a rule.
+pub fn Progress.resume(self, slug: Str, take blank: Board) -> Board {
+  draft = @drafts.get(slug) else {
+    if @has_solved(slug) {
+      return Board { sketch: solver.solve(blank.sketch, solver.expert) }
+    }
+
+    return blank
+  }
+
+  var board = blank
+  for id in 0..min(draft.plates.size, board.sketch.plates.size) {
+    for cell in draft.plates[id].cells { board.sketch.extend(id, cell) }
+    board.sketch.allow_only(id, draft.plates[id].options)
+  }
+
+  for edge in inner_edges(board.sketch.puzzle.cells) {
+    if draft.cracks.has(edge) and board.can_draw_on(edge) { board.cracks.add(edge) }
+  }
+
+  board
+}
