@@ -4,6 +4,7 @@ import widgets/tooltips
 import ./commands
 import ./views/atlas { Atlas }
 import ./views/coach { Coach, Tally }
+import ./views/help { Help }
 import ./views/legend { Legend }
 import ./views/stage { Stage }
 import ./views/toolbar { Toolbar }
@@ -22,7 +23,7 @@ view Page() {
   >
     <header class="masthead">
       <h1>"Plates on the " <em>"Lava Lake"</em></h1>
-      <nav><Atlas/></nav>
+      <nav><Atlas/><Help/></nav>
     </header>
     <Stage/>
     <Toolbar/>

@@ -4,15 +4,15 @@ import ./advice
 import ./controls
 import ./game
 
-pub table Command | label: Str   | keys: Str {
-  fill            | "Fill"       | "f"
-  border          | "Border"     | "b"
-  hint | "Hint" | "h"
-  follow_hint | "Do what the hint says" | "d"
-  close | "Close the hint or the compass" | "escape"
-  undo            | "Undo"       | "mod+z"
-  redo            | "Redo"       | "mod+shift+z"
-  start_over      | "Start over" | ""
+pub table Command | label: Str                      | keys: Str {
+  fill            | "Fill"                          | "f"
+  border          | "Border"                        | "b"
+  hint            | "Hint"                          | "h"
+  follow_hint     | "Do what the hint says"         | "d"
+  close           | "Close the hint or the compass" | "escape"
+  undo            | "Undo"                          | "mod+z"
+  redo            | "Redo"                          | "mod+shift+z"
+  start_over      | "Start over"                    | ""
 }
 
 pub const with_shortcuts =

@@ -5,8 +5,9 @@ import ./geometry/point { Point }
 import ./play/drag { Drag }
 import ./play/target { Target, Tool, target_at }
 import ./play/words
-import ./rules/grid { Cell }
+import ./rules/grid { Cell, Edge }
 import ./rules/motion { Direction }
+import ./rules/sketch { Refusal }
 
 type Press { pointer: Int, drag: Drag }
 
@@ -22,6 +23,7 @@ var press: Press? = none
 // A tapped cell goes to this plate, if it can.
 var last_plate: Int? = none
 
+pub live is_pressed = @press is not none
 pub live shown = @press?.drag.board else game.work
 
 pub fn pick_tool(picked: Tool) { @tool = picked }
@@ -63,7 +65,7 @@ pub fn pointer_cancel(pointer: Int) {
   if @press?.pointer == pointer { @press = none }
 }
 
-fn tap(tapped: Target?) {
+pub fn tap(tapped: Target?) {
   // A tap that closes the compass shouldn't also change the lake.
   was_steering = @steered.take() is not none
   match tapped else return {
@@ -90,14 +92,33 @@ fn toggle_cell(cell: Cell) {
   game.change(it => it.spread(id, cell))
 }
 
-pub fn choose(id: Int, direction: Direction) {
-  let_go()
-  game.change(it => it.choose(id, direction))
+// The keyboard's version of a drag. Returns true if the cursor should follow a plate over the edge.
+pub fn use_tool_across(edge: Edge) -> Bool {
+  if game.work.sketch.puzzle.seam_at(edge) is some(seam) {
+    tap(:seam(seam))
+    return false
+  }
+
+  if @tool == :border {
+    tap(:edge(edge))
+    return false
+  }
+
+  id = game.work.sketch.owner(edge.near) else return true
+  var refusal: Refusal? = none
+  game.change(it => refusal = it.spread(id, edge.far()))
+  if refusal is some(reason) { @notice = words.refusal(game.work.sketch, id, reason) }
+  refusal is none
 }
 
-// The compass stays open for more, until only one direction is left.
-pub fn cross_off(id: Int, direction: Direction) {
+// After a direction is crossed off, the compass stays open for more, until only one is left.
+pub fn steer(id: Int, direction: Direction, crosses_off: Bool) {
   @press = none
-  game.change(it => it.cross_off(id, direction))
-  if game.work.sketch.plates[id].direction() is not none { let_go() }
+  game.change(it => if crosses_off {
+    it.cross_off(id, direction)
+  } else {
+    it.choose(id, direction)
+  })
+
+  if not crosses_off or game.work.sketch.plates[id].direction() is not none { let_go() }
 }

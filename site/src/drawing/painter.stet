@@ -2,6 +2,7 @@
 import browser
 import ../geometry/frame { Frame }
 import ../play/explanation { Focus }
+import ../play/target { Target }
 import ../rules/grid { Cell, Edge }
 import ../rules/sketch { Sketch }
 import ./crater
@@ -16,7 +17,14 @@ import ./warnings
 // Sharper than this costs more than it shows.
 const max_pixel_ratio = 2.0
 
-pub data Scene { sketch: Sketch, cracks: Set<Edge>, frame: Frame, focus: Focus? }
+pub data Scene {
+  sketch: Sketch,
+  cracks: Set<Edge>,
+  frame: Frame,
+  focus: Focus?,
+  aim: Target?,
+  cursor: Cell?,
+}
 
 // What the crater's picture depends on.
 type Setting { cells: Set<Cell>, frame: Frame, pixel_ratio: F64 }
@@ -43,6 +51,8 @@ pub fn Painter.draw(edit self, scene: Scene, time: F64, adrift: F64?) {
     @draw_walls(backdrop)
     @draw_marks(scene, time)
     if scene.focus is some(focus) { spotlight.draw(@pen, scene.sketch, focus, time) }
+    if scene.aim is some(aimed) { spotlight.draw_aim(@pen, scene.sketch, aimed) }
+    if scene.cursor is some(cell) { spotlight.draw_cursor(@pen, cell) }
   }
 }
 

@@ -1,7 +1,10 @@
 // Points out on the lake whatever an explanation speaks of.
 import browser
+import ../geometry/outline
 import ../geometry/point { Point, center, middle }
 import ../play/explanation { Focus }
+import ../play/target { Target }
+import ../rules/grid { Cell }
 import ../rules/sketch { Sketch }
 import ./colors { alarm, chalk }
 import ./ink { Pen, circle, fill, glow, line, region, stroke }
@@ -41,7 +44,28 @@ fn draw_shape(pen: Pen, focus: Focus, time: F64) {
 
 fn draw_cross(pen: Pen, spot: Point) {
   for lean in [-0.14, 0.14] {
-    ends = [spot.moved(:north, 0.14).moved(:east, lean), spot.moved(:south, 0.14).moved(:west, lean)]
+    ends = [
+      spot.moved(:north, 0.14).moved(:east, lean),
+      spot.moved(:south, 0.14).moved(:west, lean),
+    ]
     glow(pen, line(ends), alarm, 0.07)
   }
+}
+
+// Shows what a click would act on.
+pub fn draw_aim(pen: Pen, sketch: Sketch, aim: Target) {
+  faint = "rgb(255 246 234 / 0.4)"
+  match aim {
+    :number(id) => stroke(pen, circle(center(sketch.plates[id].clue.home), 0.38), faint, 0.02)
+    :seam(seam) => stroke(pen, circle(middle(seam.edge), 0.4), faint, 0.02)
+    :cell(cell) => fill(pen, region([cell], 0.05), "rgb(255 246 234 / 0.05)")
+    :edge(edge) => stroke(pen, line(outline.crack(edge)), faint, 0.05)
+  }
+}
+
+// The cursor is a neat square, so that it isn't taken for a ragged border.
+pub fn draw_cursor(pen: Pen, cell: Cell) {
+  square = Path2D()
+  square.rect(F64(cell.x) + 0.07, F64(cell.y) + 0.07, 0.86, 0.86)
+  stroke(pen, square, chalk, 0.035)
 }

@@ -24,6 +24,18 @@ pub fn plate(sketch: Sketch, id: Int) -> Text {
   "Plate {letter(id)} has {known.cells.size} of {known.clue.size} cells, and {drift}."
 }
 
+pub fn surroundings(sketch: Sketch, cell: Cell) -> Text {
+  var said = "At {place(cell)}. "
+  said.add(if sketch.owner(cell) is some(id) { plate(sketch, id) } else { "Bare crust." })
+  for face in sketch.puzzle.seam_faces() {
+    if face.edge.near == cell {
+      said.add(" A {face.kind.name} seam is to the {face.edge.side.name}.")
+    }
+  }
+
+  said
+}
+
 pub fn refusal(sketch: Sketch, id: Int, reason: Refusal) -> Text {
   match reason {
     :off_the_lake => "That's the crater's wall."

@@ -17,12 +17,24 @@ pub view Atlas() {
     <dialog.Dialog class="atlas" aria-label="Choose a lake" on.close={@is_open = false}>
       <header class="dialog-title">
         <h2>"Choose a lake"</h2>
-        <button class="ghost icon" aria-label="Close the list" on.click={@is_open = false}><Icon name={icons.x}/></button>
+        <button class="ghost icon" aria-label="Close the list" on.click={@is_open = false}>
+          <Icon name={icons.x}/>
+        </button>
       </header>
-      <Range title="Lessons" detail="Start here" listed={[Lake.lesson(1), :lesson(2), :lesson(3)]} on.pick={@is_open = false}/>
+      <Range
+        title="Lessons"
+        detail="Start here"
+        listed={[Lake.lesson(1), :lesson(2), :lesson(3)]}
+        on.pick={@is_open = false}
+      />
       for volcano in Volcano.all {
         recipe = lakes.recipe(volcano)
-        <Range title={volcano.title} detail="{volcano.level}, {recipe.columns} × {recipe.rows}" listed={lakes_at(volcano)} on.pick={@is_open = false}/>
+        <Range
+          title={volcano.title}
+          detail="{volcano.level}, {recipe.columns} × {recipe.rows}"
+          listed={lakes_at(volcano)}
+          on.pick={@is_open = false}
+        />
       }
     </dialog.Dialog>
   }
@@ -49,7 +61,9 @@ view Range(title: Str, detail: Str, listed: [Lake], on.pick) {
             travel.go_to(lake)
             on.pick()
           }
-        >"{index + 1}"</button>
+        >
+          "{index + 1}"
+        </button>
       }
     </div>
   </div>

@@ -12,7 +12,13 @@ import ./motion_chart { MotionChart }
 
 pub view Coach() {
   <section class="coach" aria-live="polite">
-    if game.is_solved { <Adrift/> } else if advice.told is some(told) { <Answer told={told}/> } else { <Advice/> }
+    if game.is_solved {
+      <Adrift/>
+    } else if advice.told is some(told) {
+      <Answer told={told}/>
+    } else {
+      <Advice/>
+    }
   </section>
 }
 
@@ -26,7 +32,9 @@ view Adrift() {
     "Every seam has come true. Your {sketch.plates.size} plates meet along {kinds.size} edges: {lengths.join(", ")}."
   </p>
   <div class="buttons">
-    <button class="primary" on.click={travel.go_to(game.lake.next())}>"On to {game.lake.next().title()}"</button>
+    <button class="primary" on.click={travel.go_to(game.lake.next())}>
+      "On to {game.lake.next().title()}"
+    </button>
   </div>
 }
 
@@ -42,7 +50,9 @@ view Answer(told: Explanation) {
   if told.comparison is some(compared) { <MotionChart compared={compared}/> }
   <div class="buttons">
     if advice.offered is some(offered) {
-      <button on.click={finish(:follow_hint)}>if offered is :step(_) { "Do it" } else { "Take it back" }</button>
+      <button on.click={finish(:follow_hint)}>
+        if offered is :step(_) { "Do it" } else { "Take it back" }
+      </button>
     }
     <button class="ghost" on.click={finish(:close)}>"Close"</button>
   </div>

@@ -12,7 +12,7 @@ pub view Compass(id: Int, frame: Frame, on.close) {
   var is_crossing_off = false
 
   fn pick(direction: Direction, crosses_off: Bool) {
-    if crosses_off { controls.cross_off(id, direction) } else { controls.choose(id, direction) }
+    controls.steer(id, direction, crosses_off)
     if controls.steered is none { on.close() }
   }
 

@@ -5,9 +5,9 @@ import ../rules/motion { Direction }
 
 table arrow(direction: Direction) -> Str {
   :north => "↑"
-  :east => "→"
+  :east  => "→"
   :south => "↓"
-  :west => "←"
+  :west  => "←"
 }
 
 pub view MotionChart(compared: Comparison) {
@@ -16,7 +16,12 @@ pub view MotionChart(compared: Comparison) {
   <figure class="chart">
     <table>
       <thead>
-        <tr><td colspan="2"></td><th class="bank" colspan={compared.far.options.size}><BankName bank={compared.far} side={side}/></th></tr>
+        <tr>
+          <td colspan="2"></td>
+          <th class="bank" colspan={compared.far.options.size}>
+            <BankName bank={compared.far} side={side}/>
+          </th>
+        </tr>
         <tr>
           <td colspan="2"></td>
           for far in compared.far.options { <th scope="col"><Arrow direction={far}/></th> }
@@ -26,7 +31,9 @@ pub view MotionChart(compared: Comparison) {
         for row, near in compared.near.options key near {
           <tr>
             if row == 0 {
-              <th class="bank" rowspan={compared.near.options.size}><BankName bank={compared.near} side={side.opposite()}/></th>
+              <th class="bank" rowspan={compared.near.options.size}>
+                <BankName bank={compared.near} side={side.opposite()}/>
+              </th>
             }
             <th scope="row"><Arrow direction={near}/></th>
             for far in compared.far.options { <Change outcome={compared.outcome(near, far)}/> }
@@ -44,15 +51,32 @@ view BankName(bank: Bank, side: Direction) {
 }
 
 view Arrow(direction: Direction) {
-  <span class="arrow" role="img" aria-label={direction.name} style.color={colors.of_arrow(direction)} style.background-color={colors.of_slab(direction)}>
+  <span
+    class="arrow"
+    role="img"
+    aria-label={direction.name}
+    style.color={colors.of_arrow(direction)}
+    style.background-color={colors.of_slab(direction)}
+  >
     {arrow(direction)}
   </span>
 }
 
 view Change(outcome: Outcome) {
   if outcome.kind is some(kind) {
-    <td class="change" class.fits={outcome.fits} style.--tint={colors.of_seam(kind)} title={kind.name}>
-      if outcome.widening > 0 { "+{outcome.widening}" } else if outcome.widening < 0 { "−{-outcome.widening}" } else { "0" }
+    <td
+      class="change"
+      class.fits={outcome.fits}
+      style.--tint={colors.of_seam(kind)}
+      title={kind.name}
+    >
+      if outcome.widening > 0 {
+        "+{outcome.widening}"
+      } else if outcome.widening < 0 {
+        "−{-outcome.widening}"
+      } else {
+        "0"
+      }
     </td>
   } else {
     <td class="change" title="Neighbors never drift alike">"·"</td>

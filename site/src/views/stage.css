@@ -5,7 +5,6 @@ canvas {
   inset: 0;
   width: 100%;
   height: 100%;
-  outline: none;
   touch-action: none;
   -webkit-tap-highlight-color: transparent;
 }
@@ -23,3 +22,6 @@ canvas {
   pointer-events: none;
 }
 .notice.silent { opacity: 0; }
+
+canvas.aimed { cursor: pointer; }
+canvas:focus-visible { outline: 1px solid #ffffff55; outline-offset: -8px; }

@@ -6,6 +6,8 @@ import ../drawing/painter { Painter, Scene }
 import ../game
 import ../geometry/frame { Frame }
 import ../geometry/point { Point }
+import ../keyboard
+import ../play/target { Target, target_at }
 import ../play/words
 import ./compass { Compass }
 
@@ -14,9 +16,24 @@ const still_moment = 4.0
 
 var width = 800.0
 var height = 600.0
+var hover: Point? = none
 
 live frame = Frame(game.work.sketch.puzzle, @width, @height)
-live scene = Scene { sketch: controls.shown.sketch, cracks: controls.shown.cracks, frame: @frame, focus: advice.told?.focus }
+
+live aim: Target? = if @hover is some(spot) and not game.is_solved {
+  target_at(game.work.sketch.puzzle, controls.tool, spot)
+} else {
+  none
+}
+
+live scene = Scene {
+  sketch: controls.shown.sketch,
+  cracks: controls.shown.cracks,
+  frame: @frame,
+  focus: advice.told?.focus,
+  aim: @aim,
+  cursor: keyboard.cursor,
+}
 
 fn measure(canvas: HTMLCanvasElement) {
   @width = F64(max(canvas.client_width, 1))
@@ -39,25 +56,55 @@ fn animate(canvas: HTMLCanvasElement) {
   }
 }
 
-fn spot_of(event: PointerEvent) -> Point { @frame.to_lake(event.x, event.y) }
+fn press(event: PointerEvent) {
+  if event.button != 0 { return }
+  @hover = none
+  keyboard.hide_cursor()
+  controls.pointer_down(event.id, @frame.to_lake(event.x, event.y))
+}
+
+fn move(event: PointerEvent) {
+  spot = @frame.to_lake(event.x, event.y)
+  @hover = if event.touch or controls.is_pressed { none } else { spot }
+  controls.pointer_move(event.id, spot)
+}
+
+fn close_compass() {
+  controls.let_go()
+  Window.focus("lake")
+}
 
 pub view Stage() {
-  <div class="stage">
+  <div class="stage" on.keydown={keyboard.press(event)}>
     <canvas
-      role="img"
-      aria-label="The lava lake"
+      id="lake"
+      class.aimed={@aim is not none}
+      role="application"
+      aria-label="The lava lake. Move with the arrow keys."
+      tabindex="0"
       on.mount={await animate(element)}
-      on.pointerdown={if event.button == 0 { controls.pointer_down(event.id, spot_of(event)) }}
-      on.pointermove={controls.pointer_move(event.id, spot_of(event))}
+      on.pointerdown={press(event)}
+      on.pointermove={move(event)}
       on.pointerup={controls.pointer_up(event.id)}
       on.pointercancel={controls.pointer_cancel(event.id)}
+      on.pointerleave={@hover = none}
     ></canvas>
     if controls.steered is some(id) {
-      <Compass key={id} id={id} frame={@frame} on.close={controls.let_go()}/>
+      <Compass key={id} id={id} frame={@frame} on.close={close_compass()}/>
     }
     <p class="notice" class.silent={controls.notice.is_empty()} role="status">{controls.notice}</p>
-    <ul class="plates sr-only" aria-label="Plates">
-      for id in 0..game.work.sketch.plates.size { <li>{words.plate(game.work.sketch, id)}</li> }
-    </ul>
+    <Narration/>
   </div>
+}
+
+// What the canvas shows, for a screen reader.
+view Narration() {
+  sketch = game.work.sketch
+
+  <p class="cursor sr-only" role="status">
+    if keyboard.cursor is some(cell) { {words.surroundings(sketch, cell)} }
+  </p>
+  <ul class="plates sr-only" aria-label="Plates">
+    for id in 0..sketch.plates.size { <li>{words.plate(sketch, id)}</li> }
+  </ul>
 }

@@ -1,0 +1,62 @@
+// Playing without a pointer. These keys work while the lake or its compass has the focus.
+import ./controls
+import ./game
+import ./geometry/point { center }
+import ./play/target { target_at }
+import ./play/words
+import ./rules/grid { Cell, Edge }
+import ./rules/motion { Direction }
+
+var position: Cell? = none
+
+// A position that's left from another lake may not be on this one.
+pub live cursor: Cell? = if @position is some(cell) and game.work.sketch.puzzle.cells.has(cell) {
+  cell
+} else {
+  none
+}
+
+table arrow_key(key: Str) -> Direction? {
+  "ArrowUp"    => :north
+  "ArrowRight" => :east
+  "ArrowDown"  => :south
+  "ArrowLeft"  => :west
+  else         => none
+}
+
+pub fn hide_cursor() { @position = none }
+
+pub fn press(event: KeyEvent) {
+  if event.ctrl or event.meta or event.alt or game.is_solved { return }
+  arrow = arrow_key(event.key)
+  initial = Direction.all.first_where(direction => direction.name[..1] == event.key.lower_ascii())
+
+  if controls.steered is some(id) {
+    controls.steer(id, arrow else initial else return, event.shift)
+    if controls.steered is none { Window.focus("lake") }
+  } else if arrow is some(side) {
+    move(side, event.shift)
+  } else if initial is some(direction) {
+    controls.steer(game.work.sketch.owner(@cursor else return) else return, direction, event.shift)
+  } else if event.key is " " | "Enter" {
+    controls.let_go()
+    controls.tap(target_at(game.work.sketch.puzzle, :fill, center(@cursor else return)))
+  } else {
+    return
+  }
+
+  event.prevent_default()
+}
+
+fn move(side: Direction, uses_tool: Bool) {
+  lake = game.blank.sketch.puzzle
+  near = @cursor else {
+    @position = lake.clues[0].home
+    return
+  }
+
+  edge = Edge { near, side }
+  if not lake.is_inner(edge) { return }
+  controls.let_go()
+  if not uses_tool or controls.use_tool_across(edge) { @position = edge.far() }
+}
