@@ -4,6 +4,7 @@
 
 :root {
   --font-heading: "Iowan Old Style", "Palatino Linotype", Palatino, Georgia, "Liberation Serif", serif;
+  color-scheme: dark;
   --night: #0e090b;
   --chalk: #fff6ea;
 }
@@ -25,6 +26,8 @@ body { background: var(--night); }
 .masthead em { color: #ff9440; white-space: nowrap; text-shadow: 0 0 22px #ff4d0099; }
 .masthead nav { display: flex; justify-content: space-between; gap: 0.25rem; }
 
+dialog { background: linear-gradient(160deg, #251513, #171011); }
+.dialog-title h2 { font-size: 1.4rem; }
 .dialog-title { display: flex; align-items: center; justify-content: space-between; }
 h2 { font-family: var(--font-heading); }
 

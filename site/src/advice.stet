@@ -28,7 +28,10 @@ pub fn ask_for_hint() {
   @question = hint.find(game.work, answer).map(found => Question.hint(found, game.work))
 }
 
-pub fn ask_about(seam: Seam) { @question = :seam(seam) }
+// Asking about the same seam again puts it away.
+pub fn ask_about(seam: Seam) {
+  @question = if @question == Question.seam(seam) { none } else { :seam(seam) }
+}
 
 pub fn follow_hint() {
   given = copy @offered else return

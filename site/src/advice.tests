@@ -49,3 +49,12 @@ test "a tapped seam is compared again as the player narrows the motions" {
   you.tab.press("escape")
   expect you.tab.count(css(".change")) == 0
 }
+
+test "a second tap on a seam puts its chart away" {
+  you = first_visit()
+  you.tap(2.5, 0.95)
+  expect you.tab.texts(css(".bank")).map(text => text.lower_ascii())
+    == ["bare crust south side", "plate a north side"]
+  you.tap(2.5, 1.05)
+  expect you.tab.count(css(".bank")) == 0
+}

@@ -8,7 +8,7 @@ import ../rules/plate { Plate }
 import ../rules/sketch { Sketch }
 import ../rules/verdict
 import ./crust
-import ./ink { Pen, line, region, stroke }
+import ./ink { Pen, fill, line, region, stroke }
 import ./marks
 import ./textures { Texture }
 
@@ -29,8 +29,9 @@ pub fn draw_plate(pen: Pen, plate: Plate, rock: Texture, seconds: F64) {
   travel = travel_after(seconds)
   pen.save()
   pen.translate(F64(direction.dx) * travel.shift, F64(direction.dy) * travel.shift)
-  stroke(pen, region(plate.cells, 0.01), "#ff8a24", 0.05)
+  stroke(pen, region(plate.cells, 0.01), "#ff6a14", 0.045)
   crust.draw_plate(pen, plate, rock, stream: travel.stream)
+  fill(pen, region(plate.cells, 0.04), "rgb(14 8 10 / {0.4 * min(seconds / 2.0, 1.0)})")
 
   // The chevrons ride on the crust, so new ones come in from behind the plate.
   pen.clip(region(plate.cells, 0.06), :nonzero)
@@ -73,8 +74,8 @@ table throw(kind: SeamKind) -> (F64, F64, F64) {
 }
 
 table glare(kind: SeamKind) -> Str {
-  :separating => "255 120 20"
-  :closing    => "255 40 50"
+  :separating => "255 100 0"
+  :closing    => "255 30 10"
   :slipping   => "40 130 200"
 }
 
@@ -101,6 +102,6 @@ fn draw_spark(pen: Pen, vent: Vent, seed: F64, seconds: F64) {
       .moved(:north, up * 3.0 * moment * (1.1 - moment))
   })
 
-  color = if vent.kind == :slipping { "150 225 255" } else { "255 {230.0 - 130.0 * age} 90" }
-  stroke(pen, line(streak), "rgb({color} / {1.0 - age * age})", 0.016 + 0.02 * seed)
+  color = if vent.kind == :slipping { "150 225 255" } else { "255 {170.0 - 130.0 * age} 10" }
+  stroke(pen, line(streak), "rgb({color} / {1.0 - age * age})", 0.012 + 0.016 * seed)
 }

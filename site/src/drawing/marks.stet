@@ -12,15 +12,20 @@ import ./ink { Pen, arrowhead, circle, fill, glow, line, polygon, stroke, write 
 const badge_radius = 0.215
 
 pub fn draw_labels(pen: Pen, id: Int, plate: Plate) {
+  draw_compass_points(pen, center(plate.clue.home), plate)
+  draw_number(pen, id, plate)
+  direction = plate.direction() else return
+  for cell in plate.cells[1..] { draw_chevron(pen, center(cell), direction) }
+}
+
+pub fn draw_number(pen: Pen, id: Int, plate: Plate) {
   home = center(plate.clue.home)
-  draw_compass_points(pen, home, plate)
+  tag = home.moved(:north, 0.235).moved(:west, 0.235)
+  fill(pen, circle(tag, 0.125), soot)
   fill(pen, circle(home, badge_radius + 0.025), soot)
   draw_tally(pen, home, plate)
   write(pen, "{plate.clue.size}", home, 0.28, if plate.is_full() { soot } else { chalk })
-  write(pen, letter(id), home.moved(:north, 0.255).moved(:west, 0.255), 0.18, chalk)
-
-  direction = plate.direction() else return
-  for cell in plate.cells[1..] { draw_chevron(pen, center(cell), direction) }
+  write(pen, letter(id), tag, 0.175, chalk)
 }
 
 pub fn draw_chevron(pen: Pen, spot: Point, direction: Direction) {

@@ -8,17 +8,19 @@ import ../rules/grid { Cell }
 import ../rules/sketch { Sketch }
 import ./colors { alarm, chalk }
 import ./ink { Pen, circle, fill, glow, line, region, stroke }
+import ./marks
 
 const seconds_per_shape = 1.2
 
 pub fn draw(pen: Pen, sketch: Sketch, focus: Focus, time: F64) {
-  dim_the_rest(pen, sketch, focus)
+  if focus.dims_the_rest { dim_the_rest(pen, sketch, focus) }
   draw_shape(pen, focus, time)
   swell = 0.006 * (time * 4.0).sin()
   for edge in focus.edges { stroke(pen, circle(middle(edge), 0.4), chalk, 0.03 + swell) }
   for cell in focus.ringed { glow(pen, circle(center(cell), 0.2), chalk, 0.045 + swell) }
   for cell in focus.dotted { fill(pen, circle(center(cell), 0.07), chalk) }
   for cell in focus.crossed { draw_cross(pen, center(cell)) }
+  for id in focus.plates { marks.draw_number(pen, id, sketch.plates[id]) }
 }
 
 fn dim_the_rest(pen: Pen, sketch: Sketch, focus: Focus) {
@@ -27,7 +29,7 @@ fn dim_the_rest(pen: Pen, sketch: Sketch, focus: Focus) {
   for edge in focus.edges { lit.extend([edge.near, edge.far()]) }
   for shape in focus.shapes { lit.extend(shape) }
   unlit = sketch.puzzle.cells.keys().filter(cell => not lit.has(cell))
-  fill(pen, region(unlit, 0.0), "rgb(6 3 5 / 0.5)")
+  fill(pen, region(unlit, 0.0), "rgb(6 3 5 / 0.42)")
 }
 
 // A plate's possible shapes take turns.

@@ -31,7 +31,7 @@ const third_picture = """
 pub const all: List<Lesson> = [
   Lesson {
     title: "Two plates",
-    advice: "Drag from each number until its plate has that many cells. No plate crosses a glowing seam. Then tap each number, and choose the drift that makes both seams true.",
+    advice: "Break the crust into drifting plates. Drag from each number until its plate has that many cells. No plate crosses a glowing seam. Then tap each number, and choose the drift that makes both seams true.",
     picture: first_picture,
   },
   Lesson {

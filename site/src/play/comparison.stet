@@ -53,7 +53,9 @@ pub fn Comparison.supposing(self, directions: [Direction]) -> Text {
   upshot = if kinds.is_empty() {
     "they would move as one"
   } else {
-    "it would be {kinds.map(kind => Text(kind.name)).join(" or ")}"
+    can_vanish = @far.options.size == 1 and directions.has(@far.options[0])
+    names = kinds.map(kind => Text(kind.name)).join(" or ")
+    "the seam would be {names}{if can_vanish { ", or not there at all" } else { "" }}"
   }
 
   "If {@near.name()} drifted {either(directions)}{across}, {upshot}."

@@ -8,6 +8,7 @@ import ./hint { Hint, Mistake, Symptom }
 import ./words { either }
 
 pub data Focus {
+  dims_the_rest: Bool = true,
   plates: List<Int> = [],
   edges: List<Edge> = [],
   ringed: List<Cell> = [],
@@ -32,6 +33,7 @@ pub fn of_hint(sketch: Sketch, hint: Hint) -> Explanation {
     }
     :step(:narrow(narrowing)) => told.add_narrowing(sketch, narrowing)
     :step(:grow(growth, bars)) => {
+      told.focus.ringed = growth.cells
       for bar in bars { told.add_bar(sketch, bar) }
       told.add_growth(growth)
     }
@@ -44,7 +46,7 @@ pub fn of_hint(sketch: Sketch, hint: Hint) -> Explanation {
 pub fn of_seam(sketch: Sketch, seam: Seam) -> Explanation {
   compared = Comparison(sketch, seam)
   count = compared.fitting_pairs()
-  var told = Explanation { title: "A {seam.kind.name} seam" }
+  var told = Explanation { title: "A {seam.kind.name} seam", focus: Focus { dims_the_rest: false } }
   told.lines.push(match count {
     0 => "None of the motions that you've left open would make it."
     1 => "Just one pair of the motions that are open makes it."
@@ -127,9 +129,12 @@ fn Explanation.add_narrowing(edit self, sketch: Sketch, narrowing: Narrowing) {
 }
 
 fn Explanation.add_bar(edit self, sketch: Sketch, bar: Bar) {
-  barred = "Plate {letter(bar.plate)} can't take the crossed cell in {words.place(bar.cell)}"
+  // The cell that one plate is kept from may be the very one that another takes.
+  is_ringed = @focus.ringed.has(bar.cell)
+  mark = if is_ringed { "ringed" } else { "crossed" }
+  barred = "Plate {letter(bar.plate)} can't take the {mark} cell in {words.place(bar.cell)}"
   options = sketch.plates[bar.plate].options
-  @focus.crossed.push(bar.cell)
+  if not is_ringed { @focus.crossed.push(bar.cell) }
   match bar.limit {
     :seam(seam) => {
       compared = Comparison { ..Comparison(sketch, seam), near: Bank(sketch, bar.plate) }
@@ -150,9 +155,10 @@ fn Explanation.add_growth(edit self, growth: Growth) {
   ringed = if growth.cells.size == 1 { "the ringed cell" } else { "the ringed cells" }
   @title = "Plate {name} takes {ringed}"
   @focus.plates.push(growth.plate)
-  @focus.ringed = growth.cells
   :in_every_shape(shapes, duties) = growth.grounds else {
-    @lines.push("Only plate {name} can reach {ringed} with the cells that it has left.")
+    @lines.push(
+      "No other plate can reach {ringed} without crossing a seam or outgrowing its number."
+    )
     return
   }
 

@@ -9,7 +9,7 @@ fn next_words(sketch: Sketch) -> List<Text> {
 
 expect next_words(blank("1o1")) == [
   "Plate A can't drift east",
-  "The circled seam is separating. If plate A drifted east, it would be closing.",
+  "The circled seam is separating. If plate A drifted east, the seam would be closing.",
 ]
 
 test "a hint compares a plate's motion with what's known across the seam" {
@@ -17,7 +17,7 @@ test "a hint compares a plate's motion with what's known across the seam" {
   sketch.allow_only(0, [:north])
   expect next_words(sketch) == [
     "Plate B drifts west",
-    "The circled seam is closing. If plate B drifted north, east or south, with plate A going north, it would be separating or slipping.",
+    "The circled seam is closing. If plate B drifted north, east or south, with plate A going north, the seam would be separating or slipping, or not there at all.",
   ]
 }
 
@@ -34,7 +34,7 @@ test "a hint explains the motion that keeps a plate out of a cell" {
   sketch.allow_only(1, [:north, :south])
   expect next_words(sketch) == [
     "Plate A takes the ringed cell",
-    "Plate A can't take the crossed cell in row 1, column 2, whose seam is separating. If plate A drifted east, with plate B going north or south, it would be closing.",
+    "Plate A can't take the crossed cell in row 1, column 2, whose seam is separating. If plate A drifted east, with plate B going north or south, the seam would be closing.",
     "Just one shape fits plate A.",
   ]
 }
@@ -54,7 +54,7 @@ test "a false seam is explained by the motions that were chosen" {
   sketch.allow_only(1, [:east])
   found = hint.find(Board { sketch }, solved_pond()) else panic("there's no hint")
   expect of_hint(sketch, found).lines == [
-    "The circled seam is separating. If plate B drifted east, with plate C going south, it would be closing.",
+    "The circled seam is separating. If plate B drifted east, with plate C going south, the seam would be closing.",
     "Plate B doesn't drift east.",
   ]
 }

@@ -22,3 +22,9 @@ dt { color: var(--muted-foreground); font-weight: 400; }
 dd { margin: 0; font-variant-numeric: tabular-nums; }
 
 .buttons { display: flex; flex-wrap: wrap; gap: 0.5rem; margin-top: 0.2rem; }
+
+/* Under the lake, there's only room for the words and the buttons without scrolling. */
+@media (max-width: 640px), (orientation: portrait) {
+  .coach { order: -1; }
+  .coach :global(.chart) { order: 1; }
+}

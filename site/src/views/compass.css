@@ -8,7 +8,7 @@
   padding: 8px;
   translate: -50% -50%;
   border-radius: 50%;
-  background: #171013f2;
+  background: #171013;
   box-shadow: 0 0 0 1px #ffffff30, 0 10px 36px #000c;
   animation: open 0.12s ease-out;
 }

@@ -5,4 +5,3 @@ p { margin: 0; font-size: 0.85rem; }
 strong { text-transform: capitalize; }
 span { color: var(--muted-foreground); }
 .pairs { display: grid; grid-template-columns: repeat(5, minmax(0, 2.9rem)); gap: 0.7rem; }
-.arrow { fill: none; stroke-width: 1.8; stroke-linecap: round; stroke-linejoin: round; }

@@ -1,6 +1,7 @@
 // The key to the three kinds of seam, with every pair of motions that makes each.
 import ../drawing/colors
 import ../rules/motion { Direction, SeamKind, seam_kind }
+import ./tile { Tile }
 
 table meaning(kind: SeamKind) -> Str {
   :separating => "The gap widens."
@@ -42,11 +43,4 @@ pub view Legend() {
       </li>
     }
   </ul>
-}
-
-view Tile(x: Int, direction: Direction) {
-  <g transform="translate({x + 10} 10) rotate({90 * Int(direction)})">
-    <rect x="-10" y="-10" width="20" height="20" rx="3" fill={colors.of_slab(direction)}/>
-    <path class="arrow" d="M0 5V-5M-4-1L0-5L4-1" stroke={colors.of_arrow(direction)}/>
-  </g>
 }

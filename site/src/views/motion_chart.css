@@ -6,9 +6,9 @@ tr, th, td { height: auto; padding: 0; border: 0; background: none; text-align: 
 .bank::first-letter { text-transform: uppercase; }
 small { display: block; color: var(--muted-foreground); font-size: 0.7rem; font-weight: 400; }
 
-.arrow { display: block; min-width: 2.1rem; border-radius: 5px; font-weight: 700; line-height: 1.55rem; }
+.arrow { display: block; width: 1.5rem; margin: 0 auto; }
 
-.change { border-radius: 5px; color: var(--tint, gray); background: #ffffff0d; font-size: 0.82rem; }
+.change { min-width: 2.3rem; border-radius: 5px; color: var(--tint, gray); background: #ffffff0d; font-size: 0.82rem; }
 .change.fits { color: var(--night); background: var(--tint); font-weight: 700; }
 
 figcaption { color: var(--muted-foreground); font-size: 0.75rem; text-align: center; }

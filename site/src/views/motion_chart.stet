@@ -2,13 +2,7 @@
 import ../drawing/colors
 import ../play/comparison { Bank, Comparison, Outcome }
 import ../rules/motion { Direction }
-
-table arrow(direction: Direction) -> Str {
-  :north => "↑"
-  :east  => "→"
-  :south => "↓"
-  :west  => "←"
-}
+import ./tile { Tile }
 
 pub view MotionChart(compared: Comparison) {
   side = compared.seam.edge.side
@@ -41,7 +35,7 @@ pub view MotionChart(compared: Comparison) {
         }
       </tbody>
     </table>
-    <figcaption>"How the gap would change. Lit pairs are {compared.seam.kind.name}."</figcaption>
+    <figcaption>"How the gap would change. Any {compared.seam.kind.name} pair is lit."</figcaption>
   </figure>
 }
 
@@ -51,15 +45,9 @@ view BankName(bank: Bank, side: Direction) {
 }
 
 view Arrow(direction: Direction) {
-  <span
-    class="arrow"
-    role="img"
-    aria-label={direction.name}
-    style.color={colors.of_arrow(direction)}
-    style.background-color={colors.of_slab(direction)}
-  >
-    {arrow(direction)}
-  </span>
+  <svg class="arrow" viewBox="0 0 20 20" role="img" aria-label={direction.name}>
+    <Tile direction={direction}/>
+  </svg>
 }
 
 view Change(outcome: Outcome) {

@@ -8,6 +8,7 @@
   padding: 0 0.5rem 1.25rem;
 }
 
+.segmented [aria-pressed="true"] { color: var(--night); background: var(--chalk); }
 .history { display: flex; }
 
 @media (max-width: 430px) {
