@@ -132,3 +132,28 @@ test "a solved lake drifts the way its plates point, and can't be spoiled by a s
   you.tab.click("Undo")
   expect not you.tab.is_visible("The lake is adrift") and you.sees(0.25, 2.85) == "blue"
 }
+
+test "with reduced motion, a solved lake shows its drift as a still picture" {
+  you = first_visit()
+  you.tab.set_reduced_motion(true)
+  you.solve_first_lesson()
+  expect you.sees(0.25, 2.9) == "lava"
+  before = you.color_at(0.25, 2.9)
+  wait(2s)
+  expect you.color_at(0.25, 2.9) == before
+}
+
+test "shortcuts don't reach the lake from behind the help" {
+  you = first_visit()
+  you.tap(1.5, 0.5)
+  you.tab.click("How to play")
+  expect you.tab.is_visible("The rules")
+  you.tab.press("ctrl+z")
+  you.tab.press("escape")
+  expect not you.tab.is_visible("The rules") and you.sizes() == [2, 1]
+}
+
+test "random use doesn't break the page" {
+  set_time_limit(120s)
+  first_visit().tab.run_random_steps(60)
+}

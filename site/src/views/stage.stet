@@ -88,6 +88,8 @@ pub view Stage() {
       on.pointerup={controls.pointer_up(event.id)}
       on.pointercancel={controls.pointer_cancel(event.id)}
       on.pointerleave={@hover = none}
+      // Otherwise a finger's tap goes on to click the compass that it has just opened.
+      on.touchend={event.prevent_default()}
     ></canvas>
     if controls.steered is some(id) {
       <Compass key={id} id={id} frame={@frame} on.close={close_compass()}/>

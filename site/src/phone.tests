@@ -1,0 +1,63 @@
+import test_tabs { css, wait }
+import ./logic/lakes { Lake }
+import ./player { Player }
+
+with test_tabs
+
+fn on_a_phone(lake: Lake) -> Player {
+  tab = player.quiet_tab()
+  tab.add_touch_screen()
+  tab.resize(360, 740)
+  tab.visit("/?lake={lake.slug()}")
+  player.facing(tab, lake)
+}
+
+fn touch(you: Player, x: F64, y: F64, finger: Int = 1) {
+  (left, top) = you.pixels(x, y)
+  you.tab.finger_down(css("canvas"), left, top, finger: finger)
+}
+
+fn slide(you: Player, x: F64, y: F64, finger: Int = 1) {
+  (left, top) = you.pixels(x, y)
+  you.tab.finger_move(css("canvas"), left, top, finger: finger)
+}
+
+test "the largest lake and its hint fit a phone" {
+  tab = on_a_phone(:wild(:nyiragongo, 12)).tab
+  tab.tap("Hint")
+  expect not tab.overflows_horizontally(css("html"))
+  button = tab.bounding_box("Do it")
+  expect button.y + button.height <= 740.0
+}
+
+test "a second finger doesn't disturb a drag" {
+  you = on_a_phone(:lesson(1))
+  touch(you, 2.5, 0.5)
+  slide(you, 1.5, 0.5)
+  touch(you, 2.5, 2.5, finger: 2)
+  slide(you, 1.5, 2.5, finger: 2)
+  you.tab.finger_up(finger: 2)
+  slide(you, 1.5, 1.5)
+  you.tab.finger_up()
+  expect you.sizes() == [3, 1]
+}
+
+test "a drag that's interrupted leaves no trace" {
+  you = on_a_phone(:lesson(1))
+  touch(you, 2.5, 0.5)
+  slide(you, 1.5, 0.5)
+  expect you.sees(1.5, 0.5) == "ash"
+  you.tab.cancel_touch()
+  expect you.sees(1.5, 0.5) == "dark" and you.tab.is_disabled("Undo")
+}
+
+test "a compass at the screen's edge stays on it, and the tap that opens it presses nothing" {
+  you = on_a_phone(:lesson(2))
+  touch(you, 0.3, 1.5)
+  you.tab.finger_up()
+  wait(1s)
+  expect you.plates()[0] == "Plate A has 1 of 3 cells, and has no direction yet."
+  expect you.tab.bounding_box(css(".compass")).x >= 0.0
+  you.tab.tap("Drift west")
+  expect you.plates()[0] == "Plate A has 1 of 3 cells, and drifts west."
+}
