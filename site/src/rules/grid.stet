@@ -12,7 +12,11 @@ pub fn Cell.neighbors(self) -> List<Cell> { Direction.all.map(side => @step(side
 pub fn Cell.distance(self, other: Cell) -> Int { (@x - other.x).abs() + (@y - other.y).abs() }
 
 // Cells touch if they share a side. A shared corner isn't enough.
-pub fn Cell.touches(self, other: Cell) -> Bool { @distance(other) == 1 }
+pub fn Cell.touches(self, other: Cell) -> Bool {
+  claim result == any side: Direction { other.x == @x + side.dx and other.y == @y + side.dy }
+
+  @distance(other) == 1
+}
 
 // One side of the cell `near`. The same edge can also be seen from the cell beyond it.
 pub data Edge { near: Cell, side: Direction }
