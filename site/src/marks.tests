@@ -1,0 +1,41 @@
+// Reads back the small marks on the canvas that a player reasons from.
+import test_tabs { TestColor }
+import ./player { first_visit }
+
+with test_tabs
+
+const north_arrow = TestColor { r: 163, g: 200, b: 255, a: 255 }
+
+test "a separating seam's arrowheads are broad beside it, and a closing one's are broad away from it" {
+  first = first_visit()
+  expect first.sees(2.35, 1.07) == "yellow" and first.sees(2.35, 1.16) != "yellow"
+  second = player.visit(:lesson(2))
+  expect second.sees(2.84, 1.35) == "pink" and second.sees(2.93, 1.35) != "pink"
+}
+
+test "a direction that's crossed off loses its point beside the number" {
+  you = first_visit()
+  expect you.color_at(2.5, 2.22) == north_arrow
+  you.tap(2.5, 2.5)
+  you.tab.right_click("Drift north")
+  expect you.sees(2.5, 2.22) == "ash"
+}
+
+test "a plate's chevrons point the way that it drifts" {
+  you = first_visit()
+  you.tap(1.5, 0.5)
+  you.steer(2.5, 0.5, "north")
+  expect you.color_at(1.5, 0.44) == north_arrow and you.sees(1.5, 0.56) == "blue"
+}
+
+test "a hint rings just the cells that it gives" {
+  you = first_visit()
+  you.steer(2.5, 0.5, "north")
+  you.steer(2.5, 2.5, "south")
+  you.drag([(2.5, 0.5), (1.5, 0.5), (1.5, 1.5), (0.5, 1.5), (0.5, 2.5)])
+  you.drag([(2.5, 2.5), (2.5, 1.5), (3.5, 1.5)])
+  you.tab.click("Hint")
+  expect you.tab.is_visible("Plate B takes the ringed cells")
+  expect (you.sees(3.7, 0.5), you.sees(1.7, 2.5), you.sees(3.7, 1.5))
+    == ("white", "white", "violet")
+}
