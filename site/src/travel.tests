@@ -1,5 +1,8 @@
 import test_tabs { css }
+import ./play/words
 import ./player { first_visit }
+import ./rules/motion { Direction }
+import ./rules/sketch { Sketch }
 
 with test_tabs
 
@@ -38,4 +41,26 @@ test "leaving a lake drops its hint and a drag that's under way" {
   you.tab.back()
   you.tab.pointer_up()
   expect you.sizes() == [1, 1, 1] and not you.tab.is_visible("A separating seam")
+}
+
+// The page runs as JavaScript, and the tests that pin the lakes run as native code.
+test "a link opens the published lake, cell for cell" {
+  set_time_limit(120s)
+  lake = Lake.wild(:ambrym, 999_999_999)
+  published = Sketch(lake.puzzle())
+  tab = player.visit(lake).tab
+  tab.press_in(css("canvas"), "down")
+  var cursor = published.puzzle.clues[0].home
+  for cell in published.puzzle.cells {
+    while cursor != cell {
+      side = Direction.all
+          .filter(way => published.puzzle.cells.has(cursor.step(way)))
+          .min_by(way => cursor.step(way).distance(cell))
+        else panic("the cursor is stuck")
+      tab.press(["up", "right", "down", "left"][Int(side)])
+      cursor = cursor.step(side)
+    }
+
+    expect tab.texts(css(".cursor")) == [words.surroundings(published, cell)]
+  }
 }

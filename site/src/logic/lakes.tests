@@ -33,12 +33,3 @@ test "a slug leads back to its lake" (lake: Lake) { expect from_slug(lake.slug()
 expect ["", "masaya", "masaya-0", "lesson-4", "etna-1"].all(slug => from_slug(slug) is none)
 expect Lake.lesson(3).next() == :wild(:erebus, 1)
 expect Lake.wild(:ambrym, 7).next() == :wild(:ambrym, 8)
-
-// Links and saved drafts name a lake by its number, so a change to the generator or the solver that
-// alters the lakes should be a choice.
-test "the lakes stay as they were first published" {
-  firsts = Volcano.all.map(volcano => Lake.wild(volcano, 1).puzzle())
-  sizes = firsts.map(first => first.clues.map(clue => "{clue.size}").join(""))
-  expect sizes == ["5434", "4333454", "654455333", "3575477644", "76655736773"]
-  expect firsts.map(first => first.seams.size) == [4, 5, 13, 15, 20]
-}
