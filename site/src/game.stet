@@ -7,7 +7,13 @@ import ./play/board { Board }
 import ./play/progress { Progress }
 import ./rules/verdict
 
-live saved = storage.slot("lava-lake.progress", Progress(), on.outside_change: catch_up())
+live saved = storage.slot(
+  "lava-lake.progress",
+  Progress(),
+  from_text: progress.from_text,
+  on.outside_change: catch_up(),
+)
+
 live last_opened = storage.slot("lava-lake.last", Text(""))
 
 // The lake that the page's address names, if it names one.

@@ -56,3 +56,24 @@ test "a lake can still be played when nothing can be saved" {
   you.solve_first_lesson()
   expect you.tab.is_visible("The lake is adrift")
 }
+
+test "a draft that can't be read costs no solved lake, and no other draft" {
+  set_time_limit(120s)
+  you = first_visit()
+  bad = `{"plates":[{"cells":[],"options":["up"]}],"cracks":[]}`
+  good = `{"plates":[{"cells":[{"x":1,"y":0}],"options":["west"]}],"cracks":[]}`
+  damaged =
+    `{"solved":["lesson-2","erebus-1"],"drafts":{"lesson-3":` + bad + `,"lesson-1":` + good + "}}"
+  you.tab.store(:local, "lava-lake.progress", damaged)
+  you.tab.reload()
+  you.tap(1.5, 2.5)
+  you.tab.reload()
+  you.tab.click("Lesson 1")
+  expect you.tab.texts(css(".lake.primary")) == ["2", "1"]
+  you.tab.press("escape")
+  expect you.plates() == [
+    "Plate A has 2 of 5 cells, and drifts west.",
+    "Plate B has 2 of 5 cells, and has no direction yet.",
+  ]
+  expect you.tab.stored(:local, "lava-lake.progress.replaced") == damaged
+}

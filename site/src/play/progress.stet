@@ -14,15 +14,41 @@ Draft is Json
 
 // A solved lake needs no draft, since it has only one answer.
 pub type Progress { solved: Set<Text> = Set(), drafts: Map<Text, Draft> = Map() }
-pub Progress is Json
+pub Progress is Json { is_saved = true }
 
 pub fn Progress.new() -> Progress { Progress {} }
+
+pub fn from_text(text: Str) -> Progress? { json.try_decode<Progress>(text) else salvage(text) }
+
+// Reads each solved lake and each draft by itself, so that a damaged one costs nothing else.
+// Returns none if the text isn't a JSON object.
+fn salvage(text: Str) -> Progress? {
+  lenient = json.Options { allow_duplicates: true, keep_deeper_raw: true }
+  saved = json.parse_with(text, lenient) catch _ { return none }
+  if saved.root().as_object() is none { return none }
+
+  var progress = Progress()
+  for slug in saved.at("solved").as_list() else json.no_items {
+    progress.solved.add(slug.as_text() else continue)
+  }
+
+  for entry in saved.at("drafts").as_object() else json.no_members {
+    progress.drafts[entry.name] = entry.value.decode<Draft>() catch _ { continue }
+  }
+
+  progress
+}
 
 pub fn Progress.has_solved(self, slug: Str) -> Bool { @solved.has(slug) }
 
 pub fn Progress.record(edit self, slug: Str, board: Board) {
   // Playing a lake again never takes away the credit for having solved it.
   claim every earlier in old @solved { @solved.has(earlier) }
+  claim @solved.has(slug) == ((old @solved).has(slug) or verdict.is_solved(board.sketch))
+  claim every other in @solved { other == slug or (old @solved).has(other) }
+  claim every other: Text {
+    other == slug or @drafts.get(other) == (old @drafts).get(other)
+  }
 
   if verdict.is_solved(board.sketch) {
     @solved.add(slug)
