@@ -12,7 +12,7 @@ pub fn all_answers(puzzle: Puzzle) -> List<Map<Cell, Direction>> {
   answers
 }
 
-fn all_shapes(puzzle: Puzzle, clue: Clue) -> List<List<Cell>> {
+pub fn all_shapes(puzzle: Puzzle, clue: Clue) -> List<List<Cell>> {
   var shapes: List<List<Cell>> = [[clue.home]]
   for _ in 1..clue.size {
     var larger = Set<List<Cell>>()

@@ -1,28 +1,6 @@
-import ../logic/generator { Recipe }
 import ../logic/lakes { Lake, Volcano }
 import ../rules/samples { at, pond, solved_pond }
-
-type Move =
-  | spread(plate: u8, from: u8, side: Direction)
-  | release(cell: u8)
-  | border(cell: u8, side: Direction)
-  | choose(plate: u8, direction: Direction)
-  | cross_off(plate: u8, direction: Direction)
-
-fn Move.make(self, edit board: Board) {
-  cells = board.sketch.puzzle.cells.keys()
-  count = board.sketch.plates.size
-  match self {
-    :spread(plate, from, side) => {
-      own = board.sketch.plates[plate % count].cells
-      board.spread(plate % count, own[from % own.size].step(side))
-    }
-    :release(cell) => board.sketch.release(cells[cell % cells.size])
-    :border(cell, side) => board.toggle_border(Edge { near: cells[cell % cells.size], side })
-    :choose(plate, direction) => board.choose(plate % count, direction)
-    :cross_off(plate, direction) => board.cross_off(plate % count, direction)
-  }
-}
+import ./random_play { Move, played }
 
 // Follows hints to the end. Once the mistakes are gone, no hint may lead to another.
 fn expect_hints_to_finish(take board: Board) {
@@ -41,10 +19,7 @@ fn expect_hints_to_finish(take board: Board) {
 
 test "hints lead to the answer, whatever the player has done" (seed: u16, moves: List<Move>) {
   set_time_limit(120s)
-  var board =
-    Board(generator.generate(Recipe { ..lakes.recipe(:masaya), skill: solver.expert }, seed))
-  for move in moves { move.make(edit board) }
-  expect_hints_to_finish(board)
+  expect_hints_to_finish(played(seed, moves))
 }
 
 test "hints alone finish a lake at every volcano" {

@@ -1,0 +1,37 @@
+// Boards that a player could have made, which several files' tests share.
+import ../logic/generator { Recipe }
+import ../logic/lakes
+import ../logic/solver
+import ../rules/grid { Edge }
+import ../rules/motion { Direction }
+import ./board { Board }
+
+pub type Move =
+  | spread(plate: u8, from: u8, side: Direction)
+  | release(cell: u8)
+  | border(cell: u8, side: Direction)
+  | choose(plate: u8, direction: Direction)
+  | cross_off(plate: u8, direction: Direction)
+
+fn Move.make(self, edit board: Board) {
+  cells = board.sketch.puzzle.cells.keys()
+  count = board.sketch.plates.size
+  match self {
+    :spread(plate, from, side) => {
+      own = board.sketch.plates[plate % count].cells
+      board.spread(plate % count, own[from % own.size].step(side))
+    }
+    :release(cell) => board.sketch.release(cells[cell % cells.size])
+    :border(cell, side) => board.toggle_border(Edge { near: cells[cell % cells.size], side })
+    :choose(plate, direction) => board.choose(plate % count, direction)
+    :cross_off(plate, direction) => board.cross_off(plate % count, direction)
+  }
+}
+
+// A small lake that may need all of the solver's skill, after these moves.
+pub fn played(seed: Int, moves: [Move]) -> Board {
+  var board =
+    Board(generator.generate(Recipe { ..lakes.recipe(:masaya), skill: solver.expert }, seed))
+  for move in moves { move.make(edit board) }
+  board
+}
