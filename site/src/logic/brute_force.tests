@@ -1,7 +1,7 @@
 // Finds every answer to a puzzle by trying everything. It shares no reasoning with the solver, and
 // has its own account of what a seam is.
-import ../rules/grid { Cell }
-import ../rules/motion { Direction }
+import ../rules/grid { Cell, Edge }
+import ../rules/motion { Direction, SeamKind }
 import ../rules/puzzle { Clue, Puzzle, Seam }
 
 // Neighbors never share a direction, so the cells' directions give the plates too.
@@ -61,17 +61,19 @@ fn fill(
   }
 }
 
-// Lets both cells drift a tenth of a step, and measures the gap between them again.
 fn may_hold(seam: Seam, drifts: Map<Cell, Direction>) -> Bool {
-  (a, b) = (seam.edge.near, seam.edge.far())
-  if not (drifts.has(a) and drifts.has(b)) { return true }
-  across = ((10 * a.x + drifts[a].dx) - (10 * b.x + drifts[b].dx)).abs()
-  down = ((10 * a.y + drifts[a].dy) - (10 * b.y + drifts[b].dy)).abs()
-  match seam.kind {
-    :separating => max(across, down) > 10
-    :closing => max(across, down) < 10
-    :slipping => max(across, down) == 10
-  }
+  near = drifts.get(seam.edge.near) else return true
+  far = drifts.get(seam.edge.far()) else return true
+  measured_kind(seam.edge, near, far) == seam.kind
+}
+
+// Lets both cells drift a tenth of a step, and measures the gap between them again.
+pub fn measured_kind(edge: Edge, near: Direction, far: Direction) -> SeamKind {
+  (a, b) = (edge.near, edge.far())
+  across = ((10 * a.x + near.dx) - (10 * b.x + far.dx)).abs()
+  down = ((10 * a.y + near.dy) - (10 * b.y + far.dy)).abs()
+  gap = max(across, down)
+  if gap > 10 { :separating } else if gap < 10 { :closing } else { :slipping }
 }
 
 // Two ways to lay the dominoes, and twelve ways to give them different directions.

@@ -1,12 +1,14 @@
-// Follows hints to the end of a lake, and checks what each one shows and says by brute force.
+// Checks what hints show and say against brute force, and against seams that are measured.
 import ../logic/brute_force
-import ../logic/deduction { Bar, Growth }
+import ../logic/deduction { Bar, Growth, Narrowing }
 import ../logic/lakes { Lake, Volcano }
 import ../logic/solver
-import ../rules/grid { Cell }
-import ../rules/puzzle { letter }
+import ../rules/grid { Cell, Edge }
+import ../rules/motion { Direction, SeamKind }
+import ../rules/puzzle { Seam, letter }
 import ../rules/sketch { Sketch }
 import ./board { Board }
+import ./comparison { Bank, Comparison }
 import ./explanation { Explanation }
 import ./hint
 import ./random_play { Move, played }
@@ -43,11 +45,117 @@ fn expect_true_growth(sketch: Sketch, growth: Growth, bars: [Bar], told: Explana
   expect told.lines.last()?.starts_with("{count} plate {letter(growth.plate)}") == true
 }
 
+fn directions_in(words: Str) -> List<Direction> {
+  Direction.all.filter(direction => words.contains(direction.name))
+}
+
+// Takes apart a sentence such as "If plate A drifted east, with plate B going north, the seam
+// would be closing."
+fn expect_true_supposition(sentence: Str, edge: Edge, near: Bank, far: Bank) {
+  (condition, some(upshot)) = sentence.cut_text(", the") else panic("there's no upshot")
+  (mine, theirs) = condition.cut_text(", with ")
+  expect mine.starts_with("If plate {letter(near.plate else panic("it's bare"))} drifted ")
+  expect directions_in(mine) == near.options
+  expect (theirs is none) == (far.options.size == 4)
+  if theirs is some(words) {
+    expect directions_in(words) == far.options
+    expect words.starts_with("plate {letter(far.plate else panic("it's bare"))} going ")
+  }
+
+  made = near.options.flat_map(own => {
+    far.options
+      .filter(other => other != own)
+      .map(other => brute_force.measured_kind(edge, own, other))
+  })
+
+  expect SeamKind.all.all(kind => upshot.contains(kind.name) == made.has(kind))
+  expect upshot.contains("move as one") == made.is_empty()
+  has_no_seam = near.options.any(own => far.options == [own])
+  expect upshot.contains("not there at all") == (has_no_seam and not made.is_empty())
+}
+
+fn some_directions(bits: Int) -> List<Direction> {
+  Direction.all.filter(direction => ((bits >> Int(direction)) & 1) == 1)
+}
+
+test "a supposition names just the kinds that its motions make, for any motions on any side" {
+  edge = Edge { near: Cell { x: 0, y: 0 }, side: each(Direction.all) }
+  near = Bank { plate: 0, options: some_directions(each(1..16)) }
+  far = Bank { plate: 1, options: some_directions(each(1..16)) }
+  for kind in SeamKind.all {
+    compared = Comparison {
+      seam: Seam { edge, kind },
+      near: Bank { ..near, options: Direction.all },
+      far,
+    }
+
+    expect_true_supposition(compared.supposing(near.options), edge, near, far)
+  }
+}
+
+fn expect_seam_rules_out(sketch: Sketch, edge: Edge, id: Int, directions: [Direction], line: Str) {
+  kind = sketch.puzzle.seam_at(edge)?.kind else panic("the lake has no such seam")
+  (clue, some(supposition)) = line.cut_text(". ") else panic("there's only one sentence")
+  expect clue.ends_with("seam is {kind.name}") and not supposition.contains(kind.name)
+  far = Bank { plate: sketch.owner(edge.far()), options: sketch.options_at(edge.far()) }
+  expect far.plate != id
+  expect_true_supposition(supposition, edge, Bank { plate: id, options: directions }, far)
+}
+
+fn expect_true_narrowing(sketch: Sketch, narrowing: Narrowing, line: Str) {
+  plate = sketch.plates[narrowing.plate]
+  lost = plate.options.filter(option => not narrowing.left.has(option))
+  match narrowing.limit {
+    :seam(seam) => {
+      expect plate.cells.has(seam.edge.near)
+      expect_seam_rules_out(sketch, seam.edge, narrowing.plate, lost, line)
+    }
+    :neighbor(other) => {
+      expect plate.borders(sketch.plates[other]) and sketch.plates[other].options == lost
+      expect line.starts_with("It touches plate {letter(other)}, which drifts {lost[0].name},")
+    }
+  }
+}
+
+fn expect_true_bar(sketch: Sketch, bar: Bar, line: Str) {
+  options = sketch.plates[bar.plate].options
+  expect line.starts_with("Plate {letter(bar.plate)} can't take")
+  expect line.contains("row {bar.cell.y + 1}, column {bar.cell.x + 1}")
+  match bar.limit {
+    :seam(seam) => {
+      expect seam.edge.near == bar.cell
+      expect_seam_rules_out(sketch, seam.edge, bar.plate, options, line)
+    }
+    :neighbor(other) => {
+      expect sketch.plates[other].touches(bar.cell) and sketch.plates[other].options == options
+      expect line.ends_with("touch plate {letter(other)}, and both drift {options[0].name}.")
+    }
+  }
+}
+
 fn expect_true_hints(take board: Board) {
   answer = solver.solve(Sketch(board.sketch.puzzle), solver.expert)
   while hint.find(board, answer) is some(found) {
     told = explanation.of_hint(board.sketch, found)
-    if found is :step(:grow(growth, bars)) { expect_true_growth(board.sketch, growth, bars, told) }
+    match found {
+      :step(:grow(growth, bars)) => {
+        for index, bar in bars { expect_true_bar(board.sketch, bar, told.lines[index]) }
+        expect_true_growth(board.sketch, growth, bars, told)
+      }
+      :step(:narrow(narrowing)) => expect_true_narrowing(board.sketch, narrowing, told.lines[0])
+      :mistake(_, some(:false_seam(seam))) => {
+        id = board.sketch.owner(seam.edge.near) else panic("a false seam has a bare side")
+        expect_seam_rules_out(
+          board.sketch,
+          seam.edge,
+          id,
+          board.sketch.plates[id].options,
+          told.lines[0],
+        )
+      }
+      :mistake(_, _) => {}
+    }
+
     found.apply(edit board)
   }
 }
