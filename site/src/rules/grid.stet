@@ -24,6 +24,11 @@ pub Edge is Json
 
 pub fn Edge.far(self) -> Cell { @near.step(@side) }
 
+// Like `far() == cell`, but with a proof's exact arithmetic.
+pub spec fn Edge.leads_to(self, cell: Cell) -> Bool {
+  cell.x == @near.x + @side.dx and cell.y == @near.y + @side.dy
+}
+
 pub fn Edge.flipped(self) -> Edge { Edge { near: @far(), side: @side.opposite() } }
 
 // The edge as it's seen from the west or the north, so that both views of it compare as equal.
@@ -51,6 +56,14 @@ pub fn outer_edges(cells: [Cell]) -> List<Edge> {
 
 // The cells that can be reached from `starts` in at most `max_steps`, nearest first.
 pub fn flood(starts: [Cell], max_steps: Int, can_cross: fn(Edge) -> Bool) -> List<Cell> {
+  claim result.size >= starts.size and result[..starts.size] == starts
+  claim every at in starts.size..result.size { not result[..at].has(result[at]) }
+  claim every at in starts.size..result.size {
+    any edge: Edge {
+      result[..at].has(edge.near) and edge.leads_to(result[at]) and can_cross(edge)
+    }
+  }
+
   var found: List<Cell> = starts, done = 0
   for _ in 0..max_steps {
     frontier_end = found.size

@@ -46,6 +46,8 @@ pub fn Plate.add(edit self, cell: Cell) {
   @cells.push(cell)
 }
 
+pub fn Plate.drain(edit self) { @cells = [@clue.home] }
+
 // The last direction can't be ruled out, so this does nothing if none would be left.
 pub fn Plate.allow_only(edit self, directions: [Direction]) {
   options = Direction.all.filter(direction => directions.has(direction))

@@ -20,7 +20,16 @@ pub fn Puzzle.is_inner(self, edge: Edge) -> Bool {
   @cells.has(edge.near) and @cells.has(edge.far())
 }
 
+pub spec fn Puzzle.has_seam_between(self, a: Cell, b: Cell) -> Bool {
+  any seam in @seams {
+    (seam.edge.near == a and seam.edge.leads_to(b))
+      or (seam.edge.near == b and seam.edge.leads_to(a))
+  }
+}
+
 pub fn Puzzle.seam_at(self, edge: Edge) -> Seam? {
+  claim (result is not none) == @has_seam_between(edge.near, edge.far())
+
   flipped = edge.flipped()
   @seams.first_where(seam => seam.edge == edge or seam.edge == flipped)
 }

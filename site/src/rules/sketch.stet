@@ -16,6 +16,29 @@ pub type Sketch { pub readonly puzzle: Frozen<Puzzle>, pub readonly plates: List
       every cell in @plates[id].cells { id == other or not @plates[other].cells.has(cell) }
     }
   }
+  // No plate lies on both sides of a seam, even by going round it.
+  claim every plate in @plates {
+    every a in plate.cells {
+      every b in plate.cells { not @puzzle.has_seam_between(a, b) }
+    }
+  }
+
+// For claims about what a move leaves alone.
+pub spec fn Sketch.keeps_all_but(self, before: Sketch, id: Int) -> Bool {
+  identical(@puzzle, before.puzzle) and every other in 0..@plates.size {
+    other == id or identical(@plates[other], before.plates[other])
+  }
+}
+
+pub spec fn Sketch.keeps_drifts(self, before: Sketch) -> Bool {
+  identical(@puzzle, before.puzzle)
+    and every id in 0..@plates.size { @plates[id].options == before.plates[id].options }
+}
+
+pub spec fn Sketch.keeps_cells(self, before: Sketch) -> Bool {
+  identical(@puzzle, before.puzzle)
+    and every id in 0..@plates.size { @plates[id].cells == before.plates[id].cells }
+}
 
 // Each plate starts as just the cell that has its number.
 pub fn Sketch.new(take puzzle: Puzzle) -> Sketch {
@@ -49,10 +72,25 @@ pub fn Sketch.options_at(self, cell: Cell) -> List<Direction> {
 
 pub fn Sketch.direction_at(self, cell: Cell) -> Direction? { @plates[try @owner(cell)].direction() }
 
+pub spec fn Sketch.is_bare(self, cell: Cell) -> Bool {
+  every plate in @plates { not plate.cells.has(cell) }
+}
+
+// Whether the rules would let a plate have this cell, if no plate had it.
+pub spec fn Sketch.may_take(self, id: Int, cell: Cell) -> Bool {
+  plate = @plates.get(id) else return false
+  @puzzle.cells.has(cell)
+    and plate.cells.size < plate.clue.size
+    and (any own in plate.cells { own.touches(cell) })
+    and every own in plate.cells { not @puzzle.has_seam_between(cell, own) }
+}
+
 // Why a plate can't have a cell.
 pub type Refusal = off_the_lake | taken | apart | across_a_seam | full
 
 pub fn Sketch.refusal(self, id: Int, cell: Cell) -> Refusal? {
+  claim (result is none) == (@is_bare(cell) and @may_take(id, cell))
+
   plate = @plates[id]
   if not @puzzle.cells.has(cell) { return :off_the_lake }
   if @owner(cell) is not none { return :taken }
@@ -67,6 +105,8 @@ pub fn Sketch.refusal(self, id: Int, cell: Cell) -> Refusal? {
 
 // Gives a plate a bare cell, or says why it can't have it.
 pub fn Sketch.extend(edit self, id: Int, cell: Cell) -> ignorable Refusal? {
+  claim (result is none) == ((old self).is_bare(cell) and (old self).may_take(id, cell))
+  claim @keeps_all_but(old self, id) and @keeps_drifts(old self)
   claim if result is none { @plates[id].cells == old @plates[id].cells + [cell] }
   claim if result is not none { identical(self, old self) }
 
@@ -77,6 +117,10 @@ pub fn Sketch.extend(edit self, id: Int, cell: Cell) -> ignorable Refusal? {
 
 // Gives a plate these cells, in whichever order joins them on. It skips any that are refused.
 pub fn Sketch.extend_over(edit self, id: Int, cells: [Cell]) {
+  claim @keeps_all_but(old self, id) and @keeps_drifts(old self)
+  claim every cell in old @plates[id].cells { @plates[id].cells.has(cell) }
+  claim every cell in @plates[id].cells { cells.has(cell) or (old @plates[id].cells).has(cell) }
+
   for cell in flood(@plates[id].cells, cells.size, edge => cells.has(edge.far())) {
     @extend(id, cell)
   }
@@ -84,18 +128,34 @@ pub fn Sketch.extend_over(edit self, id: Int, cells: [Cell]) {
 
 // Lays a plate out afresh, over those of the cells that join up with its number.
 pub fn Sketch.reshape(edit self, id: Int, cells: [Cell]) {
-  var plate = Plate(@plates[id].clue)
-  plate.allow_only(@plates[id].options)
-  @plates[id] = plate
+  claim @keeps_all_but(old self, id) and @keeps_drifts(old self)
+  claim every cell in @plates[id].cells { cells.has(cell) or cell == @plates[id].clue.home }
+
+  @plates[id].drain()
   @extend_over(id, cells)
 }
 
 // Bares a cell, and any others that were joined to their number only through it.
 pub fn Sketch.release(edit self, cell: Cell) {
+  claim @keeps_drifts(old self)
+  claim every id, before in old @plates { before.cells.has(cell) or identical(@plates[id], before) }
+  claim every id, before in old @plates {
+    every kept in @plates[id].cells {
+      before.cells.has(kept) and (kept != cell or kept == before.clue.home)
+    }
+  }
+
   id = @owner(cell) else return
   @reshape(id, @plates[id].cells.filter(other => other != cell))
 }
 
 pub fn Sketch.allow_only(edit self, id: Int, directions: [Direction]) {
+  claim @keeps_all_but(old self, id) and @keeps_cells(old self)
+  claim if not directions.is_empty() {
+    every direction: Direction {
+      @plates[id].options.has(direction) == directions.has(direction)
+    }
+  }
+
   @plates[id].allow_only(directions)
 }
