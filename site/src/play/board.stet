@@ -12,6 +12,20 @@ pub fn Board.new(take puzzle: Puzzle) -> Board { Board { sketch: Sketch(puzzle) 
 
 // Spreads a plate over a cell, taking it from another plate if need be.
 pub fn Board.spread(edit self, id: Int, cell: Cell) -> ignorable Refusal? {
+  spec before = old @sketch
+  spec is_numbered = any clue in before.puzzle.clues { clue.home == cell }
+  claim (result is none)
+    == (before.plates[id].cells.has(cell) or (before.may_take(id, cell) and not is_numbered))
+  claim every own: Cell {
+    @sketch.plates[id].cells.has(own)
+      == (before.plates[id].cells.has(own) or (own == cell and result is none))
+  }
+
+  claim @sketch.keeps_drifts(before)
+  claim every other, plate in before.plates {
+    other == id or plate.cells.has(cell) or identical(@sketch.plates[other], plate)
+  }
+
   claim if result is not none { identical(self, old self) }
 
   if @sketch.owner(cell) == id { return none }
@@ -30,6 +44,11 @@ pub fn Board.spread(edit self, id: Int, cell: Cell) -> ignorable Refusal? {
 // The plate that a tap gives a bare cell to: the preferred one, or else the only one that can have
 // it.
 pub fn Board.taker(self, cell: Cell, preferred: Int? = none) -> Int? {
+  claim if result is some(id) { @sketch.is_bare(cell) and @sketch.may_take(id, cell) }
+  claim if preferred is some(id) and @sketch.is_bare(cell) and @sketch.may_take(id, cell) {
+    result == id
+  }
+
   ids = List.filled_by(@sketch.plates.size, id => id)
   able = ids.filter(id => @sketch.refusal(id, cell) is none)
   if able.size == 1 { able[0] } else { able.first_where(id => preferred == id) }
@@ -37,12 +56,22 @@ pub fn Board.taker(self, cell: Cell, preferred: Int? = none) -> Int? {
 
 // Choosing a plate's direction a second time opens all four again.
 pub fn Board.choose(edit self, id: Int, direction: Direction) {
+  claim @sketch.keeps_all_but(old @sketch, id) and @sketch.keeps_cells(old @sketch)
+  claim (@sketch.plates[id].direction() == direction)
+    != (old @sketch.plates[id].direction() == direction)
+
   is_chosen = @sketch.plates[id].direction() == direction
   @sketch.allow_only(id, Direction.all.filter(other => is_chosen or other == direction))
 }
 
 // Crosses a direction off, or restores one that's crossed off.
 pub fn Board.cross_off(edit self, id: Int, direction: Direction) {
+  claim @sketch.keeps_all_but(old @sketch, id) and @sketch.keeps_cells(old @sketch)
+  claim every other: Direction {
+    other == direction
+      or @sketch.plates[id].options.has(other) == (old @sketch).plates[id].options.has(other)
+  }
+
   options = @sketch.plates[id].options
   toggled = Direction.all.filter(other => options.has(other) != (other == direction))
   @sketch.allow_only(id, toggled)
@@ -59,6 +88,11 @@ pub fn Board.can_draw_on(self, edge: Edge) -> Bool {
 
 // A plate loses whatever the new border cuts off from its number.
 pub fn Board.draw_border(edit self, edge: Edge) {
+  claim @sketch.keeps_drifts(old @sketch)
+  claim every other, before in old @sketch.plates {
+    before.cells.has(edge.near) or identical(@sketch.plates[other], before)
+  }
+
   @cracks.add(edge.normalized())
   id = @sketch.owner(edge.near) else return
   plate = @sketch.plates[id]
@@ -71,6 +105,11 @@ pub fn Board.draw_border(edit self, edge: Edge) {
 
 // A finished plate that's opened up drains back to its number, and leaves the rest of its outline.
 pub fn Board.erase_border(edit self, edge: Edge) {
+  claim @sketch.keeps_drifts(old @sketch)
+  claim every other, before in old @sketch.plates {
+    (before.is_full() and before.lies_beside(edge)) or identical(@sketch.plates[other], before)
+  }
+
   for cell in [edge.near, edge.far()] {
     id = @sketch.full_owner(cell) else continue
     outline = outer_edges(@sketch.plates[id].cells).map(outer => outer.normalized())
@@ -84,14 +123,32 @@ pub fn Board.erase_border(edit self, edge: Edge) {
 }
 
 pub fn Board.toggle_border(edit self, edge: Edge) {
+  claim @sketch.keeps_drifts(old @sketch)
+  claim every id, before in old @sketch.plates {
+    if before.is_full() and not before.lies_beside(edge) { identical(@sketch.plates[id], before) }
+  }
+
   if not @can_draw_on(edge) { return }
   if @is_border(edge) { @erase_border(edge) } else { @draw_border(edge) }
   @fill_enclosures()
 }
 
+// A plate that has changed was unfinished. It's now full, or has lost a cell to a plate that is.
+spec fn only_fills(before: Sketch, after: Sketch) -> Bool {
+  after.keeps_drifts(before) and every id, plate in before.plates {
+    if not identical(after.plates[id], plate) {
+      not plate.is_full() and any filled in after.plates {
+        filled.is_full() and any cell in plate.cells { filled.cells.has(cell) }
+      }
+    }
+  }
+}
+
 // Fills each area that's fenced in round one number, if it's the right size. A plate that's filled
 // may complete the fence round another.
 pub fn Board.fill_enclosures(edit self) {
+  claim only_fills(old @sketch, @sketch)
+
   for id in 0..@sketch.plates.size {
     @sketch = @with_enclosure_filled(id) else continue
     return @fill_enclosures()
@@ -99,6 +156,8 @@ pub fn Board.fill_enclosures(edit self) {
 }
 
 fn Board.with_enclosure_filled(self, id: Int) -> Sketch? {
+  claim if result is some(filled) { only_fills(@sketch, filled) }
+
   plate = @sketch.plates[id]
   if plate.is_full() { return none }
   area = flood([plate.clue.home], plate.clue.size, edge => {
@@ -106,8 +165,21 @@ fn Board.with_enclosure_filled(self, id: Int) -> Sketch? {
   })
 
   if area.size != plate.clue.size { return none }
+
+  // A finished plate's outline is a border, so the flood never got into one.
+  prove every at in 0..area.size { @sketch.full_owner(area[at]) is none }
+
   var sketch = @sketch
-  for cell in area { sketch.release(cell) }
+  for cell in area {
+    invariant sketch.keeps_drifts(@sketch)
+    invariant every other, before in @sketch.plates {
+      identical(sketch.plates[other], before) or any own in before.cells { area.has(own) }
+    }
+
+    sketch.release(cell)
+  }
+
   sketch.reshape(id, area)
+  proof pigeonhole(sketch.plates[id].cells, cell => cell, area)
   if sketch.plates[id].is_full() { sketch } else { none }
 }

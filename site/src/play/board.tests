@@ -1,4 +1,6 @@
 import ../rules/samples { at, pond, solved_pond }
+import ./random_play { Move, played }
+import ../logic/solver
 
 fn sizes(board: Board) -> List<Int> { board.sketch.plates.map(plate => plate.cells.size) }
 
@@ -64,4 +66,38 @@ test "the shore and the seams can't be drawn on" {
   board.toggle_border(edge(0, 0, :north))
   board.toggle_border(edge(2, 0, :west))
   expect board.cracks.is_empty()
+}
+
+fn still_joined(cells: [Cell], are_joined: fn(Cell, Cell) -> Bool) -> Set<Cell> {
+  var joined = Set.of(cells[..1])
+  for _ in cells {
+    for cell in cells {
+      if joined.any(own => own.touches(cell) and are_joined(own, cell)) { joined.add(cell) }
+    }
+  }
+
+  joined
+}
+
+test "a plate that's cut keeps all that's still joined to its number" (
+  seed: u16,
+  moves: List<Move>,
+) {
+  set_time_limit(120s)
+  board = Board { sketch: solver.solve(played(seed, moves).sketch, solver.expert) }
+  for id, plate in board.sketch.plates {
+    for lost in plate.cells {
+      var sketch = copy board.sketch
+      sketch.release(lost)
+      expect Set.of(sketch.plates[id].cells) == still_joined(plate.cells, (_, to) => to != lost)
+    }
+
+    for crack in grid.inner_edges(Set.of(plate.cells)) {
+      var cut = copy board
+      cut.draw_border(crack)
+      sides = [crack.near, crack.far()]
+      expect Set.of(cut.sketch.plates[id].cells)
+        == still_joined(plate.cells, (from, to) => not (sides.has(from) and sides.has(to)))
+    }
+  }
 }

@@ -1,6 +1,6 @@
 // One plate, as far as it's known. Its type keeps its cells connected, and the direction belongs
 // to the plate and not to its cells, so they can't help sharing it.
-import ./grid { Cell }
+import ./grid { Cell, Edge }
 import ./motion { Direction }
 import ./puzzle { Clue }
 
@@ -35,6 +35,10 @@ pub fn Plate.direction(self) -> Direction? {
 pub fn Plate.touches(self, cell: Cell) -> Bool { @cells.any(own => own.touches(cell)) }
 
 pub fn Plate.borders(self, other: Plate) -> Bool { other.cells.any(cell => @touches(cell)) }
+
+pub spec fn Plate.lies_beside(self, edge: Edge) -> Bool {
+  any own in @cells { edge.near == own or edge.leads_to(own) }
+}
 
 pub fn Plate.can_add(self, cell: Cell) -> Bool {
   not @is_full() and not @cells.has(cell) and @touches(cell)
