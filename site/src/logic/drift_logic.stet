@@ -5,6 +5,11 @@ import ./deduction { Bar, Limit, Narrowing }
 
 // Those of a plate's directions that suit a limit.
 fn suited(sketch: Sketch, id: Int, limit: Limit) -> List<Direction> {
+  claim every direction: Direction {
+    result.has(direction)
+      == (sketch.plates[id].options.has(direction) and limit.allows(sketch, direction))
+  }
+
   options = sketch.plates[id].options
   match limit {
     :seam(seam) => fitting(options, sketch.options_at(seam.edge.far()), seam.edge.side, seam.kind)
@@ -14,16 +19,26 @@ fn suited(sketch: Sketch, id: Int, limit: Limit) -> List<Direction> {
 
 // Every way in which a seam or a neighbor rules out some of a plate's directions.
 pub fn narrowings(sketch: Sketch) -> List<Narrowing> {
+  claim every narrowing in result { narrowing.is_grounded(sketch) }
+
   var found = List<Narrowing>()
   faces = sketch.puzzle.seam_faces()
   for id, plate in sketch.plates {
+    invariant every narrowing in found { narrowing.is_grounded(sketch) }
+
     if plate.direction() is not none { continue }
     var limits = faces.filter(face => plate.cells.has(face.edge.near)).map(face => Limit.seam(face))
     for other_id, other in sketch.plates {
+      invariant every limit in limits {
+        any cell in plate.cells { limit.applies(sketch, id, cell) }
+      }
+
       if other.direction() is not none and plate.borders(other) { limits.push(:neighbor(other_id)) }
     }
 
     for limit in limits {
+      invariant every narrowing in found { narrowing.is_grounded(sketch) }
+
       left = suited(sketch, id, limit)
       if 0 < left.size < plate.options.size { found.push(Narrowing { plate: id, left, limit }) }
     }
@@ -34,17 +49,29 @@ pub fn narrowings(sketch: Sketch) -> List<Narrowing> {
 
 // The bare cells that plates are kept from by their motions.
 pub fn bars(sketch: Sketch) -> List<Bar> {
+  claim every bar in result { bar.is_grounded(sketch) }
+
   var limits = sketch.puzzle.seam_faces().map(face => (face.edge.near, Limit.seam(face)))
   for id, plate in sketch.plates {
+    invariant every pair in limits { pair.1.bears_on(sketch, pair.0) }
+
     if plate.direction() is none { continue }
-    for cell in plate.cells.flat_map(own => own.neighbors()) { limits.push((cell, :neighbor(id))) }
+    for cell in plate.cells.flat_map(own => own.neighbors()) {
+      invariant every pair in limits { pair.1.bears_on(sketch, pair.0) }
+
+      limits.push((cell, :neighbor(id)))
+    }
   }
 
   var found = List<Bar>()
   bare = sketch.bare_cells()
   for (cell, limit) in limits {
+    invariant every bar in found { bar.is_grounded(sketch) }
+
     if not bare.has(cell) { continue }
     for id, plate in sketch.plates {
+      invariant every bar in found { bar.is_grounded(sketch) }
+
       if plate.is_full() or limit == :neighbor(id) { continue }
       if plate.clue.home.distance(cell) < plate.clue.size and suited(sketch, id, limit).is_empty() {
         found.push(Bar { plate: id, cell, limit })

@@ -51,6 +51,10 @@ pub fn Board.taker(self, cell: Cell, preferred: Int? = none) -> Int? {
 
   ids = List.filled_by(@sketch.plates.size, id => id)
   able = ids.filter(id => @sketch.refusal(id, cell) is none)
+  prove every id in 0..ids.size {
+    ids[id] == id and able.has(id) == (@sketch.is_bare(cell) and @sketch.may_take(id, cell))
+  }
+
   if able.size == 1 { able[0] } else { able.first_where(id => preferred == id) }
 }
 

@@ -14,8 +14,14 @@ pub fn Cell.distance(self, other: Cell) -> Int { (@x - other.x).abs() + (@y - ot
 // Cells touch if they share a side. A shared corner isn't enough.
 pub fn Cell.touches(self, other: Cell) -> Bool {
   claim result == any side: Direction { other.x == @x + side.dx and other.y == @y + side.dy }
+  claim result == @is_beside(other)
 
   @distance(other) == 1
+}
+
+// Like `touches`, but with a proof's exact arithmetic.
+pub spec fn Cell.is_beside(self, other: Cell) -> Bool {
+  (@x - other.x).abs() + (@y - other.y).abs() == 1
 }
 
 // One side of the cell `near`. The same edge can also be seen from the cell beyond it.

@@ -14,7 +14,7 @@ pub type Plate {
   // Each cell touches an earlier one, so there's a path through the plate from any cell to its
   // home.
   claim every later in 1..@cells.size {
-    any earlier in 0..later { @cells[earlier].touches(@cells[later]) }
+    any earlier in 0..later { @cells[earlier].is_beside(@cells[later]) }
   }
   claim every later in 1..@cells.size {
     every earlier in 0..later { @cells[earlier] != @cells[later] }

@@ -34,8 +34,22 @@ pub fn Puzzle.seam_at(self, edge: Edge) -> Seam? {
   @seams.first_where(seam => seam.edge == edge or seam.edge == flipped)
 }
 
+// Whether this is one of the lake's seams, as it's seen from either of its cells.
+pub spec fn Puzzle.has_face(self, face: Seam) -> Bool {
+  any seam in @seams {
+    seam == face
+      or (seam.kind == face.kind
+        and seam.edge.leads_to(face.edge.near)
+        and face.edge.side == seam.edge.side.opposite())
+  }
+}
+
 // Every seam twice, as it's seen from each of its cells.
-pub fn Puzzle.seam_faces(self) -> List<Seam> { @seams + @seams.map(seam => seam.flipped()) }
+pub fn Puzzle.seam_faces(self) -> List<Seam> {
+  claim every face in result { @has_face(face) }
+
+  @seams + @seams.map(seam => seam.flipped())
+}
 
 // No plate is called N, E, S or W, which would be taken for its direction.
 pub fn letter(plate: Int) -> Str { "ABCDFGHIJKLMOPQRTUVXYZ"[plate..plate + 1] }

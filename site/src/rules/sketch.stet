@@ -81,7 +81,7 @@ pub spec fn Sketch.may_take(self, id: Int, cell: Cell) -> Bool {
   plate = @plates.get(id) else return false
   @puzzle.cells.has(cell)
     and plate.cells.size < plate.clue.size
-    and (any own in plate.cells { own.touches(cell) })
+    and (any own in plate.cells { own.is_beside(cell) })
     and every own in plate.cells { not @puzzle.has_seam_between(cell, own) }
 }
 

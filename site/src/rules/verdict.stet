@@ -39,7 +39,7 @@ pub fn first_clash(sketch: Sketch) -> (Int, Int)? {
 
 // The game's rules, as the brief gives them. The types of Plate and Sketch see to the rest: that
 // each plate is connected, and that no cell is in two.
-spec fn obeys_the_rules(sketch: Sketch) -> Bool {
+pub spec fn obeys_the_rules(sketch: Sketch) -> Bool {
   plates = sketch.plates
   is_covered = every cell in sketch.puzzle.cells {
     any plate in plates { plate.cells.has(cell) }
