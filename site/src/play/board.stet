@@ -1,5 +1,6 @@
 // The player's work on a lake, and the moves that change it.
-import ../rules/grid { Cell, Edge, flood, outer_edges }
+import ../rules/flooding { flood }
+import ../rules/grid { Cell, Edge, outer_edges }
 import ../rules/motion { Direction }
 import ../rules/puzzle { Puzzle }
 import ../rules/sketch { Refusal, Sketch }

@@ -59,29 +59,3 @@ pub fn outer_edges(cells: [Cell]) -> List<Edge> {
     .flat_map(near => Direction.all.map(side => Edge { near, side }))
     .filter(edge => not cells.has(edge.far()))
 }
-
-// The cells that can be reached from `starts` in at most `max_steps`, nearest first.
-pub fn flood(starts: [Cell], max_steps: Int, can_cross: fn(Edge) -> Bool) -> List<Cell> {
-  claim result.size >= starts.size and result[..starts.size] == starts
-  claim every at in starts.size..result.size { not result[..at].has(result[at]) }
-  claim every at in starts.size..result.size {
-    any edge: Edge {
-      result[..at].has(edge.near) and edge.leads_to(result[at]) and can_cross(edge)
-    }
-  }
-
-  var found: List<Cell> = starts, done = 0
-  for _ in 0..max_steps {
-    frontier_end = found.size
-    for index in done..frontier_end {
-      for side in Direction.all {
-        edge = Edge { near: found[index], side }
-        if not found.has(edge.far()) and can_cross(edge) { found.push(edge.far()) }
-      }
-    }
-
-    done = frontier_end
-  }
-
-  found
-}

@@ -12,9 +12,3 @@ test "both views of an edge are the same edge" (side: Direction) {
 test "a cross of five cells has four inner edges" {
   expect inner_edges(Set.of(origin.neighbors() + [origin])).size == 4
 }
-
-test "a flood stops at its distance and at walls" {
-  expect flood([origin], 0, _ => true) == [origin]
-  expect flood([origin], 2, _ => true).size == 13
-  expect flood([origin], 2, edge => edge.side == :east).map(cell => cell.x) == [0, 1, 2]
-}

@@ -1,5 +1,6 @@
 // A lake that's partly worked out, whether by the player or by the solver.
-import ./grid { Cell, Edge, flood }
+import ./flooding { flood }
+import ./grid { Cell, Edge }
 import ./motion { Direction }
 import ./plate { Plate }
 import ./puzzle { Puzzle }
@@ -60,6 +61,10 @@ pub fn Sketch.full_owner(self, cell: Cell) -> Int? {
 pub fn Sketch.covered_count(self) -> Int { @plates.sum(plate => plate.cells.size) }
 
 pub fn Sketch.bare_cells(self) -> Set<Cell> {
+  claim every cell: Cell {
+    result.has(cell) == (@puzzle.cells.has(cell) and @is_bare(cell))
+  }
+
   covered = Set.of(@plates.flat_map(plate => plate.cells))
   @puzzle.cells.filter(cell => not covered.has(cell))
 }
