@@ -66,7 +66,13 @@ pub spec fn Bar.is_grounded(self, sketch: Sketch) -> Bool {
     and every direction in plate.options { not @limit.allows(sketch, direction) }
 }
 
-// A step is sound if it holds in every answer that completes the sketch.
+pub spec fn Deduction.is_grounded(self, sketch: Sketch) -> Bool {
+  match self {
+    :narrow(narrowing) => narrowing.is_grounded(sketch)
+    :grow(_, bars) => every bar in bars { bar.is_grounded(sketch) }
+  }
+}
+
 pub spec fn Bar.holds_in(self, answer: Sketch) -> Bool { not gives(answer, @plate, @cell) }
 
 pub spec fn Growth.holds_in(self, answer: Sketch) -> Bool {
@@ -81,6 +87,25 @@ pub spec fn Deduction.holds_in(self, answer: Sketch) -> Bool {
   match self {
     :narrow(narrowing) => narrowing.holds_in(answer)
     :grow(growth, bars) => growth.holds_in(answer) and every bar in bars { bar.holds_in(answer) }
+  }
+}
+
+// A step is sound if it holds in every answer that completes the sketch.
+pub spec fn Bar.is_sound(self, sketch: Sketch) -> Bool {
+  every answer: Sketch {
+    if completes(answer, sketch) { @holds_in(answer) }
+  }
+}
+
+pub spec fn Growth.is_sound(self, sketch: Sketch) -> Bool {
+  every answer: Sketch {
+    if completes(answer, sketch) { @holds_in(answer) }
+  }
+}
+
+pub spec fn Narrowing.is_sound(self, sketch: Sketch) -> Bool {
+  every answer: Sketch {
+    if completes(answer, sketch) { @holds_in(answer) }
   }
 }
 

@@ -1,7 +1,8 @@
 // What follows from comparing motions.
+import ../rules/answer { completes }
 import ../rules/motion { Direction, fitting }
 import ../rules/sketch { Sketch }
-import ./deduction { Bar, Limit, Narrowing }
+import ./deduction { Bar, Limit, Narrowing, bar_is_sound, narrowing_is_sound }
 
 // Those of a plate's directions that suit a limit.
 fn suited(sketch: Sketch, id: Int, limit: Limit) -> List<Direction> {
@@ -20,6 +21,13 @@ fn suited(sketch: Sketch, id: Int, limit: Limit) -> List<Direction> {
 // Every way in which a seam or a neighbor rules out some of a plate's directions.
 pub fn narrowings(sketch: Sketch) -> List<Narrowing> {
   claim every narrowing in result { narrowing.is_grounded(sketch) }
+  claim every narrowing in result { narrowing.is_sound(sketch) } by {
+    prove every answer: Sketch {
+      if completes(answer, sketch) { narrowing.holds_in(answer) }
+    } by {
+      narrowing_is_sound(narrowing, sketch, answer)
+    }
+  }
 
   var found = List<Narrowing>()
   faces = sketch.puzzle.seam_faces()
@@ -50,6 +58,13 @@ pub fn narrowings(sketch: Sketch) -> List<Narrowing> {
 // The bare cells that plates are kept from by their motions.
 pub fn bars(sketch: Sketch) -> List<Bar> {
   claim every bar in result { bar.is_grounded(sketch) }
+  claim every bar in result { bar.is_sound(sketch) } by {
+    prove every answer: Sketch {
+      if completes(answer, sketch) { bar.holds_in(answer) }
+    } by {
+      bar_is_sound(bar, sketch, answer)
+    }
+  }
 
   var limits = sketch.puzzle.seam_faces().map(face => (face.edge.near, Limit.seam(face)))
   for id, plate in sketch.plates {

@@ -1,18 +1,19 @@
 // Makes a lake from a seed. It breaks the crust into plates, marks every border as a seam, and then
 // takes seams away for as long as the solver can still finish.
 import random { Rng }
+import ../rules/answer { has_one_answer }
 import ../rules/grid { Cell, Edge, inner_edges }
 import ../rules/motion { Direction, seam_kind }
 import ../rules/puzzle { Clue, Puzzle, Seam }
-import ../rules/sketch { Sketch }
-import ../rules/verdict
-import ./solver { Skill }
+import ./solver { Skill, can_finish }
 
 pub data Recipe { columns: Int, rows: Int, smallest_plate: Int, largest_plate: Int, skill: Skill }
 
 type Slab { cells: List<Cell>, direction: Direction }
 
 pub fn generate(recipe: Recipe, seed: Int) -> Puzzle {
+  claim has_one_answer(result)
+
   var rng = random.new(seed)
   cells = lake_shape(recipe, edit rng)
   loop {
@@ -21,10 +22,6 @@ pub fn generate(recipe: Recipe, seed: Int) -> Puzzle {
     puzzle = with_every_seam(cells, slabs, edit rng)
     if can_finish(puzzle, recipe.skill) { return thin_out(puzzle, recipe.skill, edit rng) }
   }
-}
-
-fn can_finish(puzzle: Puzzle, skill: Skill) -> Bool {
-  verdict.is_solved(solver.solve(Sketch(puzzle), skill))
 }
 
 // A rectangle with an uneven bite out of each corner, in reading order.
@@ -75,6 +72,17 @@ fn set_adrift(pieces: [List<Cell>], edit rng: Rng) -> List<Slab>? {
 }
 
 fn with_every_seam(cells: [Cell], slabs: [Slab], edit rng: Rng) -> Puzzle {
+  // Each seam has the kind that its two plates make.
+  claim every seam in result.seams {
+    any near in slabs {
+      any far in slabs {
+        near.cells.has(seam.edge.near)
+          and far.cells.has(seam.edge.far())
+          and seam_kind(near.direction, far.direction, seam.edge.side) == seam.kind
+      }
+    }
+  }
+
   directions = Map.of_pairs(slabs.flat_map(slab => slab.cells.map(cell => (cell, slab.direction))))
   seams = inner_edges(Set.of(cells)).filter_map(edge => {
     seam_kind(directions[edge.near], directions[edge.far()], edge.side)
@@ -87,7 +95,13 @@ fn with_every_seam(cells: [Cell], slabs: [Slab], edit rng: Rng) -> Puzzle {
 }
 
 fn thin_out(take puzzle: Puzzle, skill: Skill, edit rng: Rng) -> Puzzle {
+  claim if has_one_answer(old puzzle) { has_one_answer(result) }
+  claim identical(result, Puzzle { ..old puzzle, seams: result.seams })
+  claim every seam in result.seams { (old puzzle).seams.has(seam) }
+
   for seam in rng.sample(puzzle.seams, puzzle.seams.size) {
+    invariant if has_one_answer(old puzzle) { has_one_answer(puzzle) }
+
     sparser = Puzzle { ..puzzle, seams: puzzle.seams.filter(other => other != seam) }
     if can_finish(sparser, skill) { puzzle = sparser }
   }

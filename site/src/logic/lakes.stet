@@ -1,5 +1,6 @@
 // The lakes that can be played. Each volcano has its own size and difficulty, and each of its
 // numbered lakes is the same for everyone.
+import ../rules/answer { has_one_answer }
 import ../rules/puzzle { Puzzle }
 import ./generator { Recipe }
 import ./lessons { Lesson }
@@ -30,6 +31,9 @@ pub type LakeNumber = Int where 1 <= it <= 999_999_999
 pub type Lake = lesson(LessonNumber) | wild(Volcano, LakeNumber)
 
 pub fn Lake.puzzle(self) -> Puzzle {
+  // There are only three lessons, and a test tries each by brute force.
+  claim if self is :wild(_, _) { has_one_answer(result) }
+
   match self {
     :lesson(number) => puzzle.from_picture(lessons.all[number - 1].picture)
     :wild(volcano, number) => generator.generate(recipe(volcano), number)

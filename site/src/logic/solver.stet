@@ -1,6 +1,12 @@
 // Works a lake out as a person would, one sure step at a time. It never guesses, so a lake that it
 // finishes has just one answer.
+import ../rules/answer {
+  a_solved_sketch_is_final, are_alike, completes, has_one_answer, is_answer, is_the_only_answer,
+  loses_no_answer,
+}
+import ../rules/puzzle { Puzzle }
 import ../rules/sketch { Sketch }
+import ../rules/verdict
 import ./deduction { Bar, Deduction, Growth }
 import ./drift_logic
 import ./shape_logic { Survey }
@@ -13,21 +19,63 @@ pub const expert = Skill { max_shapes: 6, uses_bars: true }
 
 // Everything that follows from a sketch.
 pub fn solve(take sketch: Sketch, skill: Skill) -> Sketch {
+  claim loses_no_answer(old sketch, result)
+
   loop {
+    invariant loses_no_answer(old sketch, sketch)
+
+    spec start = sketch
     narrowings = drift_logic.narrowings(sketch)
-    for narrowing in narrowings { narrowing.apply(edit sketch) }
+    for narrowing in narrowings {
+      invariant loses_no_answer(start, sketch)
+
+      narrowing.apply(edit sketch)
+    }
+
     if not narrowings.is_empty() { continue }
 
     bars: List<Bar> = if skill.uses_bars { drift_logic.bars(sketch) } else { [] }
     found = growths(sketch, bars, skill.max_shapes)
     before = sketch.covered_count()
-    for growth in found { growth.apply(edit sketch) }
+    for growth in found {
+      invariant loses_no_answer(start, sketch)
+
+      growth.apply(edit sketch)
+    }
+
     if sketch.covered_count() == before { return sketch }
   }
 }
 
+pub fn can_finish(puzzle: Puzzle, skill: Skill) -> Bool {
+  claim if result { has_one_answer(puzzle) }
+
+  blank = Sketch(puzzle)
+  spec start = blank
+  solved = solve(blank, skill)
+  if not verdict.is_solved(solved) { return false }
+
+  // Every answer completes the blank lake, and so completes the solver's.
+  prove every other: Sketch {
+    if is_answer(other, puzzle) { are_alike(other, solved) }
+  } by {
+    prove completes(other, start)
+    a_solved_sketch_is_final(solved, other)
+  }
+
+  prove is_the_only_answer(solved, puzzle)
+  true
+}
+
 // The easiest step that can be taken next.
 pub fn next_step(sketch: Sketch) -> Deduction? {
+  claim if result is some(step) { step.is_grounded(sketch) }
+  claim if result is some(step) {
+    every answer: Sketch {
+      if completes(answer, sketch) { step.holds_in(answer) }
+    }
+  }
+
   if drift_logic.narrowings(sketch).min_by(narrowing => narrowing.left.size) is some(narrowing) {
     return :narrow(narrowing)
   }
@@ -37,6 +85,8 @@ pub fn next_step(sketch: Sketch) -> Deduction? {
   // A hint explains each bar that it leans on, so leave out all that it can do without.
   var bars = drift_logic.bars(sketch)
   for index in reverse 0..bars.size {
+    invariant every bar in bars { bar.is_grounded(sketch) and bar.is_sound(sketch) }
+
     fewer = bars[..index] + bars[index + 1..]
     if easiest_growth(sketch, fewer) is not none { bars = fewer }
   }
@@ -45,9 +95,17 @@ pub fn next_step(sketch: Sketch) -> Deduction? {
 }
 
 fn growths(sketch: Sketch, bars: [Bar], max_shapes: Int) -> List<Growth> {
+  claim if every bar in bars { bar.is_sound(sketch) } {
+    every growth in result { growth.is_sound(sketch) }
+  }
+
   survey = Survey(sketch, bars)
   var found = List<Growth>()
   for id, plate in sketch.plates {
+    invariant if every bar in bars { bar.is_sound(sketch) } {
+      every earlier in found { earlier.is_sound(sketch) }
+    }
+
     if plate.is_full() { continue }
     growth = survey.growth_by_reach(sketch, id)
       else survey.growth_by_shapes(sketch, id, max_shapes)
@@ -59,6 +117,10 @@ fn growths(sketch: Sketch, bars: [Bar], max_shapes: Int) -> List<Growth> {
 }
 
 fn easiest_growth(sketch: Sketch, bars: [Bar]) -> Growth? {
+  claim if result is some(growth) and every bar in bars { bar.is_sound(sketch) } {
+    growth.is_sound(sketch)
+  }
+
   growths(sketch, bars, expert.max_shapes).min_by(growth => match growth.grounds {
     :no_other_reaches => 2
     :in_every_shape(shapes, _) => shapes.size

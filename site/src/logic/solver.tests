@@ -38,3 +38,8 @@ test "a plate keeps away from another that has its direction" {
   sketch.allow_only(1, [:east])
   expect solve(sketch, expert).owner(at(1, 0)) == 2
 }
+
+// These have one answer, two answers and none.
+expect can_finish(pond().puzzle, expert)
+expect not can_finish(blank("1=1").puzzle, expert)
+expect not can_finish(blank("2o.").puzzle, expert)

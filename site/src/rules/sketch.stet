@@ -41,12 +41,20 @@ pub spec fn Sketch.keeps_cells(self, before: Sketch) -> Bool {
     and every id in 0..@plates.size { @plates[id].cells == before.plates[id].cells }
 }
 
+pub spec fn Sketch.is_blank(self) -> Bool {
+  every plate in @plates {
+    plate.cells.size == 1 and every direction: Direction { plate.options.has(direction) }
+  }
+}
+
 // Each plate starts as just the cell that has its number.
 pub fn Sketch.new(take puzzle: Puzzle) -> Sketch {
   require every later in 0..puzzle.clues.size {
     puzzle.cells.has(puzzle.clues[later].home)
       and every earlier in 0..later { puzzle.clues[earlier].home != puzzle.clues[later].home }
   }
+
+  claim identical(result.puzzle, old puzzle) and result.is_blank()
 
   Sketch { puzzle: Frozen.of(puzzle), plates: puzzle.clues.map(clue => Plate(clue)) }
 }
