@@ -134,7 +134,7 @@ pub proof fn bar_is_sound(bar: Bar, sketch: Sketch, answer: Sketch) {
 }
 
 pub fn Narrowing.apply(self, edit sketch: Sketch) {
-  claim identical(sketch.puzzle, old sketch.puzzle)
+  claim sketch.keeps_all_but(old sketch, @plate) and sketch.keeps_cells(old sketch)
   claim every answer: Sketch {
     if completes(answer, old sketch) and @holds_in(answer) { completes(answer, sketch) }
   }
@@ -145,7 +145,7 @@ pub fn Narrowing.apply(self, edit sketch: Sketch) {
 }
 
 pub fn Growth.apply(self, edit sketch: Sketch) {
-  claim identical(sketch.puzzle, old sketch.puzzle)
+  claim sketch.keeps_all_but(old sketch, @plate) and sketch.keeps_drifts(old sketch)
   claim every answer: Sketch {
     if completes(answer, old sketch) and @holds_in(answer) { completes(answer, sketch) }
   }
@@ -153,8 +153,15 @@ pub fn Growth.apply(self, edit sketch: Sketch) {
   sketch.extend_over(@plate, @cells)
 }
 
+pub spec fn Deduction.plate(self) -> Int {
+  match self {
+    :narrow(narrowing) => narrowing.plate
+    :grow(growth, _) => growth.plate
+  }
+}
+
 pub fn Deduction.apply(self, edit sketch: Sketch) {
-  claim identical(sketch.puzzle, old sketch.puzzle)
+  claim sketch.keeps_all_but(old sketch, @plate())
   claim every answer: Sketch {
     if completes(answer, old sketch) and @holds_in(answer) { completes(answer, sketch) }
   }

@@ -17,7 +17,19 @@ pub fn Bank.name(self) -> Text {
 
 pub data Comparison { seam: Seam, near: Bank, far: Bank }
 
+pub spec fn Bank.shows(self, sketch: Sketch, plate: Int?) -> Bool {
+  id = plate else return @plate is none and @options == Direction.all
+  @plate == id and 0 <= id < sketch.plates.size and @options == sketch.plates[id].options
+}
+
+// Whether this sets a plate, on the seam's near side, against whatever lies on its far side.
+pub spec fn Comparison.is_of(self, sketch: Sketch, seam: Seam, plate: Int?) -> Bool {
+  @seam == seam and @near.shows(sketch, plate) and @far.shows(sketch, sketch.owner(seam.edge.far()))
+}
+
 pub fn Comparison.new(sketch: Sketch, seam: Seam) -> Comparison {
+  claim result.is_of(sketch, seam, sketch.owner(seam.edge.near))
+
   near = Bank(sketch, sketch.owner(seam.edge.near))
   Comparison { seam, near, far: Bank(sketch, sketch.owner(seam.edge.far())) }
 }
@@ -27,6 +39,7 @@ pub data Outcome { widening: Int, kind: SeamKind?, fits: Bool }
 pub fn Comparison.outcome(self, near: Direction, far: Direction) -> Outcome {
   // A hint accepts just the motions that the verdict will, and its figure agrees with its word.
   claim result.fits == (seam_kind(near, far, @seam.edge.side) == @seam.kind)
+  claim result.kind == seam_kind(near, far, @seam.edge.side)
   claim (result.kind == :separating) == (result.widening > 0)
   claim (result.kind == :closing) == (result.widening < 0)
 

@@ -24,7 +24,37 @@ pub data Explanation {
   focus: Focus = Focus {},
 }
 
+// Whether the seam is circled, and its chart has this plate on the near side.
+spec fn Explanation.compares(self, sketch: Sketch, seam: Seam, plate: Int?) -> Bool {
+  @comparison is some(compared)
+    and compared.is_of(sketch, seam, plate)
+    and @focus.edges.has(seam.edge)
+}
+
+// There's only room for one chart, however many seams bar a plate.
+spec fn Explanation.compares_one_of(self, sketch: Sketch, bars: [Bar]) -> Bool {
+  if @comparison is none {
+    return every bar in bars { bar.limit is :neighbor(_) }
+  }
+
+  any bar in bars {
+    bar.limit is :seam(seam) and @compares(sketch, seam, bar.plate)
+  }
+}
+
 pub fn of_hint(sketch: Sketch, hint: Hint) -> Explanation {
+  claim match hint {
+    :mistake(_, some(:false_seam(seam))) =>
+      result.compares(sketch, seam, sketch.owner(seam.edge.near))
+    :step(:narrow(narrowing)) if narrowing.limit is :seam(seam) => if narrowing.is_grounded(
+      sketch
+    ) {
+      result.compares(sketch, seam, narrowing.plate)
+    }
+    :step(:grow(_, bars)) => result.compares_one_of(sketch, bars)
+    else => result.comparison is none
+  }
+
   var told = Explanation {}
   match hint {
     :mistake(mistake, symptom) => {
@@ -34,7 +64,12 @@ pub fn of_hint(sketch: Sketch, hint: Hint) -> Explanation {
     :step(:narrow(narrowing)) => told.add_narrowing(sketch, narrowing)
     :step(:grow(growth, bars)) => {
       told.focus.ringed = growth.cells
-      for bar in bars { told.add_bar(sketch, bar) }
+      for at, bar in bars {
+        invariant told.compares_one_of(sketch, bars[..at])
+
+        told.add_bar(sketch, bar)
+      }
+
       told.add_growth(growth)
     }
   }
@@ -44,6 +79,8 @@ pub fn of_hint(sketch: Sketch, hint: Hint) -> Explanation {
 
 // For a seam that the player has tapped. It goes only by what's on the board.
 pub fn of_seam(sketch: Sketch, seam: Seam) -> Explanation {
+  claim result.compares(sketch, seam, sketch.owner(seam.edge.near))
+
   compared = Comparison(sketch, seam)
   count = compared.fitting_pairs()
   var told = Explanation { title: "A {seam.kind.name} seam", focus: Focus { dims_the_rest: false } }

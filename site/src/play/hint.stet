@@ -1,6 +1,7 @@
 // Chooses what to tell a player who's stuck: a mistake to take back, or else the next deduction.
 import ../logic/deduction { Deduction }
 import ../logic/solver
+import ../rules/answer { completes, gives, is_answer }
 import ../rules/grid { Cell, Edge }
 import ../rules/motion { Direction }
 import ../rules/puzzle { Seam }
@@ -18,8 +19,37 @@ pub type Symptom = false_seam(Seam) | alike(plate: Int, neighbor: Int)
 
 pub type Hint = mistake(Mistake, Symptom?) | step(Deduction)
 
+spec fn Symptom.shows_on(self, sketch: Sketch) -> Bool {
+  count = sketch.plates.size
+  match self {
+    :false_seam(seam) => sketch.puzzle.seams.has(seam) and verdict.standing(sketch, seam) == :broken
+    :alike(id, other) => 0 <= id < count and 0 <= other < count and verdict.clash(sketch, id, other)
+  }
+}
+
+// Whether the board has this, and the answer doesn't.
+spec fn Mistake.is_real(self, board: Board, answer: Sketch) -> Bool {
+  match self {
+    :stray_cell(id, cell) => gives(board.sketch, id, cell) and not gives(answer, id, cell)
+    :lost_direction(id) => board.sketch.plates.get(id) is some(plate)
+      and answer.plates.get(id) is some(right)
+      and every option in plate.options { right.direction() != option }
+    :stray_border(edge) =>
+      board.cracks.has(edge) and answer.owner(edge.near) == answer.owner(edge.far())
+  }
+}
+
 // `answer` is only used to find mistakes. A deduction comes from what's on the board.
 pub fn find(board: Board, answer: Sketch) -> Hint? {
+  claim if result is some(:mistake(mistake, _)) { mistake.is_real(board, answer) }
+  claim if result is some(:mistake(_, some(seen))) { seen.shows_on(board.sketch) }
+  claim if result is some(:step(step)) { step.is_grounded(board.sketch) }
+
+  // A hint never builds on a mistake, and never leads into one.
+  claim if result is some(:step(step)) and is_answer(answer, board.sketch.puzzle) {
+    completes(answer, board.sketch) and step.holds_in(answer)
+  }
+
   sketch = board.sketch
   symptom = first_symptom(sketch)
   suspects: List<Int> = match symptom {
@@ -33,6 +63,23 @@ pub fn find(board: Board, answer: Sketch) -> Hint? {
     if mistake_in(sketch, answer, id) is some(mistake) { return :mistake(mistake, symptom) }
   }
 
+  prove if is_answer(answer, sketch.puzzle) {
+    every id in suspects { is_right(sketch, answer, id) }
+  }
+
+  prove if is_answer(answer, sketch.puzzle) { symptom is none } by {
+    if symptom is some(:false_seam(seam))
+        and sketch.owner(seam.edge.near) is some(near)
+        and sketch.owner(seam.edge.far()) is some(far) {
+      prove suspects.has(near) and suspects.has(far)
+      a_false_seam_has_a_cause(sketch, answer, seam, near, far)
+    }
+  }
+
+  prove if is_answer(answer, sketch.puzzle) {
+    every id in 0..sketch.plates.size { suspects[id] == id and is_right(sketch, answer, id) }
+  }
+
   for edge in board.cracks {
     if answer.owner(edge.near) == answer.owner(edge.far()) {
       return :mistake(:stray_border(edge), none)
@@ -43,6 +90,8 @@ pub fn find(board: Board, answer: Sketch) -> Hint? {
 }
 
 fn first_symptom(sketch: Sketch) -> Symptom? {
+  claim if result is some(seen) { seen.shows_on(sketch) }
+
   for seam in sketch.puzzle.seams {
     if verdict.standing(sketch, seam) == :broken { return :false_seam(seam) }
   }
@@ -51,7 +100,25 @@ fn first_symptom(sketch: Sketch) -> Symptom? {
   :alike(plate, neighbor)
 }
 
+spec fn is_right(sketch: Sketch, answer: Sketch, id: Int) -> Bool {
+  plate = sketch.plates.get(id) else return false
+  right = answer.plates.get(id) else return false
+  plate.options.has(right.options[0]) and every cell in plate.cells { right.cells.has(cell) }
+}
+
+// Two plates that are both right can't break a rule between them.
+proof fn a_false_seam_has_a_cause(sketch: Sketch, answer: Sketch, seam: Seam, near: Int, far: Int) {
+  require is_answer(answer, sketch.puzzle) and sketch.puzzle.seams.has(seam)
+  claim if verdict.standing(sketch, seam) == :broken
+      and sketch.owner(seam.edge.near) == near
+      and sketch.owner(seam.edge.far()) == far {
+    not (is_right(sketch, answer, near) and is_right(sketch, answer, far))
+  }
+}
+
 fn mistake_in(sketch: Sketch, answer: Sketch, id: Int) -> Mistake? {
+  claim if is_answer(answer, sketch.puzzle) { (result is none) == is_right(sketch, answer, id) }
+
   plate = sketch.plates[id]
   if plate.cells.first_where(cell => answer.owner(cell) != id) is some(cell) {
     return :stray_cell(id, cell)
@@ -62,6 +129,16 @@ fn mistake_in(sketch: Sketch, answer: Sketch, id: Int) -> Mistake? {
 }
 
 pub fn Hint.apply(self, edit board: Board) {
+  spec before = old board.sketch
+  claim match self {
+    :mistake(:stray_cell(id, cell), _) => if gives(before, id, cell) {
+      board.sketch.keeps_all_but(before, id)
+    }
+    :mistake(:lost_direction(id), _) => board.sketch.keeps_all_but(before, id)
+    :mistake(:stray_border(_), _) => identical(board.sketch, before)
+    :step(step) => board.sketch.keeps_all_but(before, step.plate())
+  }
+
   match self {
     :mistake(:stray_cell(_, cell), _) => board.sketch.release(cell)
     :mistake(:lost_direction(id), _) => board.sketch.allow_only(id, Direction.all)

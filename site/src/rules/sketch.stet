@@ -59,7 +59,14 @@ pub fn Sketch.new(take puzzle: Puzzle) -> Sketch {
   Sketch { puzzle: Frozen.of(puzzle), plates: puzzle.clues.map(clue => Plate(clue)) }
 }
 
-pub fn Sketch.owner(self, cell: Cell) -> Int? { @plates.find_where(plate => plate.cells.has(cell)) }
+pub fn Sketch.owner(self, cell: Cell) -> Int? {
+  claim (result is none) == @is_bare(cell)
+  claim every id: Int {
+    (result == id) == (0 <= id < @plates.size and @plates[id].cells.has(cell))
+  }
+
+  @plates.find_where(plate => plate.cells.has(cell))
+}
 
 // The cell's plate, if that has all its cells.
 pub fn Sketch.full_owner(self, cell: Cell) -> Int? {
