@@ -39,7 +39,12 @@ fn fill(
   edit answers: List<Map<Cell, Direction>>,
 ) {
   bare = puzzle.cells.keys().filter(cell => not drifts.has(cell))
-  next = bare.min_by(cell => shapes.count(shape => shape.has(cell))) else {
+  var choices = Map<Cell, Int>()
+  for shape in shapes {
+    for cell in shape { choices.increment(cell) }
+  }
+
+  next = bare.min_by(cell => choices.get(cell) else 0) else {
     answers.push(copy drifts)
     return
   }

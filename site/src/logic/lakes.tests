@@ -10,9 +10,9 @@ fn expect_one_answer(puzzle: Puzzle) {
   expect answers[0].all((cell, direction) => solved.direction_at(cell) == direction)
 }
 
-test "each volcano's first lakes have just one answer, which is the solver's" {
+test "each volcano's first eight lakes have just one answer, which is the solver's" {
   set_time_limit(120s)
-  expect_one_answer(Lake.wild(each(Volcano.all), each(1..=3)).puzzle())
+  expect_one_answer(Lake.wild(each(Volcano.all), each(1..=8)).puzzle())
 }
 
 test "so does each lesson" { expect_one_answer(Lake.lesson(each(1..=3)).puzzle()) }
@@ -20,6 +20,17 @@ test "so does each lesson" { expect_one_answer(Lake.lesson(each(1..=3)).puzzle()
 test "so does any small lake that needs all of the solver's skill" (seed: u32) {
   set_time_limit(120s)
   expect_one_answer(generator.generate(Recipe { ..recipe(:masaya), skill: solver.expert }, seed))
+}
+
+// Hints, and a solved lake that's opened again, get the answer from the expert solver.
+test "any lake at all can be made, lettered and finished by the expert" (
+  volcano: Volcano,
+  number: LakeNumber,
+) {
+  set_time_limit(120s)
+  solved = solver.solve(Sketch(Lake.wild(volcano, number).puzzle()), solver.expert)
+  expect verdict.is_solved(solved)
+  expect puzzle.letter(solved.plates.size - 1).size == 1
 }
 
 test "a lake depends on its number and on nothing else" {
