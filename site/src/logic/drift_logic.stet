@@ -32,8 +32,6 @@ pub fn narrowings(sketch: Sketch) -> List<Narrowing> {
   var found = List<Narrowing>()
   faces = sketch.puzzle.seam_faces()
   for id, plate in sketch.plates {
-    invariant every narrowing in found { narrowing.is_grounded(sketch) }
-
     if plate.direction() is not none { continue }
     var limits = faces.filter(face => plate.cells.has(face.edge.near)).map(face => Limit.seam(face))
     for other_id, other in sketch.plates {
@@ -45,8 +43,6 @@ pub fn narrowings(sketch: Sketch) -> List<Narrowing> {
     }
 
     for limit in limits {
-      invariant every narrowing in found { narrowing.is_grounded(sketch) }
-
       left = suited(sketch, id, limit)
       if 0 < left.size < plate.options.size { found.push(Narrowing { plate: id, left, limit }) }
     }

@@ -37,6 +37,7 @@ proof fn a_duty_is_done(survey: Survey, sketch: Sketch, answer: Sketch, id: Int,
   prove answer.puzzle.cells.has(cell) and sketch.is_bare(cell)
 
   if answer.plates.find_where(plate => plate.cells.has(cell)) is some(owner) {
+    // Some plate of the answer has the cell, and only this one reaches it.
     prove survey.reaches[owner].has(cell)
   }
 }
@@ -48,8 +49,7 @@ spec fn Search.can_go_on(self, shape: [Cell], open: [Cell]) -> Bool {
     })
 }
 
-// The plate has room for the duties, and the first of its cells that the shape lacks touches the
-// shape.
+// A search that's bound for a plate never gives up on the way.
 proof fn a_search_goes_on(
   search: Search,
   plate: Plate,
@@ -62,6 +62,7 @@ proof fn a_search_goes_on(
 
   leaves_room(plate.cells, shape, search.duties)
   if plate.cells.find_where(cell => not shape.has(cell)) is some(first) {
+    // The first cell that the shape lacks touches an earlier one, which the shape has.
     prove open.has(plate.cells[first]) and any own in shape { own.is_beside(plate.cells[first]) }
   } else {
     pigeonhole(plate.cells, cell => cell, shape)

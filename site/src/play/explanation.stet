@@ -64,11 +64,7 @@ pub fn of_hint(sketch: Sketch, hint: Hint) -> Explanation {
     :step(:narrow(narrowing)) => told.add_narrowing(sketch, narrowing)
     :step(:grow(growth, bars)) => {
       told.focus.ringed = growth.cells
-      for at, bar in bars {
-        invariant told.compares_one_of(sketch, bars[..at])
-
-        told.add_bar(sketch, bar)
-      }
+      for bar in bars { told.add_bar(sketch, bar) }
 
       told.add_growth(growth)
     }
