@@ -77,3 +77,12 @@ test "a draft that can't be read costs no solved lake, and no other draft" {
   ]
   expect you.tab.stored(:local, "lava-lake.progress.replaced") == damaged
 }
+
+test "saved text that isn't JSON is set aside, and play goes on" {
+  you = first_visit()
+  you.tab.store(:local, "lava-lake.progress", `{"solved":["erebus-1`)
+  you.tap(1.5, 0.5)
+  you.tab.reload()
+  expect you.sizes() == [2, 1]
+  expect you.tab.stored(:local, "lava-lake.progress.unread") == `{"solved":["erebus-1`
+}
