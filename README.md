@@ -22,6 +22,10 @@ Three lessons lead on to five volcanoes of rising difficulty, whose lakes are ge
 numbers. Each has an address to share, such as `?lake=ambrym-12`. Progress is kept in the browser.
 The page's help lists the keys.
 
+A saved draft that can't be read is dropped, and the solved lakes and other drafts are kept. If the
+saved text isn't a JSON object at all, progress starts afresh. Either way, the next save copies the
+old text to the key `lava-lake.progress.replaced` or `lava-lake.progress.unread`.
+
 ## The rules
 
 1. Plates cover the lake. Each is connected, and holds one number, which is its size.
@@ -37,36 +41,81 @@ slipping.
 
 ## What's proved
 
-These hold for every call that returns.
+These hold for every call that returns. They cover rules/, logic/ and play/, and not what the page
+passes to those functions or draws from them.
 
-- Whatever the player, a hint or a saved game does, each plate stays connected, keeps its number,
-  stays on the lake, overlaps no other and doesn't outgrow its size. Its cells share a direction
-  because only the plate has one.
+**Lakes**
+
+- Every generated lake, at any volcano and number, has exactly one answer, and each of its seams has
+  the kind that its two plates make in that answer. That's because no step of the solver rules out
+  an answer, and a lake is only offered if the solver finishes it. rules/answer.stet defines "one
+  answer". The three lessons are left to a test.
 - The check for a solved lake passes exactly when the rules above hold. While playing, you can give
   neighbors the same direction or make a seam false, and the lake then isn't solved.
 - The seam rule's arithmetic agrees with a plain account of who pushes in and who backs away, and
   gives the same answer from either side.
-- A pair of motions in a hint's chart counts as fitting exactly when that same rule says so, and the
-  sign of its figure agrees with its kind. The function that narrows directions by a seam keeps
-  exactly those that could make it. Choosing the seam and the plates to give them is only tested.
-- A plate that's refused a cell leaves the board as it was, and recording progress never removes a
-  solved lake.
+
+**Moves**
+
+- Whatever the player, a hint or a saved game does, each plate stays connected, keeps its number,
+  stays on the lake, overlaps no other, doesn't outgrow its size and never lies on both sides of a
+  seam. Its cells share a direction because only the plate has one.
+- A plate spreads to a new cell exactly when it has room, and the cell is on the lake, touches it,
+  has no number and isn't across a seam from it. It gains just that cell, and a refusal leaves the
+  board as it was.
+- Laying out cells or borders changes no direction. Choosing or crossing off a direction moves no
+  cell, and changes no other plate.
+- Taking or releasing a cell changes only the plates that gain or lose it, drawing or erasing a
+  border only those beside it, and following a hint only the plate that it's about.
+- Filling a fenced area never changes a finished plate. An unfinished one only changes if it's
+  filled, or loses a cell to one that is.
+
+**Hints**
+
+- A hint only cites one of the lake's own seams, seen from the side of the plate that it limits, or
+  of the cell that it keeps that plate from. It rules out exactly the directions that can't make
+  that seam by the clues' rule, or that a touching neighbor has.
+- Its chart is of a seam that it cites, with that plate on the near side, whatever lies across on
+  the far side, and the directions that each has left. A tapped seam's chart shows its own two sides.
+- A pair of motions in a chart has the kind that the clues' rule gives it, counts as fitting exactly
+  when that's the seam's kind, and has a figure whose sign agrees.
+- Given the lake's answer, a mistake that a hint points out is on the board and not in the answer.
+  A deduction is only offered when every plate agrees with the answer, and following it keeps that so.
+
+**Progress**
+
+- Recording a board credits its lake if it's solved. It takes away no credit, gives no other, and
+  leaves other lakes' drafts alone. That's about progress that has been read. Reading is only tested.
+
+## What's checked at run time
+
+- A lake's numbers are on its cells, and no two share one. That's checked whenever a lake is opened.
 
 ## What's only tested
 
-- **That a lake has one answer.** A lake is only offered if a solver that never guesses can finish
-  it. That solver isn't proved. A separate brute-force search confirms its answer on the lessons,
-  each volcano's first three lakes, and random small ones. Nor is it proved that generating ends.
-- **That hints lead to the answer,** from blank lakes and after random moves, and what they say.
-- **The page:** gestures, keys, touch, undo, addresses, saving, two tabs at once, its figures, and
-  sampled pixels of what it draws. The sparks and a hint's dashed shapes have no test.
+- **That each lesson has one answer.** A brute-force search, which shares no reasoning with the
+  solver, confirms that, and the answers to each volcano's first eight lakes and to random small ones.
+- **That generating ends,** and that the solver then finds the answer that hints are given, for
+  random lakes at every volcano.
+- **That the lakes stay as published.** Every cell, number and seam is pinned for the lessons and for
+  26 lakes at each volcano. One of those is also read back from the page.
+- **That hints go on to the answer,** from blank lakes and after random moves.
+- **What a hint says and shows.** Its sentence about a seam is checked against measured gaps, for
+  every set of motions on every side. Its dashed shapes, their count, and "no other plate can reach"
+  are checked by brute force through whole games. Its other words are checked on examples.
+- **That a plate that's cut keeps all that's still joined to its number,** on random lakes, and that
+  a fence of the right size fills, on examples.
+- **Reading saved progress,** whole or damaged, and resuming a draft.
+- **The page:** which moves its gestures and keys make, touch, undo, addresses, saving, two tabs at
+  once, its figures, and sampled pixels of what it draws, including a hint's dashes and dots. The
+  sparks have no test.
 
 ## The code
 
 | In site/src | What it has |
 |-|-|
-| rules/ | The seam rule, plates and the verdict, with most of the claims |
-| logic/ | The solver, the generator and the list of lakes |
+| rules/ | The seam rule, plates, the verdict, and what an answer is |
+| logic/ | The solver and its proof, the generator and the list of lakes |
 | play/ | Moves, drags, hints and saved progress, as plain values |
 | geometry/, drawing/ | The picture on the canvas |
 | game, controls, keyboard, advice, travel, commands | The page's state, and what changes it |
