@@ -50,6 +50,16 @@ test "two tabs on different lakes leave each other alone" {
   expect first.sizes() == [2, 1] and second.sizes() == [1, 2, 1]
 }
 
+test "a solved lake keeps its history while another tab plays a different one" {
+  set_time_limit(120s)
+  (first, second) = (first_visit(), player.visit(:lesson(2)))
+  first.solve_first_lesson()
+  wait(1s)
+  second.tap(3.5, 0.5)
+  wait(1s)
+  expect first.tab.is_enabled("Undo")
+}
+
 test "a lake can still be played when nothing can be saved" {
   you = first_visit()
   you.tab.set_storage_full(true)
