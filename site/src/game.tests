@@ -1,5 +1,5 @@
 import test_tabs { css, wait }
-import ./player { first_visit }
+import ./player { Player, first_visit }
 
 with test_tabs
 
@@ -58,6 +58,43 @@ test "a solved lake keeps its history while another tab plays a different one" {
   second.tap(3.5, 0.5)
   wait(1s)
   expect first.tab.is_enabled("Undo")
+}
+
+// Each stage is reached from the one before.
+type Stage = blank | bordered | hinted | steering | solved | undone | redone | started_over
+
+fn Stage.reach(self, you: Player) {
+  match self {
+    :blank => {}
+    :bordered => {
+      you.tab.click("Border")
+      you.tap(1.0, 2.5)
+      you.tab.click("Fill")
+    }
+    :hinted => you.tab.click("Hint")
+    :steering => you.tap(2.5, 0.5)
+    :solved => {
+      you.tab.press("escape")
+      you.solve_first_lesson()
+    }
+    :undone => you.tab.click("Undo")
+    :redone => you.tab.click("Redo")
+    :started_over => you.tab.click("Start over")
+  }
+}
+
+test "at every stage of a game, play on another lake changes nothing on the screen" {
+  set_time_limit(120s)
+  (you, other) = (first_visit(), player.visit(:lesson(2)))
+  for stage in Stage.all {
+    stage.reach(you)
+    wait(100ms)
+    (yours, theirs) = (you.tab.screen(), other.sizes())
+    other.tap(3.5, 0.5)
+    wait(100ms)
+    expect other.sizes() != theirs
+    expect (stage, you.tab.screen()) == (stage, yours)
+  }
 }
 
 test "a lake can still be played when nothing can be saved" {
