@@ -67,7 +67,9 @@ fn save() {
 // If another tab has played this lake, an undo here would erase its work.
 fn catch_up() {
   theirs = @saved.value.resume(@lake.slug(), @blank)
-  if theirs == @work { return }
+
+  // A solved lake has no draft, so it comes back without its borders and in the solver's order.
+  if theirs == @work or (@is_solved and verdict.is_solved(theirs.sketch)) { return }
   @work = theirs
   @history.clear()
 }

@@ -39,6 +39,17 @@ test "two tabs on one lake share the work, and neither can undo the other's" {
   expect first.sizes() == [2, 2] and first.tab.is_disabled("Undo")
 }
 
+test "a tab follows another that solves its lake, and that starts it over" {
+  set_time_limit(120s)
+  (first, second) = (first_visit(), first_visit())
+  second.solve_first_lesson()
+  wait(100ms)
+  expect first.tab.is_visible("The lake is adrift")
+  second.tab.click("Start over")
+  wait(100ms)
+  expect first.sizes() == [1, 1]
+}
+
 test "two tabs on different lakes leave each other alone" {
   (first, second) = (first_visit(), player.visit(:lesson(2)))
   first.tap(1.5, 0.5)
