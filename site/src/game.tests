@@ -50,6 +50,17 @@ test "a tab follows another that solves its lake, and that starts it over" {
   expect first.sizes() == [1, 1]
 }
 
+test "a drag doesn't erase a move that another tab makes meanwhile" {
+  set_time_limit(120s)
+  (first, second) = (first_visit(), first_visit())
+  first.hold([(2.5, 0.5), (1.5, 0.5)])
+  second.tap(1.5, 2.5)
+  wait(100ms)
+  first.tab.pointer_up()
+  wait(100ms)
+  expect second.sizes()[1] == 2
+}
+
 test "two tabs on different lakes leave each other alone" {
   (first, second) = (first_visit(), player.visit(:lesson(2)))
   first.tap(1.5, 0.5)
