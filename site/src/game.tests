@@ -61,6 +61,43 @@ test "a drag doesn't erase a move that another tab makes meanwhile" {
   expect second.sizes()[1] == 2
 }
 
+// Everything that takes two steps, with time for the board to change in between.
+type Gesture = tap | fill | border | compass | hint
+
+fn Gesture.begin(self, you: Player) {
+  match self {
+    :tap => you.hold([(1.5, 0.5)])
+    :fill => you.hold([(2.5, 0.5), (1.5, 0.5)])
+    :border => {
+      you.tab.click("Border")
+      you.hold([(2.0, 1.0), (2.0, 2.0)])
+    }
+    :compass => you.tap(2.5, 0.5)
+    :hint => you.tab.click("Hint")
+  }
+}
+
+fn Gesture.finish(self, you: Player) {
+  match self {
+    :tap | :fill | :border => you.tab.pointer_up()
+    :compass => you.tab.press("n")
+    :hint => you.tab.press("d")
+  }
+}
+
+test "another tab's work outlasts whatever is half done here" {
+  set_time_limit(120s)
+  you = first_visit()
+  gesture = each(Gesture.all)
+  gesture.begin(you)
+  plates = `[{"cells":[],"options":[]},{"cells":[{"x":1,"y":2}],"options":["south"]}]`
+  theirs = `{"solved":[],"drafts":{"lesson-1":{"cracks":[],"plates":` + plates + "}}}"
+  you.tab.store(:local, "lava-lake.progress", theirs)
+  gesture.finish(you)
+  you.tab.reload()
+  expect you.plates()[1] == "Plate B has 2 of 5 cells, and drifts south."
+}
+
 test "two tabs on different lakes leave each other alone" {
   (first, second) = (first_visit(), player.visit(:lesson(2)))
   first.tap(1.5, 0.5)
