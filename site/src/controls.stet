@@ -26,6 +26,13 @@ var last_plate: Int? = none
 pub live is_pressed = @press is not none
 pub live shown = @press?.drag.board else game.work
 
+// A drag works on a copy of the board, so finishing it would erase any change made since it began.
+task drop_a_stale_press {
+  restart on game.work
+
+  @press = none
+}
+
 pub fn pick_tool(picked: Tool) { @tool = picked }
 
 // Abandons whatever is half done.
