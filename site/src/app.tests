@@ -30,6 +30,17 @@ test "a tap gives a cell to a plate or takes it away, and asks when it's in doub
   expect you.sizes() == [2, 1]
 }
 
+test "a tapped cell doesn't join a plate that you've fenced it off from" {
+  you = first_visit()
+  you.tap(1.5, 2.5)
+  you.tap(1.5, 0.5)
+  you.tab.click("Border")
+  you.tap(1.5, 1.0)
+  you.tab.click("Fill")
+  you.tap(1.5, 1.5)
+  expect you.sizes() == [2, 3]
+}
+
 test "borders fence the plates in" {
   you = first_visit()
   you.tab.click("Border")
