@@ -28,6 +28,7 @@ pub fn Board.spread(edit self, id: Int, cell: Cell) -> ignorable Refusal? {
   }
 
   claim if result is not none { identical(self, old self) }
+  claim every edge in old @cracks { @cracks.has(edge) or before.plates[id].faces(cell, edge) }
 
   if @sketch.owner(cell) == id { return none }
   var sketch = @sketch
@@ -42,10 +43,17 @@ pub fn Board.spread(edit self, id: Int, cell: Cell) -> ignorable Refusal? {
   none
 }
 
+// Whether a border has been drawn between a plate and a cell. `spread` rubs out no others.
+spec fn Board.fences_off(self, id: Int, cell: Cell) -> Bool {
+  plate = @sketch.plates.get(id) else return false
+  any edge in @cracks { plate.faces(cell, edge) }
+}
+
 // The plate that a tap gives a bare cell to: the preferred one, or else the only one that can have
 // it.
 pub fn Board.taker(self, cell: Cell, preferred: Int? = none) -> Int? {
   claim if result is some(id) { @sketch.is_bare(cell) and @sketch.may_take(id, cell) }
+  claim if result is some(id) { not @fences_off(id, cell) }
   claim if preferred is some(id) and @sketch.is_bare(cell) and @sketch.may_take(id, cell) {
     result == id
   }

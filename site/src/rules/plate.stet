@@ -40,6 +40,13 @@ pub spec fn Plate.lies_beside(self, edge: Edge) -> Bool {
   any own in @cells { edge.near == own or edge.leads_to(own) }
 }
 
+// Whether the edge has this plate on one side, and the cell on the other.
+pub spec fn Plate.faces(self, cell: Cell, edge: Edge) -> Bool {
+  any own in @cells {
+    (edge.near == own and edge.leads_to(cell)) or (edge.near == cell and edge.leads_to(own))
+  }
+}
+
 pub fn Plate.can_add(self, cell: Cell) -> Bool {
   not @is_full() and not @cells.has(cell) and @touches(cell)
 }
