@@ -49,20 +49,28 @@ spec fn Board.fences_off(self, id: Int, cell: Cell) -> Bool {
   any edge in @cracks { plate.faces(cell, edge) }
 }
 
+spec fn Board.is_open_to(self, id: Int, cell: Cell) -> Bool {
+  @sketch.is_bare(cell) and @sketch.may_take(id, cell) and not @fences_off(id, cell)
+}
+
+fn Board.can_tap_into(self, id: Int, cell: Cell) -> Bool {
+  claim result == @is_open_to(id, cell)
+
+  own = @sketch.plates[id].cells
+  @sketch.refusal(id, cell) is none and not @cracks.any(edge => {
+    (edge.near == cell and own.has(edge.far())) or (edge.far() == cell and own.has(edge.near))
+  })
+}
+
 // The plate that a tap gives a bare cell to: the preferred one, or else the only one that can have
 // it.
 pub fn Board.taker(self, cell: Cell, preferred: Int? = none) -> Int? {
-  claim if result is some(id) { @sketch.is_bare(cell) and @sketch.may_take(id, cell) }
-  claim if result is some(id) { not @fences_off(id, cell) }
-  claim if preferred is some(id) and @sketch.is_bare(cell) and @sketch.may_take(id, cell) {
-    result == id
-  }
+  claim if result is some(id) { @is_open_to(id, cell) }
+  claim if preferred is some(id) and @is_open_to(id, cell) { result == id }
 
   ids = List.filled_by(@sketch.plates.size, id => id)
-  able = ids.filter(id => @sketch.refusal(id, cell) is none)
-  prove every id in 0..ids.size {
-    ids[id] == id and able.has(id) == (@sketch.is_bare(cell) and @sketch.may_take(id, cell))
-  }
+  able = ids.filter(id => @can_tap_into(id, cell))
+  prove every id in 0..ids.size { ids[id] == id and able.has(id) == @is_open_to(id, cell) }
 
   if able.size == 1 { able[0] } else { able.first_where(id => preferred == id) }
 }
