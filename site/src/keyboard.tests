@@ -35,3 +35,14 @@ test "the keys go on working after Escape closes the compass" {
   you = keyed("down enter shift+n escape shift+e shift+left")
   expect you.plates()[0] == "Plate A has 2 of 5 cells, and may drift south or west."
 }
+
+test "an arrow crosses its direction off while the compass is set to" {
+  you = keyed("down enter")
+  you.tab.press_in("Cross off", "enter")
+  you.tab.press("up")
+  expect you.plates()[0] == "Plate A has 1 of 5 cells, and may drift east, south or west."
+}
+
+test "Space gives a cell to the plate that the keys last spread" {
+  expect keyed("down left space right down down shift+left up space").sizes() == [2, 3]
+}
