@@ -46,3 +46,62 @@ test "an arrow crosses its direction off while the compass is set to" {
 test "Space gives a cell to the plate that the keys last spread" {
   expect keyed("down left space right down down shift+left up space").sizes() == [2, 3]
 }
+
+// Each thing that can be done to plate C of the second lesson, with the cursor on its number.
+// Either A or C can then take the cell that's marked ?.
+//
+//       . . .
+//     A ? . B
+//       C . .
+table Move          | keys: Str {
+  spread            | "shift+right left"
+  add_cell          | "right space left"
+  draw_border       | "b shift+up f"
+  choose            | "w"
+  choose_in_compass | "enter left"
+  cross_off         | "shift+w"
+  cross_off_in_mode | "enter tab tab tab tab tab enter left n escape"
+}
+
+fn Move.make_with_pointer(self, you: Player) {
+  match self {
+    :spread => you.drag([(1.5, 2.5), (2.5, 2.5)])
+    :add_cell => you.tap(2.5, 2.5)
+    :draw_border => {
+      you.tab.click("Border")
+      you.tap(1.5, 2.0)
+      you.tab.click("Fill")
+    }
+    :choose | :choose_in_compass => you.steer(1.5, 2.5, "west")
+    :cross_off => {
+      you.tap(1.5, 2.5)
+      you.tab.right_click("Drift west")
+      you.tab.click("Close the compass")
+    }
+    :cross_off_in_mode => {
+      you.tap(1.5, 2.5)
+      for label in ["Cross off", "Cross off west", "Cross off north", "Close the compass"] {
+        you.tab.click(label)
+      }
+    }
+  }
+}
+
+// Opening A's compass makes it the last plate, so the final tap shows whether the move changed
+// that.
+test "every move does the same from the keyboard as from the pointer" {
+  set_time_limit(120s)
+  move = each(Move.all)
+  you = player.visit(:lesson(2))
+  you.tap(0.5, 1.5)
+  you.tab.click("Close the compass")
+  move.make_with_pointer(you)
+  you.tap(1.5, 1.5)
+  (plates, saved) = (you.plates(), you.tab.stored(:local, "lava-lake.progress"))
+
+  you.tab.click("Start over")
+  you.tab.focus(css("canvas"))
+  for key in "down enter enter right down {move.keys} up space".words() { you.tab.press(key) }
+  expect you.plates() == plates
+  expect you.tab.stored(:local, "lava-lake.progress") == saved
+}
