@@ -10,11 +10,10 @@ import ./rules/motion { Direction }
 import ./rules/sketch { Refusal }
 
 type Press { pointer: Int, drag: Drag }
+type OpenCompass { plate: Int, is_crossing_off: Bool = false }
 
 pub var tool = Tool.fill
-
-// The plate whose compass is open.
-pub var steered: Int? = none
+var compass: OpenCompass? = none
 
 // Why the last move did nothing.
 pub var notice = ""
@@ -23,6 +22,9 @@ var press: Press? = none
 // A tapped cell goes to this plate, if it can.
 var last_plate: Int? = none
 
+// The plate whose compass is open.
+pub live steered = @compass?.plate
+pub live is_crossing_off = @compass?.is_crossing_off else false
 pub live is_pressed = @press is not none
 pub live shown = @press?.drag.board else game.work
 
@@ -38,7 +40,7 @@ pub fn pick_tool(picked: Tool) { @tool = picked }
 // Abandons whatever is half done.
 pub fn let_go() {
   @press = none
-  @steered = none
+  @compass = none
   @notice = ""
 }
 
@@ -51,7 +53,7 @@ pub fn pointer_down(pointer: Int, spot: Point) {
 pub fn pointer_move(pointer: Int, spot: Point) {
   if edit @press is some(held) and held.pointer == pointer {
     held.drag.move_to(spot)
-    if not held.drag.is_tap { @steered = none }
+    if not held.drag.is_tap { @compass = none }
   }
 }
 
@@ -74,10 +76,10 @@ pub fn pointer_cancel(pointer: Int) {
 
 pub fn tap(tapped: Target?) {
   // A tap that closes the compass shouldn't also change the lake.
-  was_steering = @steered.take() is not none
+  was_steering = @compass.take() is not none
   match tapped else return {
     :number(id) => {
-      @steered = id
+      @compass = OpenCompass { plate: id }
       @last_plate = id
     }
     :seam(seam) => advice.ask_about(seam)
@@ -112,15 +114,22 @@ pub fn use_tool_across(edge: Edge) -> Bool {
   }
 
   id = game.work.sketch.owner(edge.near) else return true
+  @last_plate = id
   var refusal: Refusal? = none
   game.change(it => refusal = it.spread(id, edge.far()))
   if refusal is some(reason) { @notice = words.refusal(game.work.sketch, id, reason) }
   refusal is none
 }
 
+pub fn toggle_crossing_off() {
+  if edit @compass is some(open) { open.is_crossing_off = not open.is_crossing_off }
+}
+
 // After a direction is crossed off, the compass stays open for more, until only one is left.
-pub fn steer(id: Int, direction: Direction, crosses_off: Bool) {
+pub fn steer(id: Int, direction: Direction, always_crosses_off: Bool) {
+  crosses_off = always_crosses_off or @is_crossing_off
   @press = none
+  @last_plate = id
   game.change(it => if crosses_off {
     it.cross_off(id, direction)
   } else {

@@ -9,10 +9,8 @@ import ../rules/motion { Direction }
 import ../rules/puzzle { letter }
 
 pub view Compass(id: Int, frame: Frame, on.close) {
-  var is_crossing_off = false
-
-  fn pick(direction: Direction, crosses_off: Bool) {
-    controls.steer(id, direction, crosses_off)
+  fn pick(direction: Direction, always_crosses_off: Bool) {
+    controls.steer(id, direction, always_crosses_off)
     if controls.steered is none { on.close() }
   }
 
@@ -35,16 +33,16 @@ pub view Compass(id: Int, frame: Frame, on.close) {
         class.crossed-off={not plate.options.has(direction)}
         style.--tint={colors.of_arrow(direction)}
         aria-label={
-          if @is_crossing_off { "Cross off {direction.name}" } else { "Drift {direction.name}" }
+          if controls.is_crossing_off { "Cross off {direction.name}" } else { "Drift {direction.name}" }
         }
         aria-pressed={
-          if @is_crossing_off {
+          if controls.is_crossing_off {
             not plate.options.has(direction)
           } else {
             plate.direction() == direction
           }
         }
-        on.click={pick(direction, @is_crossing_off or event.shift)}
+        on.click={pick(direction, event.shift)}
         on.contextmenu.prevent={pick(direction, true)}
       >
         <Icon name={icons.arrow_up}/>
@@ -52,8 +50,8 @@ pub view Compass(id: Int, frame: Frame, on.close) {
     }
     <button
       class="plain mode"
-      aria-pressed={@is_crossing_off}
-      on.click={@is_crossing_off = not @is_crossing_off}
+      aria-pressed={controls.is_crossing_off}
+      on.click={controls.toggle_crossing_off()}
     >
       <Icon name={icons.pencil}/>"Cross off"
     </button>
