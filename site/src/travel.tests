@@ -43,6 +43,15 @@ test "leaving a lake drops its hint and a drag that's under way" {
   expect you.sizes() == [1, 1, 1] and not you.tab.is_visible("A separating seam")
 }
 
+test "a tap on a new lake doesn't favor the plate that was last used on the old one" {
+  you = first_visit()
+  you.tap(1.5, 0.5)
+  you.tab.click("Lesson 1")
+  you.tab.click("Lesson 2")
+  player.facing(you.tab, :lesson(2)).tap(1.5, 1.5)
+  expect you.tab.is_visible("Drag from a plate to say which one this cell joins.")
+}
+
 // The page runs as JavaScript, and the tests that pin the lakes run as native code.
 test "a link opens the published lake, cell for cell" {
   set_time_limit(120s)
