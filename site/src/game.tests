@@ -98,6 +98,27 @@ test "another tab's work outlasts whatever is half done here" {
   expect you.plates()[1] == "Plate B has 2 of 5 cells, and drifts south."
 }
 
+// The screen before and after a tap on a cell that two of the second lesson's plates could take.
+fn first_impressions(you: Player) -> (Text, Text) {
+  before = you.tab.screen()
+  you.tap(1.5, 1.5)
+  (before, you.tab.screen())
+}
+
+test "a lake plays as on a fresh visit, whatever was done on the one before" {
+  set_time_limit(120s)
+  you = player.visit(:lesson(2))
+  fresh = first_impressions(you)
+  you.tab.click("Lesson 2")
+  you.tab.click("Lesson 1")
+  (gesture, elsewhere) = (each(Gesture.all), player.facing(you.tab, :lesson(1)))
+  gesture.begin(elsewhere)
+  gesture.finish(elsewhere)
+  you.tab.click("Fill")
+  you.tab.back()
+  expect first_impressions(you) == fresh
+}
+
 test "two tabs on different lakes leave each other alone" {
   (first, second) = (first_visit(), player.visit(:lesson(2)))
   first.tap(1.5, 0.5)
