@@ -44,6 +44,12 @@ pub fn let_go() {
   @notice = ""
 }
 
+// A plate's id means nothing on another lake.
+pub fn leave_lake() {
+  let_go()
+  @last_plate = none
+}
+
 pub fn pointer_down(pointer: Int, spot: Point) {
   if game.is_solved or (@press is some(held) and held.pointer != pointer) { return }
   @press = Press { pointer, drag: Drag(game.work, @tool, spot) }

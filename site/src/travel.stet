@@ -12,7 +12,7 @@ task follow_the_address {
 
   lake = game.addressed else return router.replace("?lake={game.lake.slug()}")
   if lake == game.lake { return }
-  controls.let_go()
+  controls.leave_lake()
   advice.dismiss()
   game.open(lake)
 }
