@@ -40,3 +40,9 @@ test "a drag along the grid draws borders, and the same drag erases them" {
   erased = dragged(drawn, :border, path).finish()
   expect erased == Board { sketch: pond() }
 }
+
+test "a drag that a seam stops says so, from either end and however far it goes on" {
+  board = Board { sketch: blank("3o. . 3") }
+  paths: List<List<(F64, F64)>> = [[(1.5, 0.5), (0.5, 0.5)], [(0.5, 0.5), (3.5, 0.5)]]
+  expect paths.map(path => dragged(board, :fill, path).refusal) == [:across_a_seam, :across_a_seam]
+}
