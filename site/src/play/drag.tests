@@ -1,4 +1,7 @@
+import ../rules/motion { Direction }
+import ../rules/puzzle { Clue, Puzzle }
 import ../rules/samples { at, blank, pond }
+import ./random_play { played }
 
 fn dragged(board: Board, tool: Tool, path: [(F64, F64)]) -> Drag {
   var drag = Drag(board, tool, Point { x: path[0].0, y: path[0].1 })
@@ -45,4 +48,40 @@ test "a drag that a seam stops says so, from either end and however far it goes 
   board = Board { sketch: blank("3o. . 3") }
   paths: List<List<(F64, F64)>> = [[(1.5, 0.5), (0.5, 0.5)], [(0.5, 0.5), (3.5, 0.5)]]
   expect paths.map(path => dragged(board, :fill, path).refusal) == [:across_a_seam, :across_a_seam]
+}
+
+// What a plate first runs into, if it grows straight out from its number as far as `end`.
+fn first_obstacle(puzzle: Puzzle, clue: Clue, side: Direction, end: Cell) -> Refusal? {
+  var near = clue.home
+  while near != end {
+    far = near.step(side)
+    if puzzle.clues.any(other => other.home == far) { return :taken }
+    if puzzle.seam_at(Edge { near, side }) is not none { return :across_a_seam }
+    if far.distance(clue.home) == clue.size { return :full }
+    near = far
+  }
+
+  none
+}
+
+fn reason_given(board: Board, from: Cell, to: Cell) -> Refusal? {
+  dragged(board, :fill, [from, to].map(cell => (center(cell).x, center(cell).y))).refusal
+}
+
+test "any straight drag names the first thing in its plate's way" (seed: u16, side: Direction) {
+  set_time_limit(120s)
+  board = played(seed, [])
+  lake = board.sketch.puzzle
+  for clue in lake.clues {
+    var end = clue.home.step(side), is_bare = true
+    while lake.cells.has(end) {
+      obstacle = first_obstacle(lake, clue, side, end)
+      expect reason_given(board, clue.home, end) == obstacle
+
+      // A drag from bare crust belongs to the first plate that it meets.
+      is_bare = is_bare and board.sketch.owner(end) is none
+      if is_bare { expect reason_given(board, end, clue.home) == obstacle }
+      end = end.step(side)
+    }
+  }
 }
