@@ -70,16 +70,21 @@ fn Drag.pass_cell(edit self, spot: Point) {
   cell = spot.cell()
   if center(cell).distance(spot) > cell_reach or @trail.last() == cell { return }
   if @plate is some(id) {
-    refusal = @board.spread(id, cell)
-
-    // Past a cell that was refused, the rest are merely out of touch, which isn't the real trouble.
-    if refusal != :apart and refusal != :off_the_lake { @refusal = refusal }
+    @spread(id, cell)
   } else if @board.sketch.owner(cell) is some(id) {
     @plate = id
-    for crossed in reverse @trail { @board.spread(id, crossed) }
+    for crossed in @trail.reversed() { @spread(id, crossed) }
   }
 
   @trail.push(cell)
+}
+
+fn Drag.spread(edit self, id: Int, cell: Cell) {
+  // Past a cell that was refused, the rest are merely out of touch, which isn't the real trouble.
+  plate = @board.sketch.plates[id]
+  if plate.cells.has(cell) or not plate.touches(cell) { return }
+  refusal = @board.spread(id, cell)
+  if refusal != :off_the_lake { @refusal = refusal }
 }
 
 fn Drag.pass_corner(edit self, spot: Point) {

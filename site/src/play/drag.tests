@@ -50,6 +50,11 @@ test "a drag that a seam stops says so, from either end and however far it goes 
   expect paths.map(path => dragged(board, :fill, path).refusal) == [:across_a_seam, :across_a_seam]
 }
 
+test "going on over the plate's own cells doesn't hide the reason" {
+  full = dragged(strip(), :fill, [(0.5, 0.5), (2.5, 0.5)]).finish()
+  expect dragged(full, :fill, [(3.5, 0.5), (0.5, 0.5)]).refusal == :full
+}
+
 // What a plate first runs into, if it grows straight out from its number as far as `end`.
 fn first_obstacle(puzzle: Puzzle, clue: Clue, side: Direction, end: Cell) -> Refusal? {
   var near = clue.home
