@@ -58,3 +58,10 @@ test "a second tap on a seam puts its chart away" {
   you.tap(2.5, 1.05)
   expect you.tab.count(css(".bank")) == 0
 }
+
+test "the chart says what its figures and dots mean" {
+  you = first_visit()
+  you.tap(2.5, 1.0)
+  expect you.tab.has_text(css(".chart"), "+ is separating, − is closing and 0 is slipping")
+  expect you.tab.has_text(css(".chart"), "never drift alike")
+}
