@@ -105,3 +105,17 @@ test "every move does the same from the keyboard as from the pointer" {
   expect you.plates() == plates
   expect you.tab.stored(:local, "lava-lake.progress") == saved
 }
+
+// A tooltip shows when its button gets the focus, but a title only ever shows to a mouse.
+test "nothing is told by hovering alone" {
+  set_time_limit(120s)
+  tab = keyed("down shift+right enter").tab
+  expect tab.is_visible(css(".chart")) and tab.is_visible(css(".compass"))
+  hover_only = css("[title], [data-tip]:not(button)")
+  expect tab.count(hover_only) == 0
+  for opener in ["Lesson 1", "How to play"] {
+    tab.click(opener)
+    expect tab.count(hover_only) == 0
+    tab.press("escape")
+  }
+}
