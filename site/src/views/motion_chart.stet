@@ -35,7 +35,9 @@ pub view MotionChart(compared: Comparison) {
         }
       </tbody>
     </table>
-    <figcaption>"How the gap would change. Any {compared.seam.kind.name} pair is lit."</figcaption>
+    <figcaption>
+      "How the gap would change: + is separating, − is closing and 0 is slipping. Any {compared.seam.kind.name} pair is lit. A dot is ruled out, since neighbors never drift alike."
+    </figcaption>
   </figure>
 }
 
@@ -56,7 +58,6 @@ view Change(outcome: Outcome) {
       class="change"
       class.fits={outcome.fits}
       style.--tint={colors.of_seam(kind)}
-      title={kind.name}
     >
       if outcome.widening > 0 {
         "+{outcome.widening}"
@@ -67,6 +68,6 @@ view Change(outcome: Outcome) {
       }
     </td>
   } else {
-    <td class="change" title="Neighbors never drift alike">"·"</td>
+    <td class="change">"·"</td>
   }
 }
