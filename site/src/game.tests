@@ -205,6 +205,19 @@ test "a draft that can't be read costs no solved lake, and no other draft" {
   expect you.tab.stored(:local, "lava-lake.progress.replaced") == damaged
 }
 
+test "saved text that's cut off keeps the lakes before the cut, and credits no other" {
+  set_time_limit(120s)
+  you = first_visit()
+  cut = `{"solved":["lesson-2","erebus-3","erebus-1`
+  you.tab.store(:local, "lava-lake.progress", cut)
+  you.tab.reload()
+  you.tap(1.5, 0.5)
+  you.tab.reload()
+  you.tab.click("Lesson 1")
+  expect you.tab.texts(css(".lake.primary")) == ["2", "3"]
+  expect you.tab.stored(:local, "lava-lake.progress.replaced") == cut
+}
+
 test "saved text that isn't JSON is set aside, and play goes on" {
   you = first_visit()
   you.tab.store(:local, "lava-lake.progress", `{"solved":["erebus-1`)
