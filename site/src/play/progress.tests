@@ -1,3 +1,4 @@
+import ../logic/lakes { Lake }
 import ../rules/samples { at, pond, solved_pond }
 
 test "unfinished work comes back just as it was" {
@@ -54,6 +55,37 @@ test "a damaged draft or slug costs nothing else" {
 
 test "nor does any other JSON in its place" (damage: json.Sample) {
   expect_only_damage_lost(damage.tree().json())
+}
+
+test "wherever the text is cut, what came before is kept, and nothing is made up" (
+  solved: (Lake, Lake, Lake),
+) {
+  set_time_limit(120s)
+  var board = Board { sketch: pond() }
+  board.toggle_border(Edge { near: at(1, 1), side: :west })
+  var progress = Progress { solved: Set.of([solved.0.slug(), solved.1.slug(), solved.2.slug()]) }
+  for slug in ["pond-12", "pond-34"] { progress.record(slug, board) }
+
+  text = json.encode(progress)
+  for end in 0..text.size {
+    left = text[..end]
+    kept = from_text(left) else Progress()
+    expect kept.solved.all(slug => progress.has_solved(slug))
+    expect kept.drafts.all((slug, draft) => progress.drafts.get(slug)?.plates == draft.plates)
+    for slug in progress.solved {
+      if has_passed(left, json.encode(slug)) { expect kept.has_solved(slug) }
+    }
+
+    for slug, draft in progress.drafts {
+      if has_passed(left, "{json.encode(slug)}:{json.encode(draft)}") {
+        expect kept.drafts.get(slug) == draft
+      }
+    }
+  }
+}
+
+fn has_passed(text: Str, item: Str) -> Bool {
+  text.contains("{item},") or text.contains("{item}],")
 }
 
 expect from_text(`{"solved":["a"],"drafts":7}`)?.has_solved("a") == true
