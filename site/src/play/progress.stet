@@ -18,7 +18,13 @@ pub Progress is Json { is_saved = true }
 
 pub fn Progress.new() -> Progress { Progress {} }
 
-pub fn from_text(text: Str) -> Progress? { json.try_decode<Progress>(text) else salvage(text) }
+pub fn from_text(text: Str) -> Progress? {
+  json.try_decode<Progress>(text) else salvage(text) else salvage(try closed_off(text))
+}
+
+// Makes JSON of text that was cut off. It stops at the last comma, since what follows may be part
+// of a name, and "erebus-1" is part of "erebus-12".
+fn closed_off(text: Str) -> Text? { json.complete_partial(text[..try text.find_last(',')]) }
 
 // Reads each solved lake and each draft by itself, so that a damaged one costs nothing else.
 // Returns none if the text isn't a JSON object.
