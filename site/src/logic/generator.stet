@@ -1,5 +1,8 @@
 // Makes a lake from a seed. It breaks the crust into plates, marks every border as a seam, and then
 // takes seams away for as long as the solver can still finish.
+//
+// A seed has to give the same lake for good, so this only draws with `below` and `sample`, which
+// Stet keeps the same from one release to the next.
 import random { Rng }
 import ../rules/answer { has_one_answer }
 import ../rules/grid { Cell, Edge, inner_edges }
@@ -44,9 +47,11 @@ fn break_up(cells: [Cell], recipe: Recipe, edit rng: Rng) -> List<List<Cell>>? {
   while free.keys().min_by(cell => cell.neighbors().count(next => free.has(next))) is some(start) {
     var piece: List<Cell> = [start]
     free.swap_remove(start)
-    for _ in 1..rng.between(recipe.smallest_plate, recipe.largest_plate) {
+    size = recipe.smallest_plate + rng.below(recipe.largest_plate - recipe.smallest_plate + 1)
+    for _ in 1..size {
       around = piece.flat_map(cell => cell.neighbors()).filter(cell => free.has(cell))
-      cell = rng.choice(around) else break
+      if around.is_empty() { break }
+      cell = around[rng.below(around.size)]
       piece.push(cell)
       free.swap_remove(cell)
     }
@@ -65,7 +70,8 @@ fn set_adrift(pieces: [List<Cell>], edit rng: Rng) -> List<Slab>? {
     neighbors =
       slabs.filter(slab => slab.cells.any(other => cells.any(cell => cell.touches(other))))
     unused = Direction.all.filter(direction => neighbors.all(slab => slab.direction != direction))
-    slabs.push(Slab { cells, direction: try rng.choice(unused) })
+    if unused.is_empty() { return none }
+    slabs.push(Slab { cells, direction: unused[rng.below(unused.size)] })
   }
 
   slabs
