@@ -33,7 +33,11 @@ pub view Compass(id: Int, frame: Frame, on.close) {
         class.crossed-off={not plate.options.has(direction)}
         style.--tint={colors.of_arrow(direction)}
         aria-label={
-          if controls.is_crossing_off { "Cross off {direction.name}" } else { "Drift {direction.name}" }
+          if controls.is_crossing_off {
+            "Cross off {direction.name}"
+          } else {
+            "Drift {direction.name}"
+          }
         }
         aria-pressed={
           if controls.is_crossing_off {

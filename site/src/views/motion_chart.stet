@@ -54,11 +54,7 @@ view Arrow(direction: Direction) {
 
 view Change(outcome: Outcome) {
   if outcome.kind is some(kind) {
-    <td
-      class="change"
-      class.fits={outcome.fits}
-      style.--tint={colors.of_seam(kind)}
-    >
+    <td class="change" class.fits={outcome.fits} style.--tint={colors.of_seam(kind)}>
       if outcome.widening > 0 {
         "+{outcome.widening}"
       } else if outcome.widening < 0 {
