@@ -24,7 +24,7 @@ pub live told: Explanation? = if @question is some(:seam(seam)) {
 }
 
 pub fn ask_for_hint() {
-  answer = solver.solve(game.blank.sketch, solver.expert)
+  answer = solver.answer_to(game.work.sketch.puzzle)
   @question = hint.find(game.work, answer).map(found => Question.hint(found, game.work))
 }
 

@@ -50,10 +50,23 @@ pub fn solve(take sketch: Sketch, skill: Skill) -> Sketch {
 pub fn can_finish(puzzle: Puzzle, skill: Skill) -> Bool {
   claim if result { has_one_answer(puzzle) }
 
+  finish(puzzle, skill) is not none
+}
+
+// A hint that went by half an answer would call right moves mistakes, so this won't give one.
+pub fn answer_to(puzzle: Puzzle) -> Sketch {
+  claim is_the_only_answer(result, puzzle)
+
+  finish(puzzle, expert) else panic("the expert can finish every lake that's offered")
+}
+
+fn finish(puzzle: Puzzle, skill: Skill) -> Sketch? {
+  claim if result is some(found) { is_the_only_answer(found, puzzle) }
+
   blank = Sketch(puzzle)
   spec start = blank
   solved = solve(blank, skill)
-  if not verdict.is_solved(solved) { return false }
+  if not verdict.is_solved(solved) { return none }
 
   // Every answer completes the blank lake, and so completes the solver's.
   prove every other: Sketch {
@@ -63,8 +76,7 @@ pub fn can_finish(puzzle: Puzzle, skill: Skill) -> Bool {
     a_solved_sketch_is_final(solved, other)
   }
 
-  prove is_the_only_answer(solved, puzzle)
-  true
+  solved
 }
 
 // The easiest step that can be taken next.

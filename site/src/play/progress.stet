@@ -70,7 +70,7 @@ pub fn Progress.record(edit self, slug: Str, board: Board) {
 pub fn Progress.resume(self, slug: Str, take blank: Board) -> Board {
   draft = @drafts.get(slug) else {
     if @has_solved(slug) {
-      return Board { sketch: solver.solve(blank.sketch, solver.expert) }
+      return Board { sketch: solver.answer_to(blank.sketch.puzzle) }
     }
 
     return blank
