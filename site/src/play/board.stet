@@ -80,6 +80,7 @@ pub fn Board.choose(edit self, id: Int, direction: Direction) {
   claim @sketch.keeps_all_but(old @sketch, id) and @sketch.keeps_cells(old @sketch)
   claim (@sketch.plates[id].direction() == direction)
     != (old @sketch.plates[id].direction() == direction)
+  claim identical(@cracks, old @cracks)
 
   is_chosen = @sketch.plates[id].direction() == direction
   @sketch.allow_only(id, Direction.all.filter(other => is_chosen or other == direction))
@@ -92,6 +93,11 @@ pub fn Board.cross_off(edit self, id: Int, direction: Direction) {
     other == direction
       or @sketch.plates[id].options.has(other) == (old @sketch).plates[id].options.has(other)
   }
+
+  claim @sketch.plates[id].options.has(direction)
+    == (not (old @sketch).plates[id].options.has(direction)
+      or every left in (old @sketch).plates[id].options { left == direction })
+  claim identical(@cracks, old @cracks)
 
   options = @sketch.plates[id].options
   toggled = Direction.all.filter(other => options.has(other) != (other == direction))
@@ -114,6 +120,10 @@ pub fn Board.draw_border(edit self, edge: Edge) {
     before.cells.has(edge.near) or identical(@sketch.plates[other], before)
   }
 
+  claim every other: Edge {
+    @cracks.has(other) == ((old @cracks).has(other) or other == edge.normalized())
+  }
+
   @cracks.add(edge.normalized())
   id = @sketch.owner(edge.near) else return
   plate = @sketch.plates[id]
@@ -130,6 +140,9 @@ pub fn Board.erase_border(edit self, edge: Edge) {
   claim every other, before in old @sketch.plates {
     (before.is_full() and before.lies_beside(edge)) or identical(@sketch.plates[other], before)
   }
+
+  claim not @cracks.has(edge.normalized())
+  claim every other in old @cracks { @cracks.has(other) or other == edge.normalized() }
 
   for cell in [edge.near, edge.far()] {
     id = @sketch.full_owner(cell) else continue
@@ -148,6 +161,8 @@ pub fn Board.toggle_border(edit self, edge: Edge) {
   claim every id, before in old @sketch.plates {
     if before.is_full() and not before.lies_beside(edge) { identical(@sketch.plates[id], before) }
   }
+
+  claim every other in old @cracks { @cracks.has(other) or other == edge.normalized() }
 
   if not @can_draw_on(edge) { return }
   if @is_border(edge) { @erase_border(edge) } else { @draw_border(edge) }
@@ -169,6 +184,7 @@ spec fn only_fills(before: Sketch, after: Sketch) -> Bool {
 // may complete the fence round another.
 pub fn Board.fill_enclosures(edit self) {
   claim only_fills(old @sketch, @sketch)
+  claim identical(@cracks, old @cracks)
 
   for id in 0..@sketch.plates.size {
     @sketch = @with_enclosure_filled(id) else continue

@@ -139,6 +139,19 @@ pub fn Hint.apply(self, edit board: Board) {
     :step(step) => board.sketch.keeps_all_but(before, step.plate())
   }
 
+  claim every edge: Edge {
+    board.cracks.has(edge)
+      == ((old board.cracks).has(edge)
+        and not (self is :mistake(:stray_border(stray), _) and stray == edge))
+  }
+
+  // A board that agreed with the answer still does after a sound step.
+  claim if self is :step(step) {
+    every answer: Sketch {
+      if completes(answer, before) and step.holds_in(answer) { completes(answer, board.sketch) }
+    }
+  }
+
   match self {
     :mistake(:stray_cell(_, cell), _) => board.sketch.release(cell)
     :mistake(:lost_direction(id), _) => board.sketch.allow_only(id, Direction.all)

@@ -12,6 +12,14 @@ PlateDraft is Json
 data Draft { plates: List<PlateDraft>, cracks: List<Edge> }
 Draft is Json
 
+spec fn Draft.is_of(self, board: Board) -> Bool {
+  @plates.size == board.sketch.plates.size
+    and (every id, plate in board.sketch.plates {
+      @plates[id].cells == plate.cells and @plates[id].options == plate.options
+    })
+    and every edge: Edge { @cracks.has(edge) == board.cracks.has(edge) }
+}
+
 // A solved lake needs no draft, since it has only one answer.
 pub type Progress { solved: Set<Text> = Set(), drafts: Map<Text, Draft> = Map() }
 pub Progress is Json { is_saved = true }
@@ -55,6 +63,9 @@ pub fn Progress.record(edit self, slug: Str, board: Board) {
   claim every other: Text {
     other == slug or @drafts.get(other) == (old @drafts).get(other)
   }
+
+  claim (@drafts.get(slug) is none) == verdict.is_solved(board.sketch)
+  claim if @drafts.get(slug) is some(draft) { draft.is_of(board) }
 
   if verdict.is_solved(board.sketch) {
     @solved.add(slug)

@@ -1,5 +1,6 @@
 import ../logic/lakes { Lake }
 import ../rules/samples { at, pond, solved_pond }
+import ./random_play { Move, played }
 
 test "unfinished work comes back just as it was" {
   var board = Board { sketch: pond() }, progress = Progress()
@@ -10,6 +11,20 @@ test "unfinished work comes back just as it was" {
   reread = json.decode<Progress>(json.encode(progress))
   expect reread.resume("pond", Board { sketch: pond() }) == board
   expect not reread.has_solved("pond")
+}
+
+test "so does anything that a player could make" (seed: u16, moves: List<Move>) {
+  set_time_limit(120s)
+  board = played(seed, moves)
+  var progress = Progress()
+  progress.record("lake", board)
+  reread = from_text(json.encode(progress)) else panic("nothing was read")
+  resumed = reread.resume("lake", Board(board.sketch.puzzle))
+  expect if verdict.is_solved(board.sketch) {
+    verdict.is_solved(resumed.sketch)
+  } else {
+    resumed == board
+  }
 }
 
 test "a solved lake comes back solved, until it's started over" {
