@@ -10,10 +10,22 @@ It's written in Stet, whose pages are experimental. It has been tried only in Ch
     stet test           # runs the tests, which need Node 22.15 or later, and Chromium
     stet release        # writes the site to site/dist
 
+## Open questions
+
+- **Should a fence fill when a hint or the Fill tool completes it?** Fences only fill when you draw
+  or erase a border yourself. Filling after a hint would let it lay wrong cells, where the rest of
+  the fence is wrong.
+- **Should progress outlast a browser that's killed?** That can lose the last minute's moves. Stet's
+  `:unsent` storage would keep them, but what players have saved would have to be moved there.
+- **Should Start over ask first?** Undo brings the work back, but not after a reload or a change of
+  lake.
+
 ## How to play
 
 - **Lay out the plates.** With Fill, drag from a number or tap cells. With Border, draw along the
-  grid, and a plate fills in once it's fenced off at the right size.
+  grid, and a plate fills in once it's fenced off at the right size. A tapped cell joins the plate
+  that you last worked on, or else the only one that can have it, but never across a border that you
+  drew. A drag does cross one, and rubs it out.
 - **Choose their drifts.** Tap a number for its compass, where you can also cross directions off.
 - **Tap a seam** for a chart of the motions that would make it.
 - **Ask for a hint.** It points out a mistake, or explains the next deduction and offers to make it.
@@ -22,9 +34,12 @@ Three lessons lead on to five volcanoes of rising difficulty, whose lakes are ge
 numbers. Each has an address to share, such as `?lake=ambrym-12`. Progress is kept in the browser.
 The page's help lists the keys.
 
-A saved draft that can't be read is dropped, and the solved lakes and other drafts are kept. If the
-saved text isn't a JSON object at all, progress starts afresh. Either way, the next save copies the
-old text to the key `lava-lake.progress.replaced` or `lava-lake.progress.unread`.
+A saved draft that can't be read is dropped, and the solved lakes and other drafts are kept. Saved
+text that's cut off is read as far as its last comma. If even that isn't the start of a JSON object,
+progress starts afresh. In each case, the next save copies the old text to the key
+`lava-lake.progress.replaced` or `lava-lake.progress.unread`.
+
+Two tabs on one lake share its board. A move in one clears the other's Undo, and ends its drag.
 
 ## The rules
 
@@ -69,6 +84,9 @@ passes to those functions or draws from them.
   border only those beside it, and following a hint only the plate that it's about.
 - Filling a fenced area never changes a finished plate. An unfinished one only changes if it's
   filled, or loses a cell to one that is.
+- Of these moves, only three remove a border that you drew: erasing it, spreading a plate across it,
+  and following a hint that names it. The plate that's chosen for a tapped cell has no such border
+  in its way.
 
 **Hints**
 
@@ -84,12 +102,15 @@ passes to those functions or draws from them.
 
 **Progress**
 
-- Recording a board credits its lake if it's solved. It takes away no credit, gives no other, and
-  leaves other lakes' drafts alone. That's about progress that has been read. Reading is only tested.
+- Recording a board credits its lake if it's solved, and otherwise keeps all its cells, directions
+  and borders as a draft. It takes away no credit, gives no other, and leaves other lakes' drafts
+  alone. That's about progress that has been read. Reading is only tested.
 
 ## What's checked at run time
 
 - A lake's numbers are on its cells, and no two share one. That's checked whenever a lake is opened.
+- The solver finishes the lake, whenever a hint or a solved lake that's opened again needs the
+  answer. What passes that check is proved to be the only answer.
 
 ## What's only tested
 
@@ -105,10 +126,11 @@ passes to those functions or draws from them.
   are checked by brute force through whole games. Its other words are checked on examples.
 - **That a plate that's cut keeps all that's still joined to its number,** on random lakes, and that
   a fence of the right size fills, on examples.
-- **Reading saved progress,** whole or damaged, and resuming a draft.
-- **The page:** which moves its gestures and keys make, touch, undo, addresses, saving, two tabs at
-  once, its figures, and sampled pixels of what it draws, including a hint's dashes and dots. The
-  sparks have no test.
+- **The reason that's given for a refused drag,** for straight drags on random lakes.
+- **Reading saved progress,** whole, damaged or cut off, and resuming a draft after random moves.
+- **The page:** which moves its gestures and keys make, and that the two agree, touch, undo,
+  addresses, saving, two tabs at once, its figures, and sampled pixels of what it draws, including a
+  hint's dashes and dots. The sparks have no test.
 
 ## The code
 
