@@ -86,7 +86,7 @@ passes to those functions or draws from them.
   filled, or loses a cell to one that is.
 - Of these moves, only three remove a border that you drew: erasing it, spreading a plate across it,
   and following a hint that names it. The plate that's chosen for a tapped cell has no such border
-  in its way.
+  in its way. Which of these moves a drag makes is only tested.
 
 **Hints**
 
