@@ -12,27 +12,27 @@ It's written in Stet, whose pages are experimental. It has been tried only in Ch
 
 ## Open questions
 
-- **Should a fence fill when a hint or the Fill tool completes it?** Fences only fill when you draw
-  or erase a border yourself. Filling after a hint would let it lay wrong cells, where the rest of
-  the fence is wrong.
-- **Should progress outlast a browser that's killed?** That can lose the last minute's moves. Stet's
-  `:unsent` storage would keep them, but what players have saved would have to be moved there.
-- **Should Start over ask first?** Undo brings the work back, but not after a reload or a change of
-  lake.
+- **Should crossing off the last direction bring back all four, where no note is under the plate?**
+  The ticket on notes says that it brings back all that a plate's notes allow, and also that moves
+  without notes work as before, when it did nothing. So it only brings them back for a plate that
+  has a note under it. For any other plate, and for a bare cell's note, it does nothing.
 
 ## How to play
 
 - **Lay out the plates.** With Fill, drag from a number or tap cells. With Border, draw along the
   grid, and a plate fills in once it's fenced off at the right size. A tapped cell joins the plate
   that you last worked on, or else the only one that can have it, but never across a border that you
-  drew. A drag does cross one, and rubs it out.
+  drew. A drag does cross one, and rubs it out. Fences fill only when you draw or erase a border.
 - **Choose their drifts.** Tap a number for its compass, where you can also cross directions off.
-- **Tap a seam** for a chart of the motions that would make it.
+- **Note a bare cell's drift,** if you know that before you know its plate. See [Notes](#notes).
+- **Tap a seam** for a chart of the motions that would make it. A seam that none of the remaining
+  pairs could make gets a warning.
 - **Ask for a hint.** It points out a mistake, or explains the next deduction and offers to make it.
 
 Three lessons lead on to five volcanoes of rising difficulty, whose lakes are generated from their
 numbers. Each has an address to share, such as `?lake=ambrym-12`. Progress is kept in the browser.
-The page's help lists the keys.
+A browser that's killed may lose its last minute. Start over doesn't ask first, and can be undone
+until you reload or change lakes. The page's help lists the keys.
 
 A saved draft that can't be read is dropped, and the solved lakes and other drafts are kept. Saved
 text that's cut off is read as far as its last comma. If even that isn't the start of a JSON object,
@@ -40,6 +40,29 @@ progress starts afresh. In each case, the next save copies the old text to the k
 `lava-lake.progress.replaced` or `lava-lake.progress.unread`.
 
 Two tabs on one lake share its board. A move in one clears the other's Undo, and ends its drag.
+
+### Notes
+
+With the Note tool, whose key is O, tap a bare cell for a compass like a plate's. Tapping a plate's
+cell opens that plate's compass, and dragging does nothing. With any tool, N, E, S and W note the
+bare cell under the cursor, and Shift crosses off. Four directions left means no note.
+
+- **A note stays under the plate that takes its cell.** The plate has only the directions that its
+  own compass and all its notes allow. If none would be left, it doesn't get the cell, a fence
+  doesn't fill, and the page says why.
+- **A cell that leaves a plate keeps its note,** and the plate regains what only that note ruled out.
+- **A plate's compass marks what its notes rule out.** Choosing such a direction rubs out just the
+  notes that forbid it. Crossing off never changes a note under a plate, and crossing off the last
+  direction brings back all that the notes allow. Choosing the way that a plate already drifts opens
+  its compass again, unless the notes alone hold it there. Then it becomes the plate's own choice.
+- **Charts and warnings go by notes,** but only plates make a seam count as done, or solve a lake.
+- **A note that rules out its cell's true drift is a mistake,** even under a plate. A hint points it
+  out before any deduction, and offers to rub it out.
+- **Hints use right notes, and make their own.** Where a seam keeps plates from a cell, one hint
+  offers the note, and a later one cites it. No hint argues from more than one seam, or offers what
+  a note already says, and a note is only offered when the coming step needs it.
+- **Notes are part of the board.** They're saved and shared between tabs, and Start over clears them.
+  A move, with all that it does to notes and directions, is one step of Undo.
 
 ## The rules
 
@@ -50,9 +73,9 @@ Two tabs on one lake share its board. A move in one clears the other's Undo, and
    *slipping* if that part is exactly zero.
 
 The brief leaves three things open, which are decided here. There are four directions, at one speed.
-Each size is written on a cell of its plate, since that lets a few seams settle a lake. And where one
-plate moves across a seam while the other moves along it, that's separating or closing, and not
-slipping.
+Each size is written on a cell of its plate, since that lets a few seams settle a lake. And plates
+that move at right angles never slip: where one moves across a seam while the other moves along it,
+that's separating or closing.
 
 ## What's proved
 
