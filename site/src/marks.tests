@@ -13,6 +13,13 @@ test "a separating seam's arrowheads are broad beside it, and a closing one's ar
   expect second.sees(2.84, 1.35) == "pink" and second.sees(2.93, 1.35) != "pink"
 }
 
+test "a plate's letter hides no seam's arrowhead, even when its seam is tapped" {
+  set_time_limit(120s)
+  you = player.visit(:lesson(3))
+  if each(false, true) { you.tap(2.5, 2.0) }
+  expect (you.sees(2.29, 2.16), you.sees(2.155, 2.3)) == ("pink", "yellow")
+}
+
 test "a direction that's crossed off loses its point beside the number" {
   you = first_visit()
   expect you.color_at(2.5, 2.22) == north_arrow

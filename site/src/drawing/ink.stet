@@ -44,6 +44,13 @@ pub fn circle(middle: Point, radius: F64) -> Path2D {
   path
 }
 
+// `reach` is from the middle to a side.
+pub fn rounded_square(middle: Point, reach: F64) -> Path2D {
+  path = Path2D()
+  path.round_rect(middle.x - reach, middle.y - reach, 2.0 * reach, 2.0 * reach, 0.045)
+  path
+}
+
 pub fn region(cells: [Cell], inset: F64) -> Path2D {
   path = Path2D()
   for points in outline.loops(cells, inset) { path.add_path(polygon(points)) }

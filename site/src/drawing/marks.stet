@@ -7,7 +7,7 @@ import ../rules/motion { Direction }
 import ../rules/plate { Plate }
 import ../rules/puzzle { Seam, letter }
 import ./colors { chalk, soot }
-import ./ink { Pen, arrowhead, circle, fill, glow, line, polygon, stroke, write }
+import ./ink { Pen, arrowhead, circle, fill, glow, line, polygon, rounded_square, stroke, write }
 
 const badge_radius = 0.215
 
@@ -20,8 +20,10 @@ pub fn draw_labels(pen: Pen, id: Int, plate: Plate) {
 
 pub fn draw_number(pen: Pen, id: Int, plate: Plate) {
   home = center(plate.clue.home)
-  tag = home.moved(:north, 0.235).moved(:west, 0.235)
-  fill(pen, circle(tag, 0.125), soot)
+
+  // The tag stops short of a seam's arrowheads, which come to 0.32 from the cell's center.
+  tag = home.moved(:north, 0.225).moved(:west, 0.225)
+  fill(pen, rounded_square(tag, 0.09), soot)
   fill(pen, circle(home, badge_radius + 0.025), soot)
   draw_tally(pen, home, plate)
   write(pen, "{plate.clue.size}", home, 0.28, if plate.is_full() { soot } else { chalk })
