@@ -145,7 +145,7 @@ pub fn Narrowing.apply(self, edit sketch: Sketch) {
 }
 
 pub fn Growth.apply(self, edit sketch: Sketch) {
-  claim sketch.keeps_all_but(old sketch, @plate) and sketch.keeps_drifts(old sketch)
+  claim sketch.keeps_all_but(old sketch, @plate) and sketch.keeps_choices(old sketch)
   claim every answer: Sketch {
     if completes(answer, old sketch) and @holds_in(answer) { completes(answer, sketch) }
   }

@@ -22,7 +22,7 @@ pub fn Board.spread(edit self, id: Int, cell: Cell) -> ignorable Refusal? {
       == (before.plates[id].cells.has(own) or (own == cell and result is none))
   }
 
-  claim @sketch.keeps_drifts(before)
+  claim @sketch.keeps_choices(before)
   claim every other, plate in before.plates {
     other == id or plate.cells.has(cell) or identical(@sketch.plates[other], plate)
   }
@@ -75,33 +75,113 @@ pub fn Board.taker(self, cell: Cell, preferred: Int? = none) -> Int? {
   if able.size == 1 { able[0] } else { able.first_where(id => preferred == id) }
 }
 
-// Choosing a plate's direction a second time opens all four again.
+// Choosing a plate's direction a second time opens its compass again. Choosing one that some of
+// its notes forbid rubs those out.
 pub fn Board.choose(edit self, id: Int, direction: Direction) {
-  claim @sketch.keeps_all_but(old @sketch, id) and @sketch.keeps_cells(old @sketch)
-  claim (@sketch.plates[id].direction() == direction)
-    != (old @sketch.plates[id].direction() == direction)
+  spec before = old @sketch
+  spec was = before.plates[id]
+  spec reopens = was.direction() == direction
+    and (was.compass.size == 1 or any other: Direction {
+      other != direction and before.notes.all_allow(was.cells, other)
+    })
+
+  claim @sketch.keeps_all_but(before, id) and @sketch.keeps_cells(before)
+  claim every other: Direction {
+    @sketch.plates[id].compass.has(other) == (reopens or other == direction)
+  }
+
+  claim reopens or @sketch.plates[id].direction() == direction
+  claim every cell: Cell {
+    if was.cells.has(cell) and not before.notes.allow(cell, direction) {
+      not @sketch.notes.has(cell)
+    } else {
+      @sketch.notes.written.get(cell) == before.notes.written.get(cell)
+    }
+  }
+
   claim identical(@cracks, old @cracks)
 
-  is_chosen = @sketch.plates[id].direction() == direction
+  // A direction that the notes alone hold the plate to hasn't been chosen yet.
+  plate = copy @sketch.plates[id]
+  is_free =
+    Direction.all.any(other => other != direction and @sketch.notes.all_allow(plate.cells, other))
+  is_chosen = plate.direction() == direction and (plate.compass.size == 1 or is_free)
+  for cell in plate.cells {
+    if not @sketch.notes.allow(cell, direction) { @sketch.rub_out(cell) }
+  }
+
   @sketch.allow_only(id, Direction.all.filter(other => is_chosen or other == direction))
 }
 
-// Crosses a direction off, or restores one that's crossed off.
+// Crosses a direction off a plate's own compass, or restores one that's crossed off. Its last
+// direction stays, and if it has notes, all that they allow come back.
 pub fn Board.cross_off(edit self, id: Int, direction: Direction) {
-  claim @sketch.keeps_all_but(old @sketch, id) and @sketch.keeps_cells(old @sketch)
+  spec before = old @sketch
+  spec was = before.plates[id]
+  spec is_last = every left in was.options { left == direction }
+  spec has_notes = any cell in was.cells { before.notes.has(cell) }
+  claim @sketch.keeps_all_but(before, id) and @sketch.keeps_cells(before)
   claim every other: Direction {
-    other == direction
-      or @sketch.plates[id].options.has(other) == (old @sketch).plates[id].options.has(other)
+    @sketch.plates[id].compass.has(other)
+      == if is_last {
+        has_notes or was.compass.has(other)
+      } else {
+        was.compass.has(other) != (other == direction)
+      }
   }
 
-  claim @sketch.plates[id].options.has(direction)
-    == (not (old @sketch).plates[id].options.has(direction)
-      or every left in (old @sketch).plates[id].options { left == direction })
-  claim identical(@cracks, old @cracks)
+  claim identical(@sketch.notes, before.notes) and identical(@cracks, old @cracks)
 
-  options = @sketch.plates[id].options
-  toggled = Direction.all.filter(other => options.has(other) != (other == direction))
-  @sketch.allow_only(id, toggled)
+  plate = copy @sketch.plates[id]
+  if plate.options.all(left => left == direction)
+      and plate.cells.any(cell => @sketch.notes.has(cell)) {
+    @sketch.allow_only(id, Direction.all)
+  } else {
+    @sketch.allow_only(id, toggled(plate.compass, direction))
+  }
+}
+
+fn toggled(directions: [Direction], direction: Direction) -> List<Direction> {
+  claim every other: Direction {
+    result.has(other) == (directions.has(other) != (other == direction))
+  }
+
+  Direction.all.filter(other => directions.has(other) != (other == direction))
+}
+
+spec fn Board.keeps_all_but_note(self, before: Board, cell: Cell) -> Bool {
+  identical(@sketch.plates, before.sketch.plates)
+    and identical(@cracks, before.cracks)
+    and @sketch.notes.keep_all_but(before.sketch.notes, cell)
+}
+
+// Choosing a bare cell's direction a second time leaves it no note.
+pub fn Board.choose_at(edit self, cell: Cell, direction: Direction) {
+  claim @keeps_all_but_note(old self, cell)
+  claim if @sketch.puzzle.cells.has(cell) and @sketch.is_bare(cell) {
+    every other: Direction {
+      @sketch.notes.allow(cell, other)
+        == (other == direction or (old @sketch).notes.at(cell) == [direction])
+    }
+  }
+
+  is_chosen = @sketch.notes.at(cell) == [direction]
+  @sketch.note(cell, Direction.all.filter(other => is_chosen or other == direction))
+}
+
+// Crosses a direction off a bare cell's note, unless it's the last, or restores it.
+pub fn Board.cross_off_at(edit self, cell: Cell, direction: Direction) {
+  spec before = old @sketch.notes
+  spec has_more = any other: Direction { other != direction and before.allow(cell, other) }
+  claim @keeps_all_but_note(old self, cell)
+  claim if @sketch.puzzle.cells.has(cell) and @sketch.is_bare(cell) {
+    every other: Direction {
+      @sketch.notes.allow(cell, other)
+        == (before.allow(cell, other) != (other == direction and has_more))
+    }
+  }
+
+  @sketch.note(cell, toggled(@sketch.notes.at(cell), direction))
 }
 
 pub fn Board.is_border(self, edge: Edge) -> Bool {
@@ -115,7 +195,7 @@ pub fn Board.can_draw_on(self, edge: Edge) -> Bool {
 
 // A plate loses whatever the new border cuts off from its number.
 pub fn Board.draw_border(edit self, edge: Edge) {
-  claim @sketch.keeps_drifts(old @sketch)
+  claim @sketch.keeps_choices(old @sketch)
   claim every other, before in old @sketch.plates {
     before.cells.has(edge.near) or identical(@sketch.plates[other], before)
   }
@@ -136,7 +216,7 @@ pub fn Board.draw_border(edit self, edge: Edge) {
 
 // A finished plate that's opened up drains back to its number, and leaves the rest of its outline.
 pub fn Board.erase_border(edit self, edge: Edge) {
-  claim @sketch.keeps_drifts(old @sketch)
+  claim @sketch.keeps_choices(old @sketch)
   claim every other, before in old @sketch.plates {
     (before.is_full() and before.lies_beside(edge)) or identical(@sketch.plates[other], before)
   }
@@ -157,7 +237,7 @@ pub fn Board.erase_border(edit self, edge: Edge) {
 }
 
 pub fn Board.toggle_border(edit self, edge: Edge) {
-  claim @sketch.keeps_drifts(old @sketch)
+  claim @sketch.keeps_choices(old @sketch)
   claim every id, before in old @sketch.plates {
     if before.is_full() and not before.lies_beside(edge) { identical(@sketch.plates[id], before) }
   }
@@ -171,7 +251,7 @@ pub fn Board.toggle_border(edit self, edge: Edge) {
 
 // A plate that has changed was unfinished. It's now full, or has lost a cell to a plate that is.
 spec fn only_fills(before: Sketch, after: Sketch) -> Bool {
-  after.keeps_drifts(before) and every id, plate in before.plates {
+  after.keeps_choices(before) and every id, plate in before.plates {
     if not identical(after.plates[id], plate) {
       not plate.is_full() and any filled in after.plates {
         filled.is_full() and any cell in plate.cells { filled.cells.has(cell) }
@@ -208,7 +288,7 @@ fn Board.with_enclosure_filled(self, id: Int) -> Sketch? {
 
   var sketch = @sketch
   for cell in area {
-    invariant sketch.keeps_drifts(@sketch)
+    invariant sketch.keeps_choices(@sketch)
     invariant every other, before in @sketch.plates {
       identical(sketch.plates[other], before) or any own in before.cells { area.has(own) }
     }

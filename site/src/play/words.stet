@@ -13,15 +13,17 @@ pub fn either(directions: [Direction]) -> Text {
 
 pub fn place(cell: Cell) -> Text { "row {cell.y + 1}, column {cell.x + 1}" }
 
+fn drift(options: [Direction]) -> Text {
+  match options.size {
+    1 => "drifts {either(options)}"
+    4 => "has no direction yet"
+    else => "may drift {either(options)}"
+  }
+}
+
 pub fn plate(sketch: Sketch, id: Int) -> Text {
   known = sketch.plates[id]
-  drift = match known.options.size {
-    1 => "drifts {either(known.options)}"
-    4 => "has no direction yet"
-    else => "may drift {either(known.options)}"
-  }
-
-  "Plate {letter(id)} has {known.cells.size} of {known.clue.size} cells, and {drift}."
+  "Plate {letter(id)} has {known.cells.size} of {known.clue.size} cells, and {drift(known.options)}."
 }
 
 pub fn surroundings(sketch: Sketch, cell: Cell) -> Text {
@@ -43,6 +45,8 @@ pub fn refusal(sketch: Sketch, id: Int, reason: Refusal) -> Text {
     :apart => "That cell doesn't touch plate {letter(id)}."
     :across_a_seam => "Plate {letter(id)} can't lie on both sides of a seam."
     :full => "Plate {letter(id)} has all {sketch.plates[id].clue.size} cells. Tap one to let it go."
+    :against_note(cell) =>
+      "The note in {place(cell)} says {either(sketch.notes.at(cell))}, but plate {letter(id)} {drift(sketch.plates[id].options)}."
   }
 }
 

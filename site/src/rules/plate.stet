@@ -2,12 +2,15 @@
 // to the plate and not to its cells, so they can't help sharing it.
 import ./grid { Cell, Edge }
 import ./motion { Direction }
+import ./notes { Notes }
 import ./puzzle { Clue }
 
 pub type Plate {
   pub readonly clue: Clue,
   pub readonly cells: List<Cell>,
-  // The directions that haven't been ruled out. To choose one is to rule out the rest.
+  // The directions that haven't been crossed off. To choose one is to cross off the rest.
+  pub readonly compass: List<Direction>,
+  // Those of them that the notes under the plate allow too.
   pub readonly options: List<Direction>,
 }
   claim 1 <= @cells.size <= @clue.size and @cells[0] == @clue.home
@@ -19,9 +22,18 @@ pub type Plate {
   claim every later in 1..@cells.size {
     every earlier in 0..later { @cells[earlier] != @cells[later] }
   }
-  claim not @options.is_empty()
+  claim not @compass.is_empty() and not @options.is_empty()
 
-pub fn Plate.new(clue: Clue) -> Plate { Plate { clue, cells: [clue.home], options: Direction.all } }
+pub fn Plate.new(clue: Clue) -> Plate {
+  Plate { clue, cells: [clue.home], compass: Direction.all, options: Direction.all }
+}
+
+pub spec fn Plate.obeys(self, notes: Notes) -> Bool {
+  every direction: Direction {
+    @options.has(direction)
+      == (@compass.has(direction) and every cell in @cells { notes.allow(cell, direction) })
+  }
+}
 
 // How many more cells the plate needs.
 pub fn Plate.shortfall(self) -> Int { @clue.size - @cells.size }
@@ -51,16 +63,29 @@ pub fn Plate.can_add(self, cell: Cell) -> Bool {
   not @is_full() and not @cells.has(cell) and @touches(cell)
 }
 
-pub fn Plate.add(edit self, cell: Cell) {
-  proved require @can_add(cell)
-
-  @cells.push(cell)
+// Whether the cell's note would leave the plate a direction.
+pub fn Plate.suits(self, cell: Cell, notes: Notes) -> Bool {
+  @options.any(direction => notes.allow(cell, direction))
 }
 
-pub fn Plate.drain(edit self) { @cells = [@clue.home] }
+pub fn Plate.add(edit self, cell: Cell, notes: Notes) {
+  proved require @can_add(cell) and @suits(cell, notes)
+
+  @cells.push(cell)
+  if notes.has(cell) { @options = @options.filter(direction => notes.allow(cell, direction)) }
+}
+
+// A number's cell is never bare, so it has no note.
+pub fn Plate.drain(edit self) {
+  @cells = [@clue.home]
+  @options = copy @compass
+}
 
 // The last direction can't be ruled out, so this does nothing if none would be left.
-pub fn Plate.allow_only(edit self, directions: [Direction]) {
-  options = Direction.all.filter(direction => directions.has(direction))
-  if not options.is_empty() { @options = options }
+pub fn Plate.allow_only(edit self, directions: [Direction], notes: Notes) {
+  compass = Direction.all.filter(direction => directions.has(direction))
+  options = compass.filter(direction => notes.all_allow(@cells, direction))
+  if options.is_empty() { return }
+  @compass = compass
+  @options = options
 }

@@ -2,10 +2,15 @@
 import ./flooding { flood }
 import ./grid { Cell, Edge }
 import ./motion { Direction }
+import ./notes { Notes }
 import ./plate { Plate }
 import ./puzzle { Puzzle }
 
-pub type Sketch { pub readonly puzzle: Frozen<Puzzle>, pub readonly plates: List<Plate> }
+pub type Sketch {
+  pub readonly puzzle: Frozen<Puzzle>,
+  pub readonly plates: List<Plate>,
+  pub readonly notes: Notes,
+}
   claim @plates.size == @puzzle.clues.size
   claim every id in 0..@plates.size { @plates[id].clue == @puzzle.clues[id] }
   // Plates stay on the lake, and never overlap.
@@ -23,6 +28,9 @@ pub type Sketch { pub readonly puzzle: Frozen<Puzzle>, pub readonly plates: List
       every b in plate.cells { not @puzzle.has_seam_between(a, b) }
     }
   }
+  // A plate has just the directions that its own compass and every note under it allow.
+  claim every plate in @plates { plate.obeys(@notes) }
+  claim every plate in @plates { not @notes.has(plate.clue.home) }
 
 // For claims about what a move leaves alone.
 pub spec fn Sketch.keeps_all_but(self, before: Sketch, id: Int) -> Bool {
@@ -31,9 +39,11 @@ pub spec fn Sketch.keeps_all_but(self, before: Sketch, id: Int) -> Bool {
   }
 }
 
-pub spec fn Sketch.keeps_drifts(self, before: Sketch) -> Bool {
+// No note or compass has changed, so a plate's directions only have if it gained or lost a note.
+pub spec fn Sketch.keeps_choices(self, before: Sketch) -> Bool {
   identical(@puzzle, before.puzzle)
-    and every id in 0..@plates.size { @plates[id].options == before.plates[id].options }
+    and identical(@notes, before.notes)
+    and every id in 0..@plates.size { @plates[id].compass == before.plates[id].compass }
 }
 
 pub spec fn Sketch.keeps_cells(self, before: Sketch) -> Bool {
@@ -42,7 +52,7 @@ pub spec fn Sketch.keeps_cells(self, before: Sketch) -> Bool {
 }
 
 pub spec fn Sketch.is_blank(self) -> Bool {
-  every plate in @plates {
+  @notes.written.is_empty() and every plate in @plates {
     plate.cells.size == 1 and every direction: Direction { plate.options.has(direction) }
   }
 }
@@ -56,7 +66,11 @@ pub fn Sketch.new(take puzzle: Puzzle) -> Sketch {
 
   claim identical(result.puzzle, old puzzle) and result.is_blank()
 
-  Sketch { puzzle: Frozen.of(puzzle), plates: puzzle.clues.map(clue => Plate(clue)) }
+  Sketch {
+    puzzle: Frozen.of(puzzle),
+    plates: puzzle.clues.map(clue => Plate(clue)),
+    notes: Notes(),
+  }
 }
 
 pub fn Sketch.owner(self, cell: Cell) -> Int? {
@@ -84,9 +98,9 @@ pub fn Sketch.bare_cells(self) -> Set<Cell> {
   @puzzle.cells.filter(cell => not covered.has(cell))
 }
 
-// The directions in which a cell might be drifting. A bare cell might go any way.
+// The directions in which a cell might be drifting. A bare cell goes by its note.
 pub fn Sketch.options_at(self, cell: Cell) -> List<Direction> {
-  id = @owner(cell) else return Direction.all
+  id = @owner(cell) else return @notes.at(cell)
   @plates[id].options
 }
 
@@ -102,11 +116,12 @@ pub spec fn Sketch.may_take(self, id: Int, cell: Cell) -> Bool {
   @puzzle.cells.has(cell)
     and plate.cells.size < plate.clue.size
     and (any own in plate.cells { own.is_beside(cell) })
+    and (any direction in plate.options { @notes.allow(cell, direction) })
     and every own in plate.cells { not @puzzle.has_seam_between(cell, own) }
 }
 
 // Why a plate can't have a cell.
-pub type Refusal = off_the_lake | taken | apart | across_a_seam | full
+pub type Refusal = off_the_lake | taken | apart | across_a_seam | full | against_note(Cell)
 
 pub fn Sketch.refusal(self, id: Int, cell: Cell) -> Refusal? {
   claim (result is none) == (@is_bare(cell) and @may_take(id, cell))
@@ -120,24 +135,25 @@ pub fn Sketch.refusal(self, id: Int, cell: Cell) -> Refusal? {
     if plate.cells.has(edge.far()) and @puzzle.seam_at(edge) is not none { return :across_a_seam }
   }
 
-  if plate.is_full() { :full } else { none }
+  if plate.is_full() { return :full }
+  if plate.suits(cell, @notes) { none } else { :against_note(cell) }
 }
 
 // Gives a plate a bare cell, or says why it can't have it.
 pub fn Sketch.extend(edit self, id: Int, cell: Cell) -> ignorable Refusal? {
   claim (result is none) == ((old self).is_bare(cell) and (old self).may_take(id, cell))
-  claim @keeps_all_but(old self, id) and @keeps_drifts(old self)
+  claim @keeps_all_but(old self, id) and @keeps_choices(old self)
   claim if result is none { @plates[id].cells == old @plates[id].cells + [cell] }
   claim if result is not none { identical(self, old self) }
 
   refusal = @refusal(id, cell)
-  if refusal is none { @plates[id].add(cell) }
+  if refusal is none { @plates[id].add(cell, @notes) }
   refusal
 }
 
 // Gives a plate these cells, in whichever order joins them on. It skips any that are refused.
 pub fn Sketch.extend_over(edit self, id: Int, cells: [Cell]) {
-  claim @keeps_all_but(old self, id) and @keeps_drifts(old self)
+  claim @keeps_all_but(old self, id) and @keeps_choices(old self)
   claim every cell in old @plates[id].cells { @plates[id].cells.has(cell) }
   claim every cell in @plates[id].cells { cells.has(cell) or (old @plates[id].cells).has(cell) }
 
@@ -148,7 +164,7 @@ pub fn Sketch.extend_over(edit self, id: Int, cells: [Cell]) {
 
 // Lays a plate out afresh, over those of the cells that join up with its number.
 pub fn Sketch.reshape(edit self, id: Int, cells: [Cell]) {
-  claim @keeps_all_but(old self, id) and @keeps_drifts(old self)
+  claim @keeps_all_but(old self, id) and @keeps_choices(old self)
   claim every cell in @plates[id].cells { cells.has(cell) or cell == @plates[id].clue.home }
 
   @plates[id].drain()
@@ -157,7 +173,7 @@ pub fn Sketch.reshape(edit self, id: Int, cells: [Cell]) {
 
 // Bares a cell, and any others that were joined to their number only through it.
 pub fn Sketch.release(edit self, cell: Cell) {
-  claim @keeps_drifts(old self)
+  claim @keeps_choices(old self)
   claim every id, before in old @plates { before.cells.has(cell) or identical(@plates[id], before) }
   claim every id, before in old @plates {
     every kept in @plates[id].cells {
@@ -169,13 +185,39 @@ pub fn Sketch.release(edit self, cell: Cell) {
   @reshape(id, @plates[id].cells.filter(other => other != cell))
 }
 
+// Sets a plate's own compass, unless its notes would then leave it no direction.
 pub fn Sketch.allow_only(edit self, id: Int, directions: [Direction]) {
-  claim @keeps_all_but(old self, id) and @keeps_cells(old self)
-  claim if not directions.is_empty() {
+  claim @keeps_all_but(old self, id) and @keeps_cells(old self) and identical(@notes, old @notes)
+  claim if any left in directions { @notes.all_allow(@plates[id].cells, left) } {
     every direction: Direction {
-      @plates[id].options.has(direction) == directions.has(direction)
+      @plates[id].compass.has(direction) == directions.has(direction)
     }
+  } else {
+    identical(self, old self)
   }
 
-  @plates[id].allow_only(directions)
+  @plates[id].allow_only(directions, @notes)
+}
+
+// Only a bare cell can be noted. Under a plate, a note can only be rubbed out.
+pub fn Sketch.note(edit self, cell: Cell, directions: [Direction]) {
+  claim identical(@puzzle, old @puzzle) and identical(@plates, old @plates)
+  claim @notes.keep_all_but(old @notes, cell)
+  claim if @puzzle.cells.has(cell) and @is_bare(cell) and not directions.is_empty() {
+    every direction: Direction { @notes.allow(cell, direction) == directions.has(direction) }
+  } else {
+    identical(self, old self)
+  }
+
+  if @puzzle.cells.has(cell) and @owner(cell) is none { @notes.set(cell, directions) }
+}
+
+pub fn Sketch.rub_out(edit self, cell: Cell) {
+  claim @keeps_cells(old self) and @notes.keep_all_but(old @notes, cell) and not @notes.has(cell)
+  claim every id, before in old @plates { @plates[id].compass == before.compass }
+  claim every id, before in old @plates { before.cells.has(cell) or identical(@plates[id], before) }
+
+  owner = @owner(cell)
+  @notes.set(cell, Direction.all)
+  if owner is some(id) { @plates[id].allow_only(copy @plates[id].compass, @notes) }
 }

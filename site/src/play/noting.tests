@@ -1,0 +1,108 @@
+// What moves do to notes, and notes to moves.
+import ../logic/lakes { Lake }
+import ../rules/grid { Edge }
+import ../rules/motion { Direction }
+import ../rules/samples { at }
+import ./board { Board }
+
+// The third lesson, where A can spread down from its number to `below`, and then on to `beside`.
+const below = at(2, 1)
+const beside = at(3, 1)
+
+fn noted(first: [Direction], second: [Direction] = Direction.all) -> Board {
+  var board = Board(Lake.lesson(3).puzzle())
+  board.sketch.note(below, first)
+  board.sketch.note(beside, second)
+  board
+}
+
+fn drifts(board: Board) -> List<Direction> { board.sketch.plates[0].options }
+
+test "a note is chosen and crossed off as a plate's drift is, and four directions are no note" {
+  var board = noted(Direction.all)
+  blank = copy board
+  board.choose_at(below, :south)
+  board.cross_off_at(below, :south)
+  expect board.sketch.notes.at(below) == [:south]
+  board.choose_at(below, :south)
+  expect board == blank
+  board.cross_off_at(below, :east)
+  expect board.sketch.notes.at(below) == [:north, :south, :west]
+  board.cross_off_at(below, :east)
+  expect board == blank and not board.sketch.notes.has(below)
+}
+
+test "only bare crust can be noted" {
+  var board = noted([:south, :west])
+  board.spread(0, below)
+  before = copy board
+  for cell in [below, at(2, 0), at(3, 0)] {
+    board.choose_at(cell, :north)
+    board.cross_off_at(cell, :west)
+  }
+
+  expect board == before
+}
+
+test "a plate goes by a note for as long as it has the cell" {
+  var board = noted([:south, :west])
+  board.cross_off(0, :west)
+  board.spread(0, below)
+  expect drifts(board) == [:south]
+  match each("let go", "cut off", "taken") {
+    "let go" => board.sketch.release(below)
+    "cut off" => board.toggle_border(Edge { near: below, side: :north })
+    else => for cell in [at(0, 1), at(1, 1), below] { board.spread(1, cell) }
+  }
+
+  expect board.sketch.notes.at(below) == [:south, :west]
+  expect drifts(board) == [:north, :east, :south]
+}
+
+test "a plate is refused a cell whose note would leave it no direction" {
+  var board = noted([:south], second: [:north, :east])
+  board.spread(0, below)
+  before = copy board
+  expect board.spread(0, beside) == :against_note(beside) and board == before
+}
+
+test "choosing a direction rubs out just the notes that forbid it" {
+  var board = noted([:south], second: [:east, :south])
+  board.choose_at(at(1, 1), :south)
+  for cell in [below, beside] { board.spread(0, cell) }
+  board.choose(0, :east)
+  expect drifts(board) == [:east]
+  expect [below, beside, at(1, 1)].map(cell => board.sketch.notes.has(cell)) == [false, true, true]
+}
+
+test "a direction that a note forces can be made the plate's own" {
+  var board = noted([:south])
+  board.spread(0, below)
+  board.choose(0, :south)
+  board.sketch.release(below)
+  expect drifts(board) == [:south]
+}
+
+test "crossing off the last direction, or choosing it again, brings back all that the notes allow" {
+  var board = noted([:south, :west])
+  board.cross_off(0, :west)
+  board.spread(0, below)
+  if each(true, false) { board.cross_off(0, :south) } else { board.choose(0, :south) }
+  expect drifts(board) == [:south, :west]
+}
+
+test "a plate with no note under it just keeps its last direction" {
+  var board = noted([:south])
+  board.choose(0, :east)
+  board.cross_off(0, :east)
+  expect drifts(board) == [:east]
+}
+
+test "a direction that's crossed off while a note rules it out stays off without the note" {
+  var board = noted([:south, :west])
+  board.spread(0, below)
+  board.cross_off(0, :north)
+  expect drifts(board) == [:south, :west]
+  board.sketch.release(below)
+  expect drifts(board) == [:east, :south, :west]
+}
