@@ -1,4 +1,5 @@
 // The motions that are still possible on a seam's two sides, set against each other.
+import ../rules/grid { Cell }
 import ../rules/motion { Direction, SeamKind, seam_kind, widening }
 import ../rules/puzzle { Seam, letter }
 import ../rules/sketch { Sketch }
@@ -7,31 +8,32 @@ import ./words { either }
 // One side of a seam. `plate` is none for bare crust.
 pub data Bank { plate: Int?, options: List<Direction> }
 
-pub fn Bank.new(sketch: Sketch, plate: Int?) -> Bank {
-  Bank { plate, options: if plate is some(id) { sketch.plates[id].options } else { Direction.all } }
+pub fn Bank.new(sketch: Sketch, cell: Cell) -> Bank {
+  Bank { plate: sketch.owner(cell), options: sketch.options_at(cell) }
 }
 
 pub fn Bank.name(self) -> Text {
-  if @plate is some(id) { "plate {letter(id)}" } else { "bare crust" }
+  if @plate is some(id) { return "plate {letter(id)}" }
+  if @options.size == 4 { "bare crust" } else { "the noted cell" }
 }
 
 pub data Comparison { seam: Seam, near: Bank, far: Bank }
 
-pub spec fn Bank.shows(self, sketch: Sketch, plate: Int?) -> Bool {
-  id = plate else return @plate is none and @options == Direction.all
+// Whether this is the plate, or else the bare cell with what its note leaves.
+pub spec fn Bank.shows(self, sketch: Sketch, plate: Int?, cell: Cell) -> Bool {
+  id = plate else return @plate is none and @options == sketch.notes.at(cell)
   @plate == id and 0 <= id < sketch.plates.size and @options == sketch.plates[id].options
 }
 
 // Whether this sets a plate, on the seam's near side, against whatever lies on its far side.
 pub spec fn Comparison.is_of(self, sketch: Sketch, seam: Seam, plate: Int?) -> Bool {
-  @seam == seam and @near.shows(sketch, plate) and @far.shows(sketch, sketch.owner(seam.edge.far()))
+  @seam == seam and @near.shows(sketch, plate, seam.edge.near) and @far.shows(sketch, sketch.owner(seam.edge.far()), seam.edge.far())
 }
 
 pub fn Comparison.new(sketch: Sketch, seam: Seam) -> Comparison {
   claim result.is_of(sketch, seam, sketch.owner(seam.edge.near))
 
-  near = Bank(sketch, sketch.owner(seam.edge.near))
-  Comparison { seam, near, far: Bank(sketch, sketch.owner(seam.edge.far())) }
+  Comparison { seam, near: Bank(sketch, seam.edge.near), far: Bank(sketch, seam.edge.far()) }
 }
 
 pub data Outcome { widening: Int, kind: SeamKind?, fits: Bool }

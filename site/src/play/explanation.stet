@@ -100,9 +100,11 @@ fn Explanation.add_symptom(edit self, sketch: Sketch, symptom: Symptom) {
   match symptom {
     :false_seam(seam) => {
       compared = Comparison(sketch, seam)
-      @lines.push(
-        "The circled seam is {seam.kind.name}. {compared.supposing(compared.near.options)}"
-      )
+
+      // A side that may still go any way isn't to blame.
+      blamed =
+        Comparison(sketch, if compared.near.options.size == 4 { seam.flipped() } else { seam })
+      @lines.push("The circled seam is {seam.kind.name}. {blamed.supposing(blamed.near.options)}")
       @show(compared)
     }
     :alike(id, neighbor) => {
@@ -125,6 +127,12 @@ fn Explanation.add_mistake(edit self, sketch: Sketch, mistake: Mistake) {
       @title = "Plate {letter(id)} is off course"
       @lines.push("Plate {letter(id)} doesn't drift {either(sketch.plates[id].options)}.")
       @focus.plates.push(id)
+    }
+    :wrong_note(cell) => {
+      @title = "A note to rub out"
+      noted = either(sketch.notes.at(cell))
+      @lines.push("The note in {words.place(cell)} says {noted}, but that cell drifts another way.")
+      @focus.crossed.push(cell)
     }
     :stray_border(edge) => {
       @title = "One border too many"
@@ -170,7 +178,7 @@ fn Explanation.add_bar(edit self, sketch: Sketch, bar: Bar) {
   if not is_ringed { @focus.crossed.push(bar.cell) }
   match bar.limit {
     :seam(seam) => {
-      compared = Comparison { ..Comparison(sketch, seam), near: Bank(sketch, bar.plate) }
+      compared = Comparison { ..Comparison(sketch, seam), near: Bank { plate: bar.plate, options } }
       @lines.push("{barred}, whose seam is {seam.kind.name}. {compared.supposing(options)}")
       @show(compared)
     }

@@ -58,3 +58,13 @@ test "a false seam is explained by the motions that were chosen" {
     "Plate B doesn't drift east.",
   ]
 }
+
+test "a seam that a note makes false is explained from the note's side" {
+  var sketch = samples.pond()
+  sketch.note(at(1, 1), [:north])
+  found = hint.find(Board { sketch }, solved_pond()) else panic("there's no hint")
+  expect of_hint(sketch, found).lines == [
+    "The circled seam is separating. If the noted cell drifted north, the seam would be closing.",
+    "The note in row 2, column 2 says north, but that cell drifts another way.",
+  ]
+}

@@ -12,6 +12,7 @@ import ./board { Board }
 pub type Mistake =
   | stray_cell(plate: Int, cell: Cell)
   | lost_direction(plate: Int)
+  | wrong_note(Cell)
   | stray_border(Edge)
 
 // A rule that a mistake visibly breaks.
@@ -34,6 +35,7 @@ spec fn Mistake.is_real(self, board: Board, answer: Sketch) -> Bool {
     :lost_direction(id) => board.sketch.plates.get(id) is some(plate)
       and answer.plates.get(id) is some(right)
       and every option in plate.options { right.direction() != option }
+    :wrong_note(cell) => is_misnoted(board.sketch, answer, cell)
     :stray_border(edge) =>
       board.cracks.has(edge) and answer.owner(edge.near) == answer.owner(edge.far())
   }
@@ -63,6 +65,12 @@ pub fn find(board: Board, answer: Sketch) -> Hint? {
     if mistake_in(sketch, answer, id) is some(mistake) { return :mistake(mistake, symptom) }
   }
 
+  if symptom is some(:false_seam(seam)) {
+    for cell in [seam.edge.near, seam.edge.far()] {
+      if is_misnoted(sketch, answer, cell) { return :mistake(:wrong_note(cell), symptom) }
+    }
+  }
+
   prove if is_answer(answer, sketch.puzzle) {
     every id in suspects { is_right(sketch, answer, id) }
   }
@@ -80,6 +88,10 @@ pub fn find(board: Board, answer: Sketch) -> Hint? {
     every id in 0..sketch.plates.size { suspects[id] == id and is_right(sketch, answer, id) }
   }
 
+  for cell in sketch.puzzle.cells {
+    if is_misnoted(sketch, answer, cell) { return :mistake(:wrong_note(cell), none) }
+  }
+
   for edge in board.cracks {
     if answer.owner(edge.near) == answer.owner(edge.far()) {
       return :mistake(:stray_border(edge), none)
@@ -92,9 +104,13 @@ pub fn find(board: Board, answer: Sketch) -> Hint? {
 fn first_symptom(sketch: Sketch) -> Symptom? {
   claim if result is some(seen) { seen.shows_on(sketch) }
 
-  for seam in sketch.puzzle.seams {
-    if verdict.standing(sketch, seam) == :broken { return :false_seam(seam) }
-  }
+  // The fewer motions that a false seam has left, the plainer it is to see.
+  plainest = sketch.puzzle.seams
+    .filter(seam => verdict.standing(sketch, seam) == :broken)
+    .min_by(
+      seam => sketch.options_at(seam.edge.near).size + sketch.options_at(seam.edge.far()).size
+    )
+  if plainest is some(seam) { return :false_seam(seam) }
 
   (plate, neighbor) = try verdict.first_clash(sketch)
   :alike(plate, neighbor)
@@ -116,12 +132,27 @@ proof fn a_false_seam_has_a_cause(sketch: Sketch, answer: Sketch, seam: Seam, ne
   }
 }
 
+// Whether the cell's note rules out its true drift.
+fn is_misnoted(sketch: Sketch, answer: Sketch, cell: Cell) -> Bool {
+  claim if is_answer(answer, sketch.puzzle) {
+    result == any right in answer.plates {
+      right.cells.has(cell) and not sketch.notes.allow(cell, right.options[0])
+    }
+  }
+
+  answer.direction_at(cell) is some(drift) and not sketch.notes.allow(cell, drift)
+}
+
 fn mistake_in(sketch: Sketch, answer: Sketch, id: Int) -> Mistake? {
   claim if is_answer(answer, sketch.puzzle) { (result is none) == is_right(sketch, answer, id) }
 
   plate = sketch.plates[id]
   if plate.cells.first_where(cell => answer.owner(cell) != id) is some(cell) {
     return :stray_cell(id, cell)
+  }
+
+  if plate.cells.first_where(cell => is_misnoted(sketch, answer, cell)) is some(cell) {
+    return :wrong_note(cell)
   }
 
   if plate.options.any(option => answer.plates[id].direction() == option) { return none }
@@ -135,8 +166,18 @@ pub fn Hint.apply(self, edit board: Board) {
       board.sketch.keeps_all_but(before, id)
     }
     :mistake(:lost_direction(id), _) => board.sketch.keeps_all_but(before, id)
+    :mistake(:wrong_note(cell), _) => board.sketch.keeps_cells(before)
+      and every id, plate in before.plates {
+        plate.cells.has(cell) or identical(board.sketch.plates[id], plate)
+      }
     :mistake(:stray_border(_), _) => identical(board.sketch, before)
     :step(step) => board.sketch.keeps_all_but(before, step.plate())
+  }
+
+  claim match self {
+    :mistake(:wrong_note(cell), _) =>
+      board.sketch.notes.keep_all_but(before.notes, cell) and not board.sketch.notes.has(cell)
+    else => identical(board.sketch.notes, before.notes)
   }
 
   claim every edge: Edge {
@@ -155,6 +196,7 @@ pub fn Hint.apply(self, edit board: Board) {
   match self {
     :mistake(:stray_cell(_, cell), _) => board.sketch.release(cell)
     :mistake(:lost_direction(id), _) => board.sketch.allow_only(id, Direction.all)
+    :mistake(:wrong_note(cell), _) => board.sketch.rub_out(cell)
     :mistake(:stray_border(edge), _) => board.cracks.swap_remove(edge)
     :step(deduction) => deduction.apply(edit board.sketch)
   }

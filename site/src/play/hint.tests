@@ -47,3 +47,19 @@ test "so is a border through the middle of a plate" {
   board.toggle_border(edge)
   expect find(board, solved_pond()) == :mistake(:stray_border(edge), none)
 }
+
+test "a wrong note is a mistake, bare or under its plate, and only the note is taken back" {
+  var board = Board(Lake.lesson(3).puzzle())
+  var unnoted = copy board
+  board.choose_at(at(2, 1), :west)
+  if each(false, true) {
+    board.spread(0, at(2, 1))
+    unnoted.spread(0, at(2, 1))
+    expect board.sketch.plates[0].options == [:west]
+  }
+
+  found = find(board, solver.answer_to(board.sketch.puzzle)) else panic("there's no hint")
+  expect found == :mistake(:wrong_note(at(2, 1)), none)
+  found.apply(edit board)
+  expect board == unnoted
+}

@@ -49,17 +49,23 @@ fn directions_in(words: Str) -> List<Direction> {
   Direction.all.filter(direction => words.contains(direction.name))
 }
 
+fn name_of(bank: Bank) -> Text {
+  id = bank.plate
+    else return if bank.options == Direction.all { "bare crust" } else { "the noted cell" }
+  "plate {letter(id)}"
+}
+
 // Takes apart a sentence such as "If plate A drifted east, with plate B going north, the seam
 // would be closing."
 fn expect_true_supposition(sentence: Str, edge: Edge, near: Bank, far: Bank) {
   (condition, some(upshot)) = sentence.cut_text(", the") else panic("there's no upshot")
   (mine, theirs) = condition.cut_text(", with ")
-  expect mine.starts_with("If plate {letter(near.plate else panic("it's bare"))} drifted ")
+  expect mine.starts_with("If {name_of(near)} drifted ")
   expect directions_in(mine) == near.options
   expect (theirs is none) == (far.options.size == 4)
   if theirs is some(words) {
     expect directions_in(words) == far.options
-    expect words.starts_with("plate {letter(far.plate else panic("it's bare"))} going ")
+    expect words.starts_with("{name_of(far)} going ")
   }
 
   made = near.options.flat_map(own => {
@@ -93,12 +99,12 @@ test "a supposition names just the kinds that its motions make, for any motions 
   }
 }
 
-fn expect_seam_rules_out(sketch: Sketch, edge: Edge, id: Int, directions: [Direction], line: Str) {
+fn expect_seam_rules_out(sketch: Sketch, edge: Edge, id: Int?, directions: [Direction], line: Str) {
   kind = sketch.puzzle.seam_at(edge)?.kind else panic("the lake has no such seam")
   (clue, some(supposition)) = line.cut_text(". ") else panic("there's only one sentence")
   expect clue.ends_with("seam is {kind.name}") and not supposition.contains(kind.name)
   far = Bank { plate: sketch.owner(edge.far()), options: sketch.options_at(edge.far()) }
-  expect far.plate != id
+  expect id is none or far.plate != id
   expect_true_supposition(supposition, edge, Bank { plate: id, options: directions }, far)
 }
 
@@ -144,14 +150,10 @@ fn expect_true_hints(take board: Board) {
       }
       :step(:narrow(narrowing)) => expect_true_narrowing(board.sketch, narrowing, told.lines[0])
       :mistake(_, some(:false_seam(seam))) => {
-        id = board.sketch.owner(seam.edge.near) else panic("a false seam has a bare side")
-        expect_seam_rules_out(
-          board.sketch,
-          seam.edge,
-          id,
-          board.sketch.plates[id].options,
-          told.lines[0],
-        )
+        is_open = board.sketch.options_at(seam.edge.near) == Direction.all
+        edge = if is_open { seam.edge.flipped() } else { seam.edge }
+        (id, options) = (board.sketch.owner(edge.near), board.sketch.options_at(edge.near))
+        expect_seam_rules_out(board.sketch, edge, id, options, told.lines[0])
       }
       :mistake(_, _) => {}
     }

@@ -4,11 +4,18 @@ import ./puzzle { Puzzle }
 import ./sketch { Sketch }
 import ./verdict { obeys_the_rules }
 
+pub spec fn bears_out_notes(answer: Sketch, sketch: Sketch) -> Bool {
+  every plate in answer.plates {
+    every cell in plate.cells { sketch.notes.allow(cell, plate.options[0]) }
+  }
+}
+
 // Whether this is an answer that has every cell where the sketch has it, and no direction that the
-// sketch has ruled out.
+// sketch has ruled out for a plate or a cell.
 pub spec fn completes(answer: Sketch, sketch: Sketch) -> Bool {
   identical(answer.puzzle, sketch.puzzle)
     and obeys_the_rules(answer)
+    and bears_out_notes(answer, sketch)
     and every id, plate in sketch.plates {
       plate.options.has(answer.plates[id].options[0])
         and every cell in plate.cells { answer.plates[id].cells.has(cell) }

@@ -1,5 +1,5 @@
 // Judges a sketch by the rules alone. Nothing here knows the lake's answer.
-import ./motion { SeamKind, seam_kind }
+import ./motion { SeamKind, fitting, seam_kind }
 import ./puzzle { Seam }
 import ./grid { Edge }
 import ./sketch { Sketch }
@@ -11,10 +11,18 @@ pub fn kind_across(sketch: Sketch, edge: Edge) -> SeamKind? {
 
 pub type Standing = undecided | matched | broken
 
+// Notes can break a seam, but only plates can match it.
 pub fn standing(sketch: Sketch, seam: Seam) -> Standing {
-  near = sketch.direction_at(seam.edge.near) else return :undecided
-  far = sketch.direction_at(seam.edge.far()) else return :undecided
-  if seam_kind(near, far, seam.edge.side) == seam.kind { :matched } else { :broken }
+  claim (result == :matched) == (kind_across(sketch, seam.edge) == seam.kind)
+  claim (result == :broken) == every mine in sketch.options_at(seam.edge.near) {
+    every theirs in sketch.options_at(seam.edge.far()) {
+      seam_kind(mine, theirs, seam.edge.side) != seam.kind
+    }
+  }
+
+  if kind_across(sketch, seam.edge) == seam.kind { return :matched }
+  (near, far) = (sketch.options_at(seam.edge.near), sketch.options_at(seam.edge.far()))
+  if fitting(near, far, seam.edge.side, seam.kind).is_empty() { :broken } else { :undecided }
 }
 
 // Whether two plates are neighbors that have been given the same direction.

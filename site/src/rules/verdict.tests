@@ -35,3 +35,21 @@ test "plates may share a direction across a corner, but not across a side" {
   expect first_clash(sketch) == (1, 2)
   expect not is_solved(sketch)
 }
+
+test "a seam is broken once no remaining pair could make it, and notes never match it" {
+  var sketch = samples.blank("2 .o. 2")
+  seam = sketch.puzzle.seams[0]
+  sketch.note(seam.edge.near, [:east])
+  expect standing(sketch, seam) == :broken
+  sketch.note(seam.edge.near, [:north, :south])
+  expect standing(sketch, seam) == :undecided
+  sketch.note(seam.edge.far(), [:north, :south, :west])
+  expect standing(sketch, seam) == :broken
+  sketch.note(seam.edge.near, [:west])
+  sketch.note(seam.edge.far(), [:east])
+  expect standing(sketch, seam) == :undecided and not is_solved(sketch)
+  sketch.extend(0, seam.edge.near)
+  expect standing(sketch, seam) == :undecided
+  sketch.extend(1, seam.edge.far())
+  expect standing(sketch, seam) == :matched and is_solved(sketch)
+}
