@@ -6,16 +6,25 @@ import ../rules/motion { Direction }
 import ../rules/verdict
 import ./board { Board }
 
+// `options` is the plate's own compass, whatever its notes rule out.
 data PlateDraft { cells: List<Cell>, options: List<Direction> }
 PlateDraft is Json
 
-data Draft { plates: List<PlateDraft>, cracks: List<Edge> }
+data NoteDraft { cell: Cell, options: List<Direction> }
+NoteDraft is Json
+
+// `notes` isn't last, so a draft that's cut off in the middle of a note can't pass for a whole one.
+data Draft { plates: List<PlateDraft>, notes: List<NoteDraft> = [], cracks: List<Edge> }
 Draft is Json
 
 spec fn Draft.is_of(self, board: Board) -> Bool {
   @plates.size == board.sketch.plates.size
     and (every id, plate in board.sketch.plates {
-      @plates[id].cells == plate.cells and @plates[id].options == plate.options
+      @plates[id].cells == plate.cells and @plates[id].options == plate.compass
+    })
+    and (every note in @notes { board.sketch.notes.written.get(note.cell) == note.options })
+    and (every cell, _ in board.sketch.notes.written {
+      any note in @notes { note.cell == cell }
     })
     and every edge: Edge { @cracks.has(edge) == board.cracks.has(edge) }
 }
@@ -72,8 +81,9 @@ pub fn Progress.record(edit self, slug: Str, board: Board) {
     @drafts.swap_remove(slug)
   } else {
     plates =
-      board.sketch.plates.map(plate => PlateDraft { cells: plate.cells, options: plate.options })
-    @drafts[slug] = Draft { plates, cracks: board.cracks.keys() }
+      board.sketch.plates.map(plate => PlateDraft { cells: plate.cells, options: plate.compass })
+    notes = board.sketch.notes.written.map((cell, options) => NoteDraft { cell, options })
+    @drafts[slug] = Draft { plates, notes, cracks: board.cracks.keys() }
   }
 }
 
@@ -88,6 +98,7 @@ pub fn Progress.resume(self, slug: Str, take blank: Board) -> Board {
   }
 
   var board = blank
+  for note in draft.notes { board.sketch.note(note.cell, note.options) }
   for id in 0..min(draft.plates.size, board.sketch.plates.size) {
     for cell in draft.plates[id].cells { board.sketch.extend(id, cell) }
     board.sketch.allow_only(id, draft.plates[id].options)

@@ -27,6 +27,43 @@ test "so does anything that a player could make" (seed: u16, moves: List<Move>) 
   }
 }
 
+fn reloaded(board: Board) -> Board {
+  var progress = Progress()
+  progress.record("lake", board)
+  reread = from_text(json.encode(progress)) else panic("nothing was read")
+  reread.resume("lake", Board(board.sketch.puzzle))
+}
+
+test "taking a bare cell and letting it go changes no note or direction, even across a reload" (
+  seed: u16,
+  moves: List<Move>,
+  noted: List<Direction>,
+) {
+  set_time_limit(120s)
+  start = played(seed, moves)
+  for id, plate in start.sketch.plates {
+    for cell in start.sketch.bare_cells().filter(bare => plate.touches(bare)) {
+      var board = copy start
+      board.sketch.note(cell, noted)
+      before = copy board.sketch
+      board.spread(id, cell)
+      board = reloaded(board)
+      board.sketch.release(cell)
+      expect board.sketch.notes == before.notes
+      expect board.sketch.plates.map(it => (Set.of(it.cells), it.compass, it.options))
+        == before.plates.map(it => (Set.of(it.cells), it.compass, it.options))
+    }
+  }
+}
+
+test "a draft from before there were notes still opens" {
+  progress = json.decode<Progress>(`{"solved":[],"drafts":{"pond":` + sound_draft + "}}")
+  var board = Board { sketch: pond() }
+  board.spread(0, at(1, 0))
+  board.choose(0, :west)
+  expect progress.resume("pond", Board { sketch: pond() }) == board
+}
+
 test "a solved lake comes back solved, until it's started over" {
   var progress = Progress()
   blank = Board { sketch: pond() }
@@ -78,6 +115,7 @@ test "wherever the text is cut, what came before is kept, and nothing is made up
   set_time_limit(120s)
   var board = Board { sketch: pond() }
   board.toggle_border(Edge { near: at(1, 1), side: :west })
+  board.cross_off_at(at(1, 1), :north)
   var progress = Progress { solved: Set.of([solved.0.slug(), solved.1.slug(), solved.2.slug()]) }
   for slug in ["pond-12", "pond-34"] { progress.record(slug, board) }
 
@@ -87,6 +125,7 @@ test "wherever the text is cut, what came before is kept, and nothing is made up
     kept = from_text(left) else Progress()
     expect kept.solved.all(slug => progress.has_solved(slug))
     expect kept.drafts.all((slug, draft) => progress.drafts.get(slug)?.plates == draft.plates)
+    expect kept.drafts.all((slug, draft) => progress.drafts.get(slug)?.notes == draft.notes)
     for slug in progress.solved {
       if has_passed(left, json.encode(slug)) { expect kept.has_solved(slug) }
     }

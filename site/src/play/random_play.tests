@@ -12,6 +12,10 @@ pub type Move =
   | border(cell: u8, side: Direction)
   | choose(plate: u8, direction: Direction)
   | cross_off(plate: u8, direction: Direction)
+  | choose_at(cell: u8, direction: Direction)
+  | cross_off_at(cell: u8, direction: Direction)
+  // Left to chance, few notes would end up under a plate.
+  | spread_over_note(plate: u8, from: u8, side: Direction, noted: (Direction, Direction))
 
 fn Move.make(self, edit board: Board) {
   cells = board.sketch.puzzle.cells.keys()
@@ -25,6 +29,14 @@ fn Move.make(self, edit board: Board) {
     :border(cell, side) => board.toggle_border(Edge { near: cells[cell % cells.size], side })
     :choose(plate, direction) => board.choose(plate % count, direction)
     :cross_off(plate, direction) => board.cross_off(plate % count, direction)
+    :choose_at(cell, direction) => board.choose_at(cells[cell % cells.size], direction)
+    :cross_off_at(cell, direction) => board.cross_off_at(cells[cell % cells.size], direction)
+    :spread_over_note(plate, from, side, noted) => {
+      own = board.sketch.plates[plate % count].cells
+      cell = own[from % own.size].step(side)
+      board.sketch.note(cell, [noted.0, noted.1])
+      board.spread(plate % count, cell)
+    }
   }
 }
 
