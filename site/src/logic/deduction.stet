@@ -5,15 +5,16 @@ import ../rules/motion { Direction, seam_kind }
 import ../rules/puzzle { Seam }
 import ../rules/sketch { Sketch }
 
-// Something that limits a plate's motion: a seam as it's seen from that plate's side, or a
-// neighbor whose direction is known.
-pub type Limit = seam(Seam) | neighbor(Int)
+// Something that limits a plate's motion: a seam as it's seen from that plate's side, a neighbor
+// whose direction is known, or a cell's note.
+pub type Limit = seam(Seam) | neighbor(Int) | note(Cell)
 
 pub spec fn Limit.bears_on(self, sketch: Sketch, cell: Cell) -> Bool {
   match self {
     :seam(face) => sketch.puzzle.has_face(face) and face.edge.near == cell
     :neighbor(other) => 0 <= other < sketch.plates.size
       and any own in sketch.plates[other].cells { own.is_beside(cell) }
+    :note(noted) => noted == cell and sketch.notes.has(cell)
   }
 }
 
@@ -26,14 +27,19 @@ pub spec fn Limit.applies(self, sketch: Sketch, id: Int, cell: Cell) -> Bool {
 pub spec fn Limit.allows(self, sketch: Sketch, direction: Direction) -> Bool {
   match self {
     :seam(face) => any theirs: Direction {
-      seam_kind(direction, theirs, face.edge.side) == face.kind and every plate in sketch.plates {
-        every cell in plate.cells {
-          if face.edge.leads_to(cell) { plate.options.has(theirs) }
+      seam_kind(direction, theirs, face.edge.side) == face.kind
+        and (every cell, left in sketch.notes.written {
+          if face.edge.leads_to(cell) { left.has(theirs) }
+        })
+        and every plate in sketch.plates {
+          every cell in plate.cells {
+            if face.edge.leads_to(cell) { plate.options.has(theirs) }
+          }
         }
-      }
     }
     :neighbor(other) =>
       0 <= other < sketch.plates.size and sketch.plates[other].direction() != direction
+    :note(cell) => sketch.notes.allow(cell, direction)
   }
 }
 
@@ -49,7 +55,10 @@ pub type Grounds =
 pub data Growth { plate: Int, cells: List<Cell>, grounds: Grounds }
 pub data Narrowing { plate: Int, left: List<Direction>, limit: Limit }
 
-pub type Deduction = narrow(Narrowing) | grow(Growth, bars: List<Bar>)
+// The directions that a seam leaves the bare cell on its near side.
+pub data Noting { seam: Seam, left: List<Direction> }
+
+pub type Deduction = narrow(Narrowing) | note(Noting) | grow(Growth, bars: List<Bar>)
 
 // A limit is only cited where it applies, and only rules out what it doesn't allow.
 pub spec fn Narrowing.is_grounded(self, sketch: Sketch) -> Bool {
@@ -57,6 +66,20 @@ pub spec fn Narrowing.is_grounded(self, sketch: Sketch) -> Bool {
   (any cell in plate.cells { @limit.applies(sketch, @plate, cell) })
     and every direction: Direction {
       @left.has(direction) == (plate.options.has(direction) and @limit.allows(sketch, direction))
+    }
+}
+
+// It also says something that the cell's note doesn't already.
+pub spec fn Noting.is_grounded(self, sketch: Sketch) -> Bool {
+  cell = @seam.edge.near
+  sketch.puzzle.has_face(@seam)
+    and sketch.is_bare(cell)
+    and (any direction: Direction {
+      sketch.notes.allow(cell, direction) and not @left.has(direction)
+    })
+    and every direction: Direction {
+      @left.has(direction)
+        == (sketch.notes.allow(cell, direction) and Limit.seam(@seam).allows(sketch, direction))
     }
 }
 
@@ -69,7 +92,9 @@ pub spec fn Bar.is_grounded(self, sketch: Sketch) -> Bool {
 pub spec fn Deduction.is_grounded(self, sketch: Sketch) -> Bool {
   match self {
     :narrow(narrowing) => narrowing.is_grounded(sketch)
-    :grow(_, bars) => every bar in bars { bar.is_grounded(sketch) }
+    :note(noting) => noting.is_grounded(sketch)
+    // A seam that keeps a plate from a cell has had a step of its own, which left a note.
+    :grow(_, bars) => every bar in bars { bar.is_grounded(sketch) and bar.limit is not :seam(_) }
   }
 }
 
@@ -83,9 +108,16 @@ pub spec fn Narrowing.holds_in(self, answer: Sketch) -> Bool {
   0 <= @plate < answer.plates.size and @left.has(answer.plates[@plate].options[0])
 }
 
+pub spec fn Noting.holds_in(self, answer: Sketch) -> Bool {
+  every plate in answer.plates {
+    if plate.cells.has(@seam.edge.near) { @left.has(plate.options[0]) }
+  }
+}
+
 pub spec fn Deduction.holds_in(self, answer: Sketch) -> Bool {
   match self {
     :narrow(narrowing) => narrowing.holds_in(answer)
+    :note(noting) => noting.holds_in(answer)
     :grow(growth, bars) => growth.holds_in(answer) and every bar in bars { bar.holds_in(answer) }
   }
 }
@@ -124,6 +156,16 @@ pub proof fn narrowing_is_sound(narrowing: Narrowing, sketch: Sketch, answer: Sk
   }
 }
 
+pub proof fn noting_is_sound(noting: Noting, sketch: Sketch, answer: Sketch) {
+  require noting.is_grounded(sketch) and completes(answer, sketch)
+  claim noting.holds_in(answer)
+
+  cell = noting.seam.edge.near
+  if answer.owner(cell) is some(id) {
+    answers_keep_limits(answer, sketch, :seam(noting.seam), id, cell)
+  }
+}
+
 pub proof fn bar_is_sound(bar: Bar, sketch: Sketch, answer: Sketch) {
   require bar.is_grounded(sketch) and completes(answer, sketch)
   claim bar.holds_in(answer)
@@ -135,12 +177,15 @@ pub proof fn bar_is_sound(bar: Bar, sketch: Sketch, answer: Sketch) {
 
 pub fn Narrowing.apply(self, edit sketch: Sketch) {
   claim sketch.keeps_all_but(old sketch, @plate) and sketch.keeps_cells(old sketch)
+  claim identical(sketch.notes, old sketch.notes)
   claim every answer: Sketch {
     if completes(answer, old sketch) and @holds_in(answer) { completes(answer, sketch) }
   }
 
-  // Another narrowing may have been applied since this one was found.
-  left = sketch.plates[@plate].options.filter(direction => @left.has(direction))
+  // Another narrowing may have been applied since this one was found. What only a note rules out
+  // stays on the compass, to come back if the note goes.
+  plate = sketch.plates[@plate]
+  left = plate.compass.filter(direction => @left.has(direction) or not plate.options.has(direction))
   sketch.allow_only(@plate, left)
 }
 
@@ -153,21 +198,26 @@ pub fn Growth.apply(self, edit sketch: Sketch) {
   sketch.extend_over(@plate, @cells)
 }
 
-pub spec fn Deduction.plate(self) -> Int {
+// Whether all that has changed is the plate or the note that the step is about.
+pub spec fn Deduction.changes_no_more(self, before: Sketch, after: Sketch) -> Bool {
+  keeps_notes = identical(after.notes, before.notes)
   match self {
-    :narrow(narrowing) => narrowing.plate
-    :grow(growth, _) => growth.plate
+    :narrow(narrowing) => after.keeps_all_but(before, narrowing.plate) and keeps_notes
+    :note(noting) => identical(after.plates, before.plates)
+      and after.notes.keep_all_but(before.notes, noting.seam.edge.near)
+    :grow(growth, _) => after.keeps_all_but(before, growth.plate) and keeps_notes
   }
 }
 
 pub fn Deduction.apply(self, edit sketch: Sketch) {
-  claim sketch.keeps_all_but(old sketch, @plate())
+  claim @changes_no_more(old sketch, sketch)
   claim every answer: Sketch {
     if completes(answer, old sketch) and @holds_in(answer) { completes(answer, sketch) }
   }
 
   match self {
     :narrow(narrowing) => narrowing.apply(edit sketch)
+    :note(noting) => sketch.note(noting.seam.edge.near, noting.left)
     :grow(growth, _) => growth.apply(edit sketch)
   }
 }

@@ -2,7 +2,7 @@
 import ../rules/answer { completes }
 import ../rules/motion { Direction, fitting }
 import ../rules/sketch { Sketch }
-import ./deduction { Bar, Limit, Narrowing, bar_is_sound, narrowing_is_sound }
+import ./deduction { Bar, Limit, Narrowing, Noting, bar_is_sound, narrowing_is_sound }
 
 // Those of a plate's directions that suit a limit.
 fn suited(sketch: Sketch, id: Int, limit: Limit) -> List<Direction> {
@@ -15,6 +15,7 @@ fn suited(sketch: Sketch, id: Int, limit: Limit) -> List<Direction> {
   match limit {
     :seam(seam) => fitting(options, sketch.options_at(seam.edge.far()), seam.edge.side, seam.kind)
     :neighbor(other) => options.filter(direction => sketch.plates[other].direction() != direction)
+    :note(cell) => options.filter(direction => sketch.notes.allow(cell, direction))
   }
 }
 
@@ -51,6 +52,23 @@ pub fn narrowings(sketch: Sketch) -> List<Narrowing> {
   found
 }
 
+// Every way in which a seam rules out more of a bare cell's directions than its note does.
+pub fn notings(sketch: Sketch) -> List<Noting> {
+  claim every noting in result { noting.is_grounded(sketch) }
+
+  var found = List<Noting>()
+  for seam in sketch.puzzle.seam_faces() {
+    if sketch.owner(seam.edge.near) is not none { continue }
+    noted = sketch.notes.at(seam.edge.near)
+    left = fitting(noted, sketch.options_at(seam.edge.far()), seam.edge.side, seam.kind)
+    if not left.is_empty() and noted.any(direction => not left.has(direction)) {
+      found.push(Noting { seam, left })
+    }
+  }
+
+  found
+}
+
 // The bare cells that plates are kept from by their motions.
 pub fn bars(sketch: Sketch) -> List<Bar> {
   claim every bar in result { bar.is_grounded(sketch) }
@@ -63,6 +81,11 @@ pub fn bars(sketch: Sketch) -> List<Bar> {
   }
 
   var limits = sketch.puzzle.seam_faces().map(face => (face.edge.near, Limit.seam(face)))
+  limits.extend(
+    sketch.puzzle.cells.keys()
+      .filter(cell => sketch.notes.has(cell))
+      .map(cell => (cell, Limit.note(cell)))
+  )
   for id, plate in sketch.plates {
     invariant every pair in limits { pair.1.bears_on(sketch, pair.0) }
 

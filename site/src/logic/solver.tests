@@ -27,6 +27,10 @@ test "a plate's motion keeps it away from a seam that it wouldn't suit" {
   var sketch = blank("2 .o1\n\n. 2")
   sketch.allow_only(0, [:east])
   sketch = solve(sketch, Skill { ..expert, uses_bars: false })
+  first = next_step(sketch) else panic("there's no next step")
+  expect first is :note(noting)
+    and (noting.seam.edge.near, noting.left) == (at(1, 0), [:north, :south, :west])
+  first.apply(edit sketch)
   expect next_step(sketch) is some(:grow(growth, bars))
     and (growth.plate, growth.cells) == (0, [at(0, 1)])
     and bars.map(bar => (bar.plate, bar.cell)) == [(0, at(1, 0))]

@@ -27,7 +27,9 @@ pub spec fn Bank.shows(self, sketch: Sketch, plate: Int?, cell: Cell) -> Bool {
 
 // Whether this sets a plate, on the seam's near side, against whatever lies on its far side.
 pub spec fn Comparison.is_of(self, sketch: Sketch, seam: Seam, plate: Int?) -> Bool {
-  @seam == seam and @near.shows(sketch, plate, seam.edge.near) and @far.shows(sketch, sketch.owner(seam.edge.far()), seam.edge.far())
+  @seam == seam
+    and @near.shows(sketch, plate, seam.edge.near)
+    and @far.shows(sketch, sketch.owner(seam.edge.far()), seam.edge.far())
 }
 
 pub fn Comparison.new(sketch: Sketch, seam: Seam) -> Comparison {
@@ -54,15 +56,22 @@ pub fn Comparison.fitting_pairs(self) -> Int {
 }
 
 // Says what the seam would be if the near side drifted in one of these directions.
-pub fn Comparison.supposing(self, directions: [Direction]) -> Text {
+pub fn Comparison.supposing(self, directions: [Direction], subject: Str? = none) -> Text {
   kinds = SeamKind.all.filter(kind => {
     directions.any(near => @far.options.any(far => @outcome(near, far).kind == kind))
   })
 
+  near_name: Text = if subject is some(given) { given } else { @near.name() }
+  far_name: Text = if @near.plate is none and @far.plate is none {
+    "the one across the seam"
+  } else {
+    @far.name()
+  }
+
   across = if @far.options.size == 4 {
     ""
   } else {
-    ", with {@far.name()} going {either(@far.options)}"
+    ", with {far_name} going {either(@far.options)}"
   }
 
   upshot = if kinds.is_empty() {
@@ -73,5 +82,5 @@ pub fn Comparison.supposing(self, directions: [Direction]) -> Text {
     "the seam would be {names}{if can_vanish { ", or not there at all" } else { "" }}"
   }
 
-  "If {@near.name()} drifted {either(directions)}{across}, {upshot}."
+  "If {near_name} drifted {either(directions)}{across}, {upshot}."
 }

@@ -1,6 +1,7 @@
 // Puts a hint into words, and says what to light up on the lake.
-import ../logic/deduction { Bar, Growth, Narrowing }
+import ../logic/deduction { Bar, Growth, Narrowing, Noting }
 import ../rules/grid { Cell, Edge }
+import ../rules/motion { Direction }
 import ../rules/puzzle { Seam, letter }
 import ../rules/sketch { Sketch }
 import ./comparison { Bank, Comparison }
@@ -31,17 +32,6 @@ spec fn Explanation.compares(self, sketch: Sketch, seam: Seam, plate: Int?) -> B
     and @focus.edges.has(seam.edge)
 }
 
-// There's only room for one chart, however many seams bar a plate.
-spec fn Explanation.compares_one_of(self, sketch: Sketch, bars: [Bar]) -> Bool {
-  if @comparison is none {
-    return every bar in bars { bar.limit is :neighbor(_) }
-  }
-
-  any bar in bars {
-    bar.limit is :seam(seam) and @compares(sketch, seam, bar.plate)
-  }
-}
-
 pub fn of_hint(sketch: Sketch, hint: Hint) -> Explanation {
   claim match hint {
     :mistake(_, some(:false_seam(seam))) =>
@@ -51,7 +41,9 @@ pub fn of_hint(sketch: Sketch, hint: Hint) -> Explanation {
     ) {
       result.compares(sketch, seam, narrowing.plate)
     }
-    :step(:grow(_, bars)) => result.compares_one_of(sketch, bars)
+    :step(:note(noting)) => if noting.is_grounded(sketch) {
+      result.compares(sketch, noting.seam, none)
+    }
     else => result.comparison is none
   }
 
@@ -62,9 +54,10 @@ pub fn of_hint(sketch: Sketch, hint: Hint) -> Explanation {
       told.add_mistake(sketch, mistake)
     }
     :step(:narrow(narrowing)) => told.add_narrowing(sketch, narrowing)
+    :step(:note(noting)) => told.add_noting(sketch, noting)
     :step(:grow(growth, bars)) => {
       told.focus.ringed = growth.cells
-      for bar in bars { told.add_bar(sketch, bar) }
+      for bar in bars { told.add_bar(sketch, bar, bars) }
 
       told.add_growth(growth)
     }
@@ -148,12 +141,7 @@ fn Explanation.add_narrowing(edit self, sketch: Sketch, narrowing: Narrowing) {
   name = "Plate {letter(narrowing.plate)}"
   ruled_out =
     sketch.plates[narrowing.plate].options.filter(option => not narrowing.left.has(option))
-  @title = if narrowing.left.size == 1 {
-    "{name} drifts {either(narrowing.left)}"
-  } else {
-    "{name} can't drift {either(ruled_out)}"
-  }
-
+  @title = narrowed(name, narrowing.left, ruled_out)
   match narrowing.limit {
     :seam(seam) => {
       compared = Comparison(sketch, seam)
@@ -166,21 +154,51 @@ fn Explanation.add_narrowing(edit self, sketch: Sketch, narrowing: Narrowing) {
       )
       @focus.plates.extend([narrowing.plate, other])
     }
+    :note(_) => panic("a plate never has a direction that a note under it rules out")
   }
 }
 
-fn Explanation.add_bar(edit self, sketch: Sketch, bar: Bar) {
+fn Explanation.add_noting(edit self, sketch: Sketch, noting: Noting) {
+  cell = noting.seam.edge.near
+  ruled_out = sketch.notes.at(cell).filter(option => not noting.left.has(option))
+  compared = Comparison(sketch, noting.seam)
+  supposition = compared.supposing(ruled_out, subject: "the ringed cell")
+  @title = narrowed("The ringed cell", noting.left, ruled_out)
+  @lines.push("The circled seam is {noting.seam.kind.name}. {supposition}")
+  @lines.push("So note {words.place(cell)} as {either(noting.left)}.")
+  @focus.ringed.push(cell)
+  @show(compared)
+}
+
+fn narrowed(name: Str, left: [Direction], ruled_out: [Direction]) -> Text {
+  if left.size == 1 {
+    "{name} drifts {either(left)}"
+  } else {
+    "{name} can't drift {either(ruled_out)}"
+  }
+}
+
+fn Explanation.add_bar(edit self, sketch: Sketch, bar: Bar, all_bars: [Bar]) {
+  // A note is cited once, against all the plates that it keeps out.
+  plates: List<Int> = if bar.limit is :note(_) {
+    all_bars.filter(other => other.limit == bar.limit).map(other => other.plate)
+  } else {
+    [bar.plate]
+  }
+
+  if plates[0] != bar.plate { return }
+
   // The cell that one plate is kept from may be the very one that another takes.
   is_ringed = @focus.ringed.has(bar.cell)
   mark = if is_ringed { "ringed" } else { "crossed" }
-  barred = "Plate {letter(bar.plate)} can't take the {mark} cell in {words.place(bar.cell)}"
+  barred = "{words.plates(plates)} can't take the {mark} cell in {words.place(bar.cell)}"
   options = sketch.plates[bar.plate].options
   if not is_ringed { @focus.crossed.push(bar.cell) }
   match bar.limit {
-    :seam(seam) => {
-      compared = Comparison { ..Comparison(sketch, seam), near: Bank { plate: bar.plate, options } }
-      @lines.push("{barred}, whose seam is {seam.kind.name}. {compared.supposing(options)}")
-      @show(compared)
+    :seam(_) => panic("a hint cites a cell's note, and not its seam")
+    :note(cell) => {
+      @lines.push("{barred}, whose note says {either(sketch.notes.at(cell))}.")
+      @focus.plates.extend(plates)
     }
     :neighbor(other) => {
       @lines.push(

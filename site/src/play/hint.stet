@@ -171,12 +171,13 @@ pub fn Hint.apply(self, edit board: Board) {
         plate.cells.has(cell) or identical(board.sketch.plates[id], plate)
       }
     :mistake(:stray_border(_), _) => identical(board.sketch, before)
-    :step(step) => board.sketch.keeps_all_but(before, step.plate())
+    :step(step) => step.changes_no_more(before, board.sketch)
   }
 
   claim match self {
     :mistake(:wrong_note(cell), _) =>
       board.sketch.notes.keep_all_but(before.notes, cell) and not board.sketch.notes.has(cell)
+    :step(:note(noting)) => board.sketch.notes.keep_all_but(before.notes, noting.seam.edge.near)
     else => identical(board.sketch.notes, before.notes)
   }
 

@@ -2,19 +2,35 @@ import ../logic/lakes { Lake, Volcano }
 import ../rules/samples { at, pond, solved_pond }
 import ./random_play { Move, played }
 
-// Follows hints to the end. Once the mistakes are gone, no hint may lead to another.
+// Follows hints to the end. Once the mistakes are gone, no hint may lead to another. Each note
+// that's offered has to be cited by the next step that isn't a note.
 fn expect_hints_to_finish(take board: Board) {
   answer = solver.solve(Sketch(board.sketch.puzzle), solver.expert)
-  var is_deducing = false
+  var is_deducing = false, uncited = List<Cell>()
   while find(board, answer) is some(hint) {
     expect hint is :step(_) or not is_deducing
     is_deducing = hint is :step(_)
+    if hint is :step(:note(noting)) {
+      uncited.push(noting.seam.edge.near)
+    } else {
+      expect uncited.all(cell => cites(hint, cell))
+      uncited.clear()
+    }
+
     before = copy board
     hint.apply(edit board)
     expect board != before
   }
 
   expect verdict.is_solved(board.sketch)
+}
+
+fn cites(hint: Hint, noted: Cell) -> Bool {
+  match hint {
+    :step(:grow(_, bars)) => bars.any(bar => bar.limit == :note(noted))
+    :step(:narrow(narrowing)) => narrowing.limit is :seam(seam) and seam.edge.far() == noted
+    else => false
+  }
 }
 
 test "hints lead to the answer, whatever the player has done" (seed: u16, moves: List<Move>) {
@@ -25,6 +41,24 @@ test "hints lead to the answer, whatever the player has done" (seed: u16, moves:
 test "hints alone finish a lake at every volcano" {
   set_time_limit(120s)
   expect_hints_to_finish(Board(Lake.wild(each(Volcano.all), each(1..=6)).puzzle()))
+}
+
+test "no note is left unused, even where one note opens another way on" {
+  set_time_limit(120s)
+  expect_hints_to_finish(Board(Lake.wild(:nyiragongo, each(16, 50)).puzzle()))
+}
+
+test "hints finish a lake with any notes at all on its cells" (
+  seed: u16,
+  notes: List<List<Direction>>,
+) {
+  set_time_limit(120s)
+  var board = played(seed, [])
+  for index, cell in board.sketch.bare_cells().keys() {
+    if not notes.is_empty() { board.sketch.note(cell, notes[index % notes.size]) }
+  }
+
+  expect_hints_to_finish(board)
 }
 
 test "a false seam is traced to a mistake in one of its own plates" {

@@ -1,6 +1,6 @@
 // Checks what hints show and say against brute force, and against seams that are measured.
 import ../logic/brute_force
-import ../logic/deduction { Bar, Growth, Narrowing }
+import ../logic/deduction { Bar, Growth, Narrowing, Noting }
 import ../logic/lakes { Lake, Volcano }
 import ../logic/solver
 import ../rules/grid { Cell, Edge }
@@ -65,7 +65,9 @@ fn expect_true_supposition(sentence: Str, edge: Edge, near: Bank, far: Bank) {
   expect (theirs is none) == (far.options.size == 4)
   if theirs is some(words) {
     expect directions_in(words) == far.options
-    expect words.starts_with("{name_of(far)} going ")
+    name: Text = if near.plate == far.plate { "the one across the seam" } else { name_of(far) }
+
+    expect words.starts_with("{name} going ")
   }
 
   made = near.options.flat_map(own => {
@@ -120,17 +122,51 @@ fn expect_true_narrowing(sketch: Sketch, narrowing: Narrowing, line: Str) {
       expect plate.borders(sketch.plates[other]) and sketch.plates[other].options == lost
       expect line.starts_with("It touches plate {letter(other)}, which drifts {lost[0].name},")
     }
+    :note(_) => panic("the note under the plate already says so")
   }
+}
+
+fn expect_true_noting(sketch: Sketch, noting: Noting, told: Explanation) {
+  cell = noting.seam.edge.near
+  lost = sketch.notes.at(cell).filter(option => not noting.left.has(option))
+  expect sketch.owner(cell) is none and not lost.is_empty() and told.focus.ringed == [cell]
+  expect_seam_rules_out(
+    sketch,
+    noting.seam.edge,
+    none,
+    lost,
+    told.lines[0].replace("the ringed cell", "the noted cell"),
+  )
+  expect told.lines[1].starts_with("So note row {cell.y + 1}, column {cell.x + 1} as ")
+  expect directions_in(told.lines[1]) == noting.left
+}
+
+// Reads back every plate that's said to be kept from a cell.
+fn expect_true_bars(sketch: Sketch, bars: [Bar], told: Explanation) {
+  var said = List<Bar>()
+  for line in told.lines {
+    (names, some(reason)) = line.cut_text(" can't take ") else continue
+    for name in names.replace(",", "").replace(" and", "").words().list()[1..] {
+      bar = bars.first_where(it => {
+        letter(it.plate) == name and reason.contains("row {it.cell.y + 1}, column {it.cell.x + 1}")
+      }) else panic("the hint has no such bar")
+
+      expect_true_bar(sketch, bar, line)
+      said.push(bar)
+    }
+  }
+
+  expect said.size == bars.size and bars.all(bar => said.has(bar))
 }
 
 fn expect_true_bar(sketch: Sketch, bar: Bar, line: Str) {
   options = sketch.plates[bar.plate].options
-  expect line.starts_with("Plate {letter(bar.plate)} can't take")
-  expect line.contains("row {bar.cell.y + 1}, column {bar.cell.x + 1}")
   match bar.limit {
-    :seam(seam) => {
-      expect seam.edge.near == bar.cell
-      expect_seam_rules_out(sketch, seam.edge, bar.plate, options, line)
+    :seam(_) => panic("the seam should have had a step of its own")
+    :note(cell) => {
+      noted = sketch.notes.at(cell)
+      expect cell == bar.cell and not options.any(option => noted.has(option))
+      expect line.contains("whose note says") and directions_in(line) == noted
     }
     :neighbor(other) => {
       expect sketch.plates[other].touches(bar.cell) and sketch.plates[other].options == options
@@ -145,10 +181,11 @@ fn expect_true_hints(take board: Board) {
     told = explanation.of_hint(board.sketch, found)
     match found {
       :step(:grow(growth, bars)) => {
-        for index, bar in bars { expect_true_bar(board.sketch, bar, told.lines[index]) }
+        expect_true_bars(board.sketch, bars, told)
         expect_true_growth(board.sketch, growth, bars, told)
       }
       :step(:narrow(narrowing)) => expect_true_narrowing(board.sketch, narrowing, told.lines[0])
+      :step(:note(noting)) => expect_true_noting(board.sketch, noting, told)
       :mistake(_, some(:false_seam(seam))) => {
         is_open = board.sketch.options_at(seam.edge.near) == Direction.all
         edge = if is_open { seam.edge.flipped() } else { seam.edge }

@@ -6,9 +6,18 @@ import ../rules/sketch { Refusal, Sketch }
 
 // Such as "north, east or west".
 pub fn either(directions: [Direction]) -> Text {
-  names = directions.map(direction => Text(direction.name))
+  listed(directions.map(direction => Text(direction.name)), "or")
+}
+
+// Such as "Plates A, B and C".
+pub fn plates(ids: [Int]) -> Text {
+  letters = listed(ids.map(id => Text(letter(id))), "and")
+  if ids.size == 1 { "Plate {letters}" } else { "Plates {letters}" }
+}
+
+fn listed(names: [Text], conjunction: Str) -> Text {
   if names.size < 2 { return names.join("") }
-  "{names[..names.size - 1].join(", ")} or {names[names.size - 1]}"
+  "{names[..names.size - 1].join(", ")} {conjunction} {names[names.size - 1]}"
 }
 
 pub fn place(cell: Cell) -> Text { "row {cell.y + 1}, column {cell.x + 1}" }
@@ -45,8 +54,7 @@ pub fn refusal(sketch: Sketch, id: Int, reason: Refusal) -> Text {
     :apart => "That cell doesn't touch plate {letter(id)}."
     :across_a_seam => "Plate {letter(id)} can't lie on both sides of a seam."
     :full => "Plate {letter(id)} has all {sketch.plates[id].clue.size} cells. Tap one to let it go."
-    :against_note(cell) =>
-      "The note in {place(cell)} says {either(sketch.notes.at(cell))}, but plate {letter(id)} {drift(sketch.plates[id].options)}."
+    :against_note(cell) => "The note in {place(cell)} says {either(sketch.notes.at(cell))}, but plate {letter(id)} {drift(sketch.plates[id].options)}."
   }
 }
 

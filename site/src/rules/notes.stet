@@ -27,7 +27,9 @@ pub fn Notes.at(self, cell: Cell) -> List<Direction> {
 }
 
 pub spec fn Notes.keep_all_but(self, before: Notes, cell: Cell) -> Bool {
-  every other: Cell { other == cell or @written.get(other) == before.written.get(other) }
+  every other: Cell {
+    other == cell or @written.get(other) == before.written.get(other)
+  }
 }
 
 // The last direction can't be ruled out, so this does nothing if none would be left.

@@ -72,7 +72,9 @@ pub fn Plate.add(edit self, cell: Cell, notes: Notes) {
   proved require @can_add(cell) and @suits(cell, notes)
 
   @cells.push(cell)
-  if notes.has(cell) { @options = @options.filter(direction => notes.allow(cell, direction)) }
+  if notes.has(cell) {
+    @options = @options.filter(direction => notes.allow(cell, direction))
+  }
 }
 
 // A number's cell is never bare, so it has no note.
