@@ -7,6 +7,7 @@ import ./game
 pub table Command | label: Str                      | keys: Str {
   fill            | "Fill"                          | "f"
   border          | "Border"                        | "b"
+  note            | "Note"                          | "o"
   hint            | "Hint"                          | "h"
   follow_hint     | "Do what the hint says"         | "d"
   close           | "Close the hint or the compass" | "escape"
@@ -23,6 +24,7 @@ pub fn run(command: Command) {
   match command {
     :fill => controls.pick_tool(:fill)
     :border => controls.pick_tool(:border)
+    :note => controls.pick_tool(:note)
     :hint => advice.ask_for_hint()
     :follow_hint => advice.follow_hint()
     :close => advice.dismiss()

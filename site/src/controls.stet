@@ -10,7 +10,11 @@ import ./rules/motion { Direction }
 import ./rules/sketch { Refusal }
 
 type Press { pointer: Int, drag: Drag }
-type OpenCompass { plate: Int, is_crossing_off: Bool = false }
+
+// What a compass sets the directions of.
+pub type Subject = plate(Int) | note(Cell)
+
+type OpenCompass { subject: Subject, is_crossing_off: Bool = false }
 
 pub var tool = Tool.fill
 var compass: OpenCompass? = none
@@ -22,8 +26,8 @@ var press: Press? = none
 // A tapped cell goes to this plate, if it can.
 var last_plate: Int? = none
 
-// The plate whose compass is open.
-pub live steered = @compass?.plate
+// The plate or the bare cell whose compass is open.
+pub live steered = @compass?.subject
 pub live is_crossing_off = @compass?.is_crossing_off else false
 pub live is_pressed = @press is not none
 pub live shown = @press?.drag.board else game.work
@@ -33,6 +37,17 @@ task drop_a_stale_press {
   restart on game.work
 
   @press = none
+}
+
+// Another tab may give a plate the cell that's being noted.
+task close_a_stale_compass {
+  restart on game.work
+
+  if @steered is some(:note(cell)) and game.work.sketch.owner(cell) is not none { @compass = none }
+}
+
+pub fn subject_at(cell: Cell) -> Subject {
+  :plate(game.work.sketch.owner(cell) else return :note(cell))
 }
 
 pub fn pick_tool(picked: Tool) { @tool = picked }
@@ -71,6 +86,7 @@ pub fn pointer_up(pointer: Int) {
   }
 
   game.change(it => it = finished.finish())
+  if finished.has_worked_on_borders() { explain_fences() }
   id = finished.plate else return
   @last_plate = id
   if finished.refusal is some(refusal) { @notice = words.refusal(game.work.sketch, id, refusal) }
@@ -84,14 +100,26 @@ pub fn tap(tapped: Target?) {
   // A tap that closes the compass shouldn't also change the lake.
   was_steering = @compass.take() is not none
   match tapped else return {
-    :number(id) => {
-      @compass = OpenCompass { plate: id }
-      @last_plate = id
-    }
+    :number(id) => open_compass(:plate(id))
+    :drift(cell) => open_compass(subject_at(cell))
     :seam(seam) => advice.ask_about(seam)
     :cell(cell) => if not was_steering { toggle_cell(cell) }
-    :edge(edge) => if not was_steering { game.change(it => it.toggle_border(edge)) }
+    :edge(edge) => if not was_steering { toggle_border(edge) }
   }
+}
+
+fn open_compass(subject: Subject) {
+  @compass = OpenCompass { subject }
+  if subject is :plate(id) { @last_plate = id }
+}
+
+fn toggle_border(edge: Edge) {
+  game.change(it => it.toggle_border(edge))
+  explain_fences()
+}
+
+fn explain_fences() {
+  @notice = words.blocked_enclosures(game.work.blocked_enclosures())
 }
 
 fn toggle_cell(cell: Cell) {
@@ -99,7 +127,12 @@ fn toggle_cell(cell: Cell) {
   if sketch.owner(cell) is not none { return game.change(it => it.sketch.release(cell)) }
 
   id = game.work.taker(cell, preferred: @last_plate) else {
-    @notice = "Drag from a plate to say which one this cell joins."
+    @notice = if game.work.refused_taker(cell, preferred: @last_plate) is some(refused) {
+      words.refusal(sketch, refused, :against_note(cell))
+    } else {
+      "Drag from a plate to say which one this cell joins."
+    }
+
     return
   }
 
@@ -119,6 +152,7 @@ pub fn use_tool_across(edge: Edge) -> Bool {
     return false
   }
 
+  if @tool == :note { return true }
   id = game.work.sketch.owner(edge.near) else return true
   @last_plate = id
   var refusal: Refusal? = none
@@ -132,15 +166,23 @@ pub fn toggle_crossing_off() {
 }
 
 // After a direction is crossed off, the compass stays open for more, until only one is left.
-pub fn steer(id: Int, direction: Direction, always_crosses_off: Bool) {
+pub fn steer(subject: Subject, direction: Direction, always_crosses_off: Bool) {
   crosses_off = always_crosses_off or @is_crossing_off
   @press = none
-  @last_plate = id
-  game.change(it => if crosses_off {
-    it.cross_off(id, direction)
-  } else {
-    it.choose(id, direction)
+  if subject is :plate(id) { @last_plate = id }
+  game.change(it => match subject {
+    :plate(id) => if crosses_off { it.cross_off(id, direction) } else { it.choose(id, direction) }
+    :note(cell) => if crosses_off {
+      it.cross_off_at(cell, direction)
+    } else {
+      it.choose_at(cell, direction)
+    }
   })
 
-  if not crosses_off or game.work.sketch.plates[id].direction() is not none { let_go() }
+  left = match subject {
+    :plate(id) => game.work.sketch.plates[id].options.size
+    :note(cell) => game.work.sketch.notes.at(cell).size
+  }
+
+  if not crosses_off or left == 1 { let_go() }
 }

@@ -2,7 +2,7 @@
 import ./controls
 import ./game
 import ./geometry/point { center }
-import ./play/target { target_at }
+import ./play/target { Tool, target_at }
 import ./play/words
 import ./rules/grid { Cell, Edge }
 import ./rules/motion { Direction }
@@ -31,16 +31,17 @@ pub fn press(event: KeyEvent) {
   arrow = arrow_key(event.key)
   initial = Direction.all.first_where(direction => direction.name[..1] == event.key.lower_ascii())
 
-  if controls.steered is some(id) {
-    controls.steer(id, arrow else initial else return, event.shift)
+  if controls.steered is some(subject) {
+    controls.steer(subject, arrow else initial else return, event.shift)
     if controls.steered is none { Window.focus("lake") }
   } else if arrow is some(side) {
     move(side, event.shift)
   } else if initial is some(direction) {
-    controls.steer(game.work.sketch.owner(@cursor else return) else return, direction, event.shift)
+    controls.steer(controls.subject_at(@cursor else return), direction, event.shift)
   } else if event.key is " " | "Enter" {
     controls.let_go()
-    controls.tap(target_at(game.work.sketch.puzzle, :fill, center(@cursor else return)))
+    tool = if controls.tool == :note { Tool.note } else { :fill }
+    controls.tap(target_at(game.work.sketch.puzzle, tool, center(@cursor else return)))
   } else {
     return
   }

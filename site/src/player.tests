@@ -57,6 +57,19 @@ pub fn Player.steer(self, x: F64, y: F64, direction: Str) {
 
 pub fn Player.plates(self) -> List<Text> { @tab.texts(css(".plates li")) }
 
+pub fn Player.notes(self) -> List<Text> { @tab.texts(css(".noted li")) }
+
+// Leaves a bare cell with just the directions that are named, and picks Fill.
+pub fn Player.note(self, x: F64, y: F64, directions: Str) {
+  @tab.click("Note")
+  @tap(x, y)
+  for name in ["north", "east", "south", "west"] {
+    if not directions.contains(name) { @tab.right_click("Drift {name}") }
+  }
+
+  @tab.click("Fill")
+}
+
 // How many cells each plate is said to have.
 pub fn Player.sizes(self) -> List<Int> {
   @plates().filter_map(line => line.words().list()[3].to_int())

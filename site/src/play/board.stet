@@ -56,8 +56,12 @@ spec fn Board.is_open_to(self, id: Int, cell: Cell) -> Bool {
 fn Board.can_tap_into(self, id: Int, cell: Cell) -> Bool {
   claim result == @is_open_to(id, cell)
 
+  @sketch.refusal(id, cell) is none and not @has_fence(id, cell)
+}
+
+fn Board.has_fence(self, id: Int, cell: Cell) -> Bool {
   own = @sketch.plates[id].cells
-  @sketch.refusal(id, cell) is none and not @cracks.any(edge => {
+  @cracks.any(edge => {
     (edge.near == cell and own.has(edge.far())) or (edge.far() == cell and own.has(edge.near))
   })
 }
@@ -73,6 +77,16 @@ pub fn Board.taker(self, cell: Cell, preferred: Int? = none) -> Int? {
   prove every id in 0..ids.size { ids[id] == id and able.has(id) == @is_open_to(id, cell) }
 
   if able.size == 1 { able[0] } else { able.first_where(id => preferred == id) }
+}
+
+// For a tap that found no taker, the plate that was only kept from the cell by its note.
+pub fn Board.refused_taker(self, cell: Cell, preferred: Int? = none) -> Int? {
+  ids = List.filled_by(@sketch.plates.size, id => id)
+  refused =
+    ids.filter(id => @sketch.refusal(id, cell) == :against_note(cell) and not @has_fence(id, cell))
+  is_in_doubt = ids.any(id => @can_tap_into(id, cell))
+  if preferred is some(id) and refused.has(id) { return id }
+  if is_in_doubt { none } else { refused.first() }
 }
 
 // Choosing a plate's direction a second time opens its compass again. Choosing one that some of
@@ -270,6 +284,15 @@ pub fn Board.fill_enclosures(edit self) {
     @sketch = @with_enclosure_filled(id) else continue
     return @fill_enclosures()
   }
+}
+
+// The plates whose fences would fill, but for the notes inside them.
+pub fn Board.blocked_enclosures(self) -> List<Int> {
+  var unnoted = copy self
+  for cell, _ in @sketch.notes.written { unnoted.sketch.rub_out(cell) }
+  List.filled_by(@sketch.plates.size, id => id).filter(id => {
+    unnoted.with_enclosure_filled(id) is not none and @with_enclosure_filled(id) is none
+  })
 }
 
 fn Board.with_enclosure_filled(self, id: Int) -> Sketch? {

@@ -54,15 +54,18 @@ pub fn Drag.move_to(edit self, spot: Point) {
     match @tool {
       :fill => @pass_cell(sample)
       :border => @pass_corner(sample)
+      :note => {}
     }
   }
 
   @last = spot
 }
 
+pub fn Drag.has_worked_on_borders(self) -> Bool { @is_erasing is not none }
+
 pub fn Drag.finish(self) -> Board {
   var board = @board
-  if @is_erasing is not none { board.fill_enclosures() }
+  if @has_worked_on_borders() { board.fill_enclosures() }
   board
 }
 

@@ -123,8 +123,7 @@ fn Explanation.add_mistake(edit self, sketch: Sketch, mistake: Mistake) {
     }
     :wrong_note(cell) => {
       @title = "A note to rub out"
-      noted = either(sketch.notes.at(cell))
-      @lines.push("The note in {words.place(cell)} says {noted}, but that cell drifts another way.")
+      @lines.push("{words.note(sketch, cell)}, but that cell drifts another way.")
       @focus.crossed.push(cell)
     }
     :stray_border(edge) => {

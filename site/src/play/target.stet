@@ -4,9 +4,10 @@ import ../rules/grid { Cell, Edge }
 import ../rules/motion { Direction }
 import ../rules/puzzle { Puzzle, Seam }
 
-pub type Tool = fill | border
+pub type Tool = fill | border | note
 
-pub type Target = number(Int) | seam(Seam) | cell(Cell) | edge(Edge)
+// A cell's `drift` is its plate's compass, or its note if it's bare.
+pub type Target = number(Int) | seam(Seam) | cell(Cell) | drift(Cell) | edge(Edge)
 
 // These are distances in cells.
 const number_reach = 0.3
@@ -19,17 +20,21 @@ pub fn target_at(puzzle: Puzzle, tool: Tool, spot: Point) -> Target? {
     .map(side => Edge { near: cell, side })
     .min_by(near => middle(near).distance(spot))
   is_on_edge = match tool {
-    :fill => middle(edge).distance(spot) < seam_reach
+    :fill | :note => middle(edge).distance(spot) < seam_reach
     :border => center(cell).distance(spot) > number_reach
   }
 
   if is_on_edge and puzzle.seam_at(edge) is some(seam) { return :seam(seam) }
   if is_on_edge and tool == :border and puzzle.is_inner(edge) { return :edge(edge) }
   if puzzle.clues.find_where(clue => clue.home == cell) is some(id) { return :number(id) }
-  if tool == :fill { :cell(cell) } else { none }
+  match tool {
+    :fill => :cell(cell)
+    :border => none
+    :note => :drift(cell)
+  }
 }
 
-test "each tool aims at its own things, and both at numbers and seams" {
+test "each tool aims at its own things, and all at numbers and seams" {
   lake = puzzle.from_picture("2 .o1")
   spots = [0.5, 1.1, 1.5, 1.9, 3.2].map(x => Point { x, y: 0.5 })
   second = Cell { x: 1, y: 0 }
@@ -37,4 +42,6 @@ test "each tool aims at its own things, and both at numbers and seams" {
     == [:number(0), :cell(second), :cell(second), :seam(lake.seams[0]), none]
   expect spots.map(spot => target_at(lake, :border, spot))
     == [:number(0), :edge(Edge { near: second, side: :west }), none, :seam(lake.seams[0]), none]
+  expect spots.map(spot => target_at(lake, :note, spot))
+    == [:number(0), :drift(second), :drift(second), :seam(lake.seams[0]), none]
 }

@@ -35,9 +35,18 @@ pub fn plate(sketch: Sketch, id: Int) -> Text {
   "Plate {letter(id)} has {known.cells.size} of {known.clue.size} cells, and {drift(known.options)}."
 }
 
+pub fn note(sketch: Sketch, cell: Cell) -> Text {
+  under = sketch.owner(cell).map(id => ", under plate {letter(id)},") else ""
+  "The note in {place(cell)}{under} says {either(sketch.notes.at(cell))}"
+}
+
 pub fn surroundings(sketch: Sketch, cell: Cell) -> Text {
   var said = "At {place(cell)}. "
   said.add(if sketch.owner(cell) is some(id) { plate(sketch, id) } else { "Bare crust." })
+  if sketch.notes.has(cell) {
+    said.add(" The note here says {either(sketch.notes.at(cell))}.")
+  }
+
   for face in sketch.puzzle.seam_faces() {
     if face.edge.near == cell {
       said.add(" A {face.kind.name} seam is to the {face.edge.side.name}.")
@@ -54,7 +63,16 @@ pub fn refusal(sketch: Sketch, id: Int, reason: Refusal) -> Text {
     :apart => "That cell doesn't touch plate {letter(id)}."
     :across_a_seam => "Plate {letter(id)} can't lie on both sides of a seam."
     :full => "Plate {letter(id)} has all {sketch.plates[id].clue.size} cells. Tap one to let it go."
-    :against_note(cell) => "The note in {place(cell)} says {either(sketch.notes.at(cell))}, but plate {letter(id)} {drift(sketch.plates[id].options)}."
+    :against_note(cell) =>
+      "{note(sketch, cell)}, but plate {letter(id)} {drift(sketch.plates[id].options)}."
+  }
+}
+
+pub fn blocked_enclosures(ids: [Int]) -> Text {
+  match ids.size {
+    0 => ""
+    1 => "{plates(ids)} can't fill its fence. The notes inside would leave it no direction."
+    else => "{plates(ids)} can't fill their fences. The notes inside would leave them no direction."
   }
 }
 

@@ -72,6 +72,10 @@ view Advice() {
     <p class="muted">
       "Drag along the grid, or tap an edge. A plate fills in once it's fenced off at the right size."
     </p>
+  } else if controls.tool == :note {
+    <p class="muted">
+      "Tap a bare cell to note how it drifts. The plate that takes it has to go by the note."
+    </p>
   } else {
     <p class="muted">"Tap any seam to compare the motions across it."</p>
   }

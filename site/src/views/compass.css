@@ -25,6 +25,18 @@ button { display: flex; align-items: center; justify-content: center; border-rad
   color: #ffffff60;
   background: linear-gradient(45deg, #ffffff0c 48%, #ffffff50 48% 52%, #ffffff0c 52%);
 }
+.point.forbidden { position: relative; color: #ffffff60; border: 1.5px dashed #ffffff70; background-color: transparent; }
+.slip {
+  position: absolute;
+  top: -5px;
+  right: -5px;
+  display: flex;
+  padding: 2px;
+  border-radius: 4px;
+  color: var(--night);
+  background: var(--chalk);
+  font-size: 0.7rem;
+}
 
 .north { grid-area: north; }
 .east { grid-area: east; rotate: 90deg; }

@@ -1,37 +1,72 @@
-// The ring of arrows that opens round a plate's number.
+// The ring of arrows that opens round a plate's number, or round a bare cell.
 import icons { Icon }
-import ../controls
+import ../controls { Subject }
 import ../drawing/colors
 import ../game
 import ../geometry/frame { Frame }
 import ../geometry/point { center }
+import ../play/words
+import ../rules/grid { Cell }
 import ../rules/motion { Direction }
 import ../rules/puzzle { letter }
+import ../rules/sketch { Sketch }
 
-pub view Compass(id: Int, frame: Frame, on.close) {
+// A bare cell's note is its own compass, so there `own` and `left` are the same.
+data Dial {
+  middle: Cell,
+  name: Text,
+  own: List<Direction>,
+  left: List<Direction>,
+  forbidden: List<Direction> = [],
+}
+
+fn dial_for(sketch: Sketch, subject: Subject) -> Dial? {
+  match subject {
+    :plate(id) => {
+      plate = try sketch.plates.get(id)
+      Dial {
+        middle: plate.clue.home,
+        name: "plate {letter(id)}",
+        own: plate.compass,
+        left: plate.options,
+        forbidden: Direction.all.filter(
+          direction => not sketch.notes.all_allow(plate.cells, direction)
+        ),
+      }
+    }
+    :note(cell) => {
+      noted = sketch.notes.at(cell)
+      Dial { middle: cell, name: words.place(cell), own: noted, left: noted }
+    }
+  }
+}
+
+pub view Compass(subject: Subject, frame: Frame, on.close) {
   fn pick(direction: Direction, always_crosses_off: Bool) {
-    controls.steer(id, direction, always_crosses_off)
+    controls.steer(subject, direction, always_crosses_off)
     if controls.steered is none { on.close() }
   }
 
-  plate = game.work.sketch.plates.get(id) else return
-  (x, y) = frame.to_pixels(center(plate.clue.home))
+  dial = dial_for(game.work.sketch, subject) else return
+  (x, y) = frame.to_pixels(center(dial.middle))
 
   <div
     class="compass"
     role="group"
-    aria-label="Drift of plate {letter(id)}"
+    aria-label="Drift of {dial.name}"
     style.--x="{x}px"
     style.--y="{y}px"
   >
     <button class="plain hub" aria-label="Close the compass" autofocus on.click={on.close()}>
-      {letter(id)}
+      if subject is :plate(id) { {letter(id)} } else { <Icon name={icons.sticky_note}/> }
     </button>
     for direction in Direction.all {
       <button
         class="plain point {direction.name}"
-        class.crossed-off={not plate.options.has(direction)}
+        class.crossed-off={not dial.own.has(direction)}
+        class.forbidden={dial.forbidden.has(direction)}
         style.--tint={colors.of_arrow(direction)}
+        aria-describedby={if dial.forbidden.has(direction) { "forbidden" }}
         aria-label={
           if controls.is_crossing_off {
             "Cross off {direction.name}"
@@ -41,15 +76,18 @@ pub view Compass(id: Int, frame: Frame, on.close) {
         }
         aria-pressed={
           if controls.is_crossing_off {
-            not plate.options.has(direction)
+            not dial.own.has(direction)
           } else {
-            plate.direction() == direction
+            dial.left == [direction]
           }
         }
         on.click={pick(direction, event.shift)}
         on.contextmenu.prevent={pick(direction, true)}
       >
         <Icon name={icons.arrow_up}/>
+        if dial.forbidden.has(direction) {
+          <span class="slip"><Icon name={icons.sticky_note}/></span>
+        }
       </button>
     }
     <button
@@ -59,5 +97,10 @@ pub view Compass(id: Int, frame: Frame, on.close) {
     >
       <Icon name={icons.pencil}/>"Cross off"
     </button>
+    if not dial.forbidden.is_empty() {
+      <p id="forbidden" class="sr-only">
+        "Notes rule out drifting {words.either(dial.forbidden)}. Choosing that rubs out those that forbid it."
+      </p>
+    }
   </div>
 }

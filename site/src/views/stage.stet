@@ -91,8 +91,8 @@ pub view Stage() {
       // Otherwise a finger's tap goes on to click the compass that it has just opened.
       on.touchend={event.prevent_default()}
     ></canvas>
-    if controls.steered is some(id) {
-      <Compass key={id} id={id} frame={@frame} on.close={close_compass()}/>
+    if controls.steered is some(subject) {
+      <Compass key={subject} subject={subject} frame={@frame} on.close={close_compass()}/>
     }
     <p class="notice" class.silent={controls.notice.is_empty()} role="status">{controls.notice}</p>
     <Narration/>
@@ -108,5 +108,10 @@ view Narration() {
   </p>
   <ul class="plates sr-only" aria-label="Plates">
     for id in 0..sketch.plates.size { <li>{words.plate(sketch, id)}</li> }
+  </ul>
+  <ul class="noted sr-only" aria-label="Notes">
+    for index, cell in sketch.puzzle.cells.keys() key index {
+      if sketch.notes.has(cell) { <li>"{words.note(sketch, cell)}."</li> }
+    }
   </ul>
 }

@@ -20,6 +20,13 @@ pub view Toolbar() {
       >
         <Icon name={icons.pickaxe}/>"Border"
       </button>
+      <button
+        aria-pressed={controls.tool == :note}
+        data-tip="Tap a bare cell to note its drift"
+        on.click={commands.run(:note)}
+      >
+        <Icon name={icons.sticky_note}/>"Note"
+      </button>
     </div>
     <div class="history">
       <IconButton command={:undo} is_enabled={game.can_undo}>
