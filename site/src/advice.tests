@@ -65,3 +65,55 @@ test "the chart says what its figures and dots mean" {
   expect you.tab.has_text(css(".chart"), "+ is separating, − is closing and 0 is slipping")
   expect you.tab.has_text(css(".chart"), "never drift alike")
 }
+
+test "a chart and a warning go by a note, and a hint by the answer" {
+  set_time_limit(120s)
+  you = player.visit(:lesson(3))
+  you.tab.click("Note")
+  you.steer(1.5, 0.5, "north")
+  you.tap(1.5, 1.0)
+  expect you.tab.name_of(css(".chart tbody .arrow")) == "north"
+  expect you.tab.texts(css(".change")) == ["·", "+1", "+2", "+1"]
+  expect you.tab.count(css(".fits")) == 3 and you.sees(1.58, 1.0) == "yellow"
+  you.tab.click("Hint")
+  expect you.tab.texts(css(".coach p"))
+    == ["The note in row 1, column 2 says north, but that cell drifts another way."]
+  you.steer(1.5, 0.5, "south")
+  expect you.sees(1.58, 1.0) == "red"
+}
+
+test "a hint takes back a wrong note from under a plate, and leaves it the cell" {
+  you = player.visit(:lesson(3))
+  you.note(2.5, 1.5, "west")
+  you.drag([(2.5, 0.5), (2.5, 1.5)])
+  expect you.plates()[0] == "Plate A has 2 of 4 cells, and drifts west."
+  you.tab.click("Hint")
+  expect you.tab.has_text(
+    css(".coach"),
+    "The note in row 2, column 3, under plate A, says west, but",
+  )
+  you.tab.click("Take it back")
+  expect you.plates()[0] == "Plate A has 2 of 4 cells, and has no direction yet."
+  expect you.notes().is_empty()
+}
+
+test "one hint offers a note with its seam's chart, and the next cites it" {
+  set_time_limit(120s)
+  you = player.visit(:lesson(3))
+  you.drag([(2.5, 2.5), (3.5, 2.5)])
+  you.drag([(2.5, 2.5), (2.5, 3.5), (0.5, 3.5)])
+  you.steer(2.5, 2.5, "east")
+  you.steer(0.5, 2.5, "west")
+  you.tab.click("Hint")
+  expect you.tab.is_visible("So note row 2, column 3 as south.")
+  expect you.tab.texts(css(".change")) == ["+1", "·", "−1", "0"]
+  expect you.tab.texts(css(".fits")) == ["−1"]
+  you.tab.click("Do it")
+  expect you.notes() == ["The note in row 2, column 3 says south."]
+  you.tab.click("Hint")
+  expect you.tab.texts(css(".coach p"))[0]
+    == "Plate B can't take the ringed cell in row 2, column 3, whose note says south."
+  expect you.tab.count(css(".change")) == 0
+  you.tab.click("Do it")
+  expect you.plates()[0] == "Plate A has 3 of 4 cells, and drifts south."
+}

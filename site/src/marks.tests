@@ -46,3 +46,15 @@ test "a hint rings just the cells that it gives" {
   expect (you.sees(3.7, 0.5), you.sees(1.7, 2.5), you.sees(3.7, 1.5))
     == ("white", "white", "violet")
 }
+
+const paper = TestColor { r: 222, g: 206, b: 176, a: 255 }
+
+test "a note is hidden under a plate, until a hint points it out" {
+  you = player.visit(:lesson(3))
+  you.note(2.5, 1.5, "west")
+  expect you.color_at(2.7, 1.3) == paper and you.arrows_at(2.5, 1.5) == [:west]
+  you.tap(2.5, 1.5)
+  expect you.sees(2.7, 1.3) == "green"
+  you.tab.click("Hint")
+  expect you.arrows_at(2.5, 1.5) == [:west] and you.sees(2.87, 1.13) == "red"
+}

@@ -61,3 +61,13 @@ test "a compass at the screen's edge stays on it, and the tap that opens it pres
   you.tab.tap("Drift west")
   expect you.plates()[0] == "Plate A has 1 of 3 cells, and drifts west."
 }
+
+test "a note can be made and read on the largest lake" {
+  set_time_limit(120s)
+  you = on_a_phone(:wild(:nyiragongo, 11))
+  you.tab.tap("Note")
+  touch(you, 3.5, 3.5)
+  you.tab.finger_up()
+  for label in ["Cross off", "Cross off east", "Close the compass"] { you.tab.tap(label) }
+  expect you.arrows_at(3.5, 3.5) == [:north, :south, :west]
+}

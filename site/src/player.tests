@@ -3,6 +3,7 @@ import test_tabs { BrowserTab, TestColor, css, open_blank_tab, wait }
 import ./geometry/frame { Frame }
 import ./geometry/point { Point }
 import ./logic/lakes { Lake }
+import ./rules/motion { Direction }
 
 pub data Player { tab: BrowserTab, frame: Frame }
 
@@ -97,6 +98,14 @@ pub fn Player.sees(self, x: F64, y: F64) -> Text {
   }
 
   if most == r { "ochre" } else if most == g { "green" } else if r > g { "violet" } else { "blue" }
+}
+
+// The directions in which a note has an arrowhead in ink.
+pub fn Player.arrows_at(self, x: F64, y: F64) -> List<Direction> {
+  Direction.all.filter(direction => {
+    head = Point { x, y }.moved(direction, 0.16).moved(direction.clockwise(), 0.05)
+    @color_at(head.x, head.y).r < 130
+  })
 }
 
 pub fn Player.lay_out_first_lesson(self) {

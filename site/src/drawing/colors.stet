@@ -3,6 +3,7 @@ import ../rules/motion { Direction, SeamKind }
 
 pub const chalk = "#fff6ea"
 pub const soot = "#120c0e"
+pub const paper = "#deceb0"
 pub const alarm = "#ff3838"
 
 pub table of_seam(kind: SeamKind) -> Literal {

@@ -3,6 +3,7 @@ import browser
 import math { tau }
 import ../geometry/outline
 import ../geometry/point { Point, center, middle }
+import ../rules/grid { Cell }
 import ../rules/motion { Direction }
 import ../rules/plate { Plate }
 import ../rules/puzzle { Seam, letter }
@@ -10,6 +11,7 @@ import ./colors { chalk, soot }
 import ./ink { Pen, arrowhead, circle, fill, glow, line, polygon, rounded_square, stroke, write }
 
 const badge_radius = 0.215
+const slip_reach = 0.29
 
 pub fn draw_labels(pen: Pen, id: Int, plate: Plate) {
   draw_compass_points(pen, center(plate.clue.home), plate)
@@ -32,6 +34,26 @@ pub fn draw_number(pen: Pen, id: Int, plate: Plate) {
 
 pub fn draw_chevron(pen: Pen, spot: Point, direction: Direction) {
   stroke(pen, line(arrowhead(spot, direction, 0.12, 0.24)), colors.of_arrow(direction), 0.045)
+}
+
+// A note is a pale slip with stemmed arrows in ink, where a seam's are bare, bright arrowheads.
+pub fn draw_note(pen: Pen, cell: Cell, directions: [Direction]) {
+  spot = center(cell)
+  slip = rounded_square(spot, slip_reach)
+  stroke(pen, slip, soot, 0.04)
+  fill(pen, slip, colors.paper)
+  for direction in directions {
+    // An arrow that's alone has the whole slip.
+    (tail, head) = if directions.size == 1 { (-0.19, 0.2) } else { (0.0, 0.135) }
+    point = spot.moved(direction, 0.27 - head / 2.0)
+    stroke(pen, line([spot.moved(direction, tail), point]), soot, 0.05)
+    fill(pen, polygon(arrowhead(point, direction, head, head * 1.45)), soot)
+  }
+}
+
+// All that shows of a note that's under a plate is the edge of its slip.
+pub fn draw_covered_note(pen: Pen, cell: Cell) {
+  stroke(pen, rounded_square(center(cell), slip_reach), "rgb(222 206 176 / 0.45)", 0.025)
 }
 
 // A point for each direction that's still open, which grows once it's the only one.

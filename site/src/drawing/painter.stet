@@ -75,6 +75,14 @@ fn Painter.draw_walls(self, backdrop: Backdrop) {
 
 fn Painter.draw_marks(self, scene: Scene, time: F64, opacity: F64 = 1.0) {
   @pen.global_alpha = opacity
+  for cell, directions in scene.sketch.notes.written {
+    if scene.sketch.owner(cell) is none {
+      marks.draw_note(@pen, cell, directions)
+    } else {
+      marks.draw_covered_note(@pen, cell)
+    }
+  }
+
   for seam in scene.sketch.puzzle.seams { marks.draw_seam(@pen, seam, time) }
   for id, plate in scene.sketch.plates { marks.draw_labels(@pen, id, plate) }
   warnings.draw(@pen, scene.sketch)

@@ -6,7 +6,7 @@ import ../play/explanation { Focus }
 import ../play/target { Target }
 import ../rules/grid { Cell }
 import ../rules/sketch { Sketch }
-import ./colors { alarm, chalk }
+import ./colors { alarm, chalk, soot }
 import ./ink { Pen, circle, fill, glow, line, region, stroke }
 import ./marks
 
@@ -17,9 +17,31 @@ pub fn draw(pen: Pen, sketch: Sketch, focus: Focus, time: F64) {
   draw_shape(pen, focus, time)
   swell = 0.006 * (time * 4.0).sin()
   for edge in focus.edges { stroke(pen, circle(middle(edge), 0.4), chalk, 0.03 + swell) }
-  for cell in focus.ringed { glow(pen, circle(center(cell), 0.2), chalk, 0.045 + swell) }
-  for cell in focus.dotted { fill(pen, circle(center(cell), 0.07), chalk) }
-  for cell in focus.crossed { draw_cross(pen, center(cell)) }
+
+  // On a note, the marks go round the slip and under it, so that it can still be read.
+  for cell in focus.ringed {
+    glow(
+      pen,
+      circle(center(cell), if sketch.notes.has(cell) { 0.44 } else { 0.2 }),
+      chalk,
+      0.045 + swell,
+    )
+  }
+
+  for cell in focus.crossed {
+    draw_cross(pen, center(cell), if sketch.notes.has(cell) { 0.4 } else { 0.14 })
+  }
+
+  for cell in focus.ringed + focus.crossed + focus.edges.flat_map(edge => [edge.near, edge.far()]) {
+    is_shown = sketch.owner(cell) is none or focus.crossed.has(cell)
+    if sketch.notes.has(cell) and is_shown { marks.draw_note(pen, cell, sketch.notes.at(cell)) }
+  }
+
+  for cell in focus.dotted {
+    if sketch.notes.has(cell) { fill(pen, circle(center(cell), 0.1), soot) }
+    fill(pen, circle(center(cell), 0.07), chalk)
+  }
+
   for id in focus.plates { marks.draw_number(pen, id, sketch.plates[id]) }
 }
 
@@ -44,11 +66,11 @@ fn draw_shape(pen: Pen, focus: Focus, time: F64) {
   pen.restore()
 }
 
-fn draw_cross(pen: Pen, spot: Point) {
-  for lean in [-0.14, 0.14] {
+fn draw_cross(pen: Pen, spot: Point, reach: F64) {
+  for lean in [-reach, reach] {
     ends = [
-      spot.moved(:north, 0.14).moved(:east, lean),
-      spot.moved(:south, 0.14).moved(:west, lean),
+      spot.moved(:north, reach).moved(:east, lean),
+      spot.moved(:south, reach).moved(:west, lean),
     ]
     glow(pen, line(ends), alarm, 0.07)
   }

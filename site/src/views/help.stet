@@ -49,8 +49,20 @@ view Rules() {
   <ul>
     <li><b>"Fill: "</b>"drag from a plate to spread it. Tap a cell to add it or let it go."</li>
     <li><b>"Border: "</b>"drag along the grid, or tap an edge. Go over a border to erase it."</li>
+    <li><b>"Note: "</b>"tap a bare cell to note its drift, or a plate's cell for its compass."</li>
     <li>"Tap a number to choose its drift, or to cross directions off."</li>
     <li>"Tap a seam to compare the motions across it."</li>
+  </ul>
+  <h3>"Notes"</h3>
+  <ul>
+    <li>"A note shows the ways that a bare cell may still drift. Four left means no note."</li>
+    <li>
+      "It stays under the plate that takes the cell, and limits that plate's drift until the cell is let go. A plate can't take a cell that would leave it no direction."
+    </li>
+    <li>
+      "A plate's compass marks what its notes rule out. Choose that anyway to rub out the notes that forbid it, or cross off the last direction to bring back all that they allow."
+    </li>
+    <li>"Charts and hints go by your notes, but only plates solve a lake."</li>
   </ul>
 }
 
@@ -60,7 +72,9 @@ view Keys() {
     <li>
       "Tab to the lake, and move with the arrows. Hold Shift to use the tool. Space taps a cell."
     </li>
-    <li>"N, E, S and W choose a plate's drift. With Shift they cross it off."</li>
+    <li>
+      "N, E, S and W choose a plate's drift, or note a bare cell's. With Shift they cross it off."
+    </li>
   </ul>
   <shortcuts.Sheet commands={commands.with_shortcuts}/>
 }
