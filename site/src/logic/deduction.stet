@@ -144,6 +144,14 @@ pub spec fn Narrowing.is_sound(self, sketch: Sketch) -> Bool {
 proof fn answers_keep_limits(answer: Sketch, sketch: Sketch, limit: Limit, id: Int, cell: Cell) {
   require completes(answer, sketch) and gives(answer, id, cell) and limit.applies(sketch, id, cell)
   claim limit.allows(sketch, answer.plates[id].options[0])
+
+  if limit is :seam(face) {
+    // The plate across the seam has the direction that makes it.
+    prove any far in answer.plates {
+      (any own in far.cells { face.edge.leads_to(own) })
+        and seam_kind(answer.plates[id].options[0], far.options[0], face.edge.side) == face.kind
+    }
+  }
 }
 
 pub proof fn narrowing_is_sound(narrowing: Narrowing, sketch: Sketch, answer: Sketch) {

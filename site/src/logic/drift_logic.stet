@@ -4,14 +4,12 @@ import ../rules/motion { Direction, fitting }
 import ../rules/sketch { Sketch }
 import ./deduction { Bar, Limit, Narrowing, Noting, bar_is_sound, narrowing_is_sound }
 
-// Those of a plate's directions that suit a limit.
-fn suited(sketch: Sketch, id: Int, limit: Limit) -> List<Direction> {
+// Those of a plate's or a cell's directions that suit a limit.
+fn suited(sketch: Sketch, options: [Direction], limit: Limit) -> List<Direction> {
   claim every direction: Direction {
-    result.has(direction)
-      == (sketch.plates[id].options.has(direction) and limit.allows(sketch, direction))
+    result.has(direction) == (options.has(direction) and limit.allows(sketch, direction))
   }
 
-  options = sketch.plates[id].options
   match limit {
     :seam(seam) => fitting(options, sketch.options_at(seam.edge.far()), seam.edge.side, seam.kind)
     :neighbor(other) => options.filter(direction => sketch.plates[other].direction() != direction)
@@ -44,7 +42,7 @@ pub fn narrowings(sketch: Sketch) -> List<Narrowing> {
     }
 
     for limit in limits {
-      left = suited(sketch, id, limit)
+      left = suited(sketch, plate.options, limit)
       if 0 < left.size < plate.options.size { found.push(Narrowing { plate: id, left, limit }) }
     }
   }
@@ -58,9 +56,11 @@ pub fn notings(sketch: Sketch) -> List<Noting> {
 
   var found = List<Noting>()
   for seam in sketch.puzzle.seam_faces() {
+    invariant every noting in found { noting.is_grounded(sketch) }
+
     if sketch.owner(seam.edge.near) is not none { continue }
     noted = sketch.notes.at(seam.edge.near)
-    left = fitting(noted, sketch.options_at(seam.edge.far()), seam.edge.side, seam.kind)
+    left = suited(sketch, noted, :seam(seam))
     if not left.is_empty() and noted.any(direction => not left.has(direction)) {
       found.push(Noting { seam, left })
     }
@@ -107,7 +107,8 @@ pub fn bars(sketch: Sketch) -> List<Bar> {
       invariant every bar in found { bar.is_grounded(sketch) }
 
       if plate.is_full() or limit == :neighbor(id) { continue }
-      if plate.clue.home.distance(cell) < plate.clue.size and suited(sketch, id, limit).is_empty() {
+      if plate.clue.home.distance(cell) < plate.clue.size
+          and suited(sketch, plate.options, limit).is_empty() {
         found.push(Bar { plate: id, cell, limit })
       }
     }

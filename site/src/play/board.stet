@@ -105,14 +105,7 @@ pub fn Board.choose(edit self, id: Int, direction: Direction) {
   }
 
   claim reopens or @sketch.plates[id].direction() == direction
-  claim every cell: Cell {
-    if was.cells.has(cell) and not before.notes.allow(cell, direction) {
-      not @sketch.notes.has(cell)
-    } else {
-      @sketch.notes.written.get(cell) == before.notes.written.get(cell)
-    }
-  }
-
+  claim @sketch.notes.gave_way(before.notes, was.cells, direction)
   claim identical(@cracks, old @cracks)
 
   // A direction that the notes alone hold the plate to hasn't been chosen yet.
@@ -120,11 +113,12 @@ pub fn Board.choose(edit self, id: Int, direction: Direction) {
   is_free =
     Direction.all.any(other => other != direction and @sketch.notes.all_allow(plate.cells, other))
   is_chosen = plate.direction() == direction and (plate.compass.size == 1 or is_free)
-  for cell in plate.cells {
-    if not @sketch.notes.allow(cell, direction) { @sketch.rub_out(cell) }
-  }
+  prove is_chosen == reopens
 
-  @sketch.allow_only(id, Direction.all.filter(other => is_chosen or other == direction))
+  @sketch.rub_out_against(id, direction)
+  left = Direction.all.filter(other => is_chosen or other == direction)
+  prove left.has(direction) and @sketch.notes.all_allow(@sketch.plates[id].cells, direction)
+  @sketch.allow_only(id, left)
 }
 
 // Crosses a direction off a plate's own compass, or restores one that's crossed off. Its last
@@ -149,6 +143,7 @@ pub fn Board.cross_off(edit self, id: Int, direction: Direction) {
   plate = copy @sketch.plates[id]
   if plate.options.all(left => left == direction)
       and plate.cells.any(cell => @sketch.notes.has(cell)) {
+    prove Direction.all.has(direction) and @sketch.notes.all_allow(plate.cells, plate.options[0])
     @sketch.allow_only(id, Direction.all)
   } else {
     @sketch.allow_only(id, toggled(plate.compass, direction))

@@ -1,7 +1,7 @@
 // Chooses what to tell a player who's stuck: a mistake to take back, or else the next deduction.
 import ../logic/deduction { Deduction }
 import ../logic/solver
-import ../rules/answer { completes, gives, is_answer }
+import ../rules/answer { bears_out_notes, completes, gives, is_answer }
 import ../rules/grid { Cell, Edge }
 import ../rules/motion { Direction }
 import ../rules/puzzle { Seam }
@@ -65,10 +65,9 @@ pub fn find(board: Board, answer: Sketch) -> Hint? {
     if mistake_in(sketch, answer, id) is some(mistake) { return :mistake(mistake, symptom) }
   }
 
-  if symptom is some(:false_seam(seam)) {
-    for cell in [seam.edge.near, seam.edge.far()] {
-      if is_misnoted(sketch, answer, cell) { return :mistake(:wrong_note(cell), symptom) }
-    }
+  if symptom is some(:false_seam(seam))
+      and first_misnoted(sketch, answer, [seam.edge.near, seam.edge.far()]) is some(cell) {
+    return :mistake(:wrong_note(cell), symptom)
   }
 
   prove if is_answer(answer, sketch.puzzle) {
@@ -76,11 +75,12 @@ pub fn find(board: Board, answer: Sketch) -> Hint? {
   }
 
   prove if is_answer(answer, sketch.puzzle) { symptom is none } by {
-    if symptom is some(:false_seam(seam))
-        and sketch.owner(seam.edge.near) is some(near)
-        and sketch.owner(seam.edge.far()) is some(far) {
-      prove suspects.has(near) and suspects.has(far)
-      a_false_seam_has_a_cause(sketch, answer, seam, near, far)
+    if symptom is some(:false_seam(seam)) {
+      prove if sketch.owner(seam.edge.near) is some(near) { suspects.has(near) }
+      prove if sketch.owner(seam.edge.far()) is some(far) { suspects.has(far) }
+      prove is_right_at(sketch, answer, seam.edge.near)
+        and is_right_at(sketch, answer, seam.edge.far())
+      a_false_seam_has_a_cause(sketch, answer, seam)
     }
   }
 
@@ -88,9 +88,11 @@ pub fn find(board: Board, answer: Sketch) -> Hint? {
     every id in 0..sketch.plates.size { suspects[id] == id and is_right(sketch, answer, id) }
   }
 
-  for cell in sketch.puzzle.cells {
-    if is_misnoted(sketch, answer, cell) { return :mistake(:wrong_note(cell), none) }
+  if first_misnoted(sketch, answer, sketch.puzzle.cells.keys()) is some(cell) {
+    return :mistake(:wrong_note(cell), none)
   }
+
+  prove if is_answer(answer, sketch.puzzle) { bears_out_notes(answer, sketch) }
 
   for edge in board.cracks {
     if answer.owner(edge.near) == answer.owner(edge.far()) {
@@ -122,25 +124,40 @@ spec fn is_right(sketch: Sketch, answer: Sketch, id: Int) -> Bool {
   plate.options.has(right.options[0]) and every cell in plate.cells { right.cells.has(cell) }
 }
 
-// Two plates that are both right can't break a rule between them.
-proof fn a_false_seam_has_a_cause(sketch: Sketch, answer: Sketch, seam: Seam, near: Int, far: Int) {
+// Whether the cell's true drift is still open.
+spec fn is_right_at(sketch: Sketch, answer: Sketch, cell: Cell) -> Bool {
+  every right in answer.plates {
+    if right.cells.has(cell) { sketch.options_at(cell).has(right.options[0]) }
+  }
+}
+
+// Two sides that are both right can't break the seam between them.
+proof fn a_false_seam_has_a_cause(sketch: Sketch, answer: Sketch, seam: Seam) {
   require is_answer(answer, sketch.puzzle) and sketch.puzzle.seams.has(seam)
-  claim if verdict.standing(sketch, seam) == :broken
-      and sketch.owner(seam.edge.near) == near
-      and sketch.owner(seam.edge.far()) == far {
-    not (is_right(sketch, answer, near) and is_right(sketch, answer, far))
+  claim if verdict.standing(sketch, seam) == :broken {
+    not (is_right_at(sketch, answer, seam.edge.near)
+      and is_right_at(sketch, answer, seam.edge.far()))
   }
 }
 
 // Whether the cell's note rules out its true drift.
-fn is_misnoted(sketch: Sketch, answer: Sketch, cell: Cell) -> Bool {
-  claim if is_answer(answer, sketch.puzzle) {
-    result == any right in answer.plates {
-      right.cells.has(cell) and not sketch.notes.allow(cell, right.options[0])
-    }
+spec fn is_misnoted(sketch: Sketch, answer: Sketch, cell: Cell) -> Bool {
+  any right in answer.plates {
+    right.cells.has(cell)
+      and right.options.size == 1
+      and not sketch.notes.allow(cell, right.options[0])
+  }
+}
+
+fn first_misnoted(sketch: Sketch, answer: Sketch, cells: [Cell]) -> Cell? {
+  claim if result is some(cell) { is_misnoted(sketch, answer, cell) and cells.has(cell) }
+  claim if result is none {
+    every cell in cells { not is_misnoted(sketch, answer, cell) }
   }
 
-  answer.direction_at(cell) is some(drift) and not sketch.notes.allow(cell, drift)
+  cells.first_where(
+    cell => answer.direction_at(cell) is some(drift) and not sketch.notes.allow(cell, drift)
+  )
 }
 
 fn mistake_in(sketch: Sketch, answer: Sketch, id: Int) -> Mistake? {
@@ -151,9 +168,7 @@ fn mistake_in(sketch: Sketch, answer: Sketch, id: Int) -> Mistake? {
     return :stray_cell(id, cell)
   }
 
-  if plate.cells.first_where(cell => is_misnoted(sketch, answer, cell)) is some(cell) {
-    return :wrong_note(cell)
-  }
+  if first_misnoted(sketch, answer, plate.cells) is some(cell) { return :wrong_note(cell) }
 
   if plate.options.any(option => answer.plates[id].direction() == option) { return none }
   :lost_direction(id)

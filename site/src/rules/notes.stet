@@ -32,6 +32,17 @@ pub spec fn Notes.keep_all_but(self, before: Notes, cell: Cell) -> Bool {
   }
 }
 
+// Whether the notes on these cells that forbade the direction are gone, and the rest are as before.
+pub spec fn Notes.gave_way(self, before: Notes, cells: [Cell], direction: Direction) -> Bool {
+  every cell: Cell {
+    if cells.has(cell) and not before.allow(cell, direction) {
+      not @has(cell)
+    } else {
+      @written.get(cell) == before.written.get(cell)
+    }
+  }
+}
+
 // The last direction can't be ruled out, so this does nothing if none would be left.
 pub fn Notes.set(edit self, cell: Cell, directions: [Direction]) {
   claim @keep_all_but(old self, cell)

@@ -91,3 +91,11 @@ pub fn Plate.allow_only(edit self, directions: [Direction], notes: Notes) {
   @compass = compass
   @options = options
 }
+
+// Gives back the directions that only a note that's gone had ruled out.
+pub fn Plate.regain(edit self, notes: Notes) {
+  proved require @compass.has(@options[0]) and notes.all_allow(@cells, @options[0])
+  claim @obeys(notes) and @clue == old @clue and @cells == old @cells and @compass == old @compass
+
+  @options = @compass.filter(direction => notes.all_allow(@cells, direction))
+}

@@ -100,6 +100,13 @@ pub fn Sketch.bare_cells(self) -> Set<Cell> {
 
 // The directions in which a cell might be drifting. A bare cell goes by its note.
 pub fn Sketch.options_at(self, cell: Cell) -> List<Direction> {
+  claim every direction: Direction {
+    result.has(direction)
+      == (@notes.allow(cell, direction) and every plate in @plates {
+        if plate.cells.has(cell) { plate.options.has(direction) }
+      })
+  }
+
   id = @owner(cell) else return @notes.at(cell)
   @plates[id].options
 }
@@ -219,5 +226,32 @@ pub fn Sketch.rub_out(edit self, cell: Cell) {
 
   owner = @owner(cell)
   @notes.set(cell, Direction.all)
-  if owner is some(id) { @plates[id].allow_only(copy @plates[id].compass, @notes) }
+  if owner is some(id) { @plates[id].regain(@notes) }
+}
+
+// Rubs out just those of the notes under a plate that forbid this direction.
+pub fn Sketch.rub_out_against(edit self, id: Int, direction: Direction) {
+  claim @keeps_all_but(old self, id) and @keeps_cells(old self)
+  claim @notes.gave_way(old @notes, @plates[id].cells, direction)
+
+  cells = copy @plates[id].cells
+  for at, cell in cells {
+    invariant @keeps_all_but(old self, id) and @keeps_cells(old self)
+    invariant @notes.gave_way(old @notes, cells[..at], direction)
+
+    if not @notes.allow(cell, direction) { @rub_out(cell) }
+  }
+}
+
+// No move that lays out cells changes a compass or a note. So however a plate has gained and lost
+// cells, once it has the same ones again, it has the same directions.
+pub proof fn the_same_cells_leave_the_same_directions(before: Sketch, after: Sketch, id: Int) {
+  require after.keeps_choices(before) and 0 <= id < before.plates.size
+  require every cell: Cell {
+    after.plates[id].cells.has(cell) == before.plates[id].cells.has(cell)
+  }
+
+  claim every direction: Direction {
+    after.plates[id].options.has(direction) == before.plates[id].options.has(direction)
+  }
 }
