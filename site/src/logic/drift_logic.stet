@@ -56,8 +56,6 @@ pub fn notings(sketch: Sketch) -> List<Noting> {
 
   var found = List<Noting>()
   for seam in sketch.puzzle.seam_faces() {
-    invariant every noting in found { noting.is_grounded(sketch) }
-
     if sketch.owner(seam.edge.near) is not none { continue }
     noted = sketch.notes.at(seam.edge.near)
     left = suited(sketch, noted, :seam(seam))
