@@ -106,3 +106,26 @@ test "a direction that's crossed off while a note rules it out stays off without
   board.sketch.release(below)
   expect drifts(board) == [:east, :south, :west]
 }
+
+test "a tap passes over a plate that the note keeps out, and only blames the note if that's why" {
+  var board = Board { sketch: samples.blank("2 . 2\n\n  2") }
+  cell = at(1, 0)
+  board.choose_at(cell, :south)
+  board.choose(0, :north)
+  expect board.taker(cell, preferred: 0) is none and board.refused_taker(cell, preferred: 0) == 0
+  expect board.refused_taker(cell) is none
+  board.choose(1, :east)
+  expect board.taker(cell, preferred: 0) == 2
+}
+
+test "notes are only blamed for a fence that would fill without them" {
+  var board = Board { sketch: samples.blank("2 .o3 .") }
+  for id, cell in [at(1, 0), at(3, 0)] {
+    board.choose(id, :north)
+    board.choose_at(cell, :south)
+  }
+
+  before = copy board
+  board.fill_enclosures()
+  expect board == before and board.blocked_enclosures() == [0]
+}
