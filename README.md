@@ -49,7 +49,8 @@ bare cell under the cursor, and Shift crosses off. Four directions left means no
 
 - **A note stays under the plate that takes its cell.** The plate has only the directions that its
   own compass and all its notes allow. If none would be left, it doesn't get the cell, a fence
-  doesn't fill, and the page says why.
+  doesn't fill, and the page says why. A tapped cell still goes to the only plate that can have it.
+  Under a plate, just the note's outline shows.
 - **A cell that leaves a plate keeps its note,** and the plate regains what only that note ruled out.
 - **A plate's compass marks what its notes rule out.** Choosing such a direction rubs out just the
   notes that forbid it. Crossing off never changes a note under a plate, and crossing off the last
@@ -62,7 +63,8 @@ bare cell under the cursor, and Shift crosses off. Four directions left means no
   offers the note, and a later one cites it. No hint argues from more than one seam, or offers what
   a note already says, and a note is only offered when the coming step needs it.
 - **Notes are part of the board.** They're saved and shared between tabs, and Start over clears them.
-  A move, with all that it does to notes and directions, is one step of Undo.
+  A move, with all that it does to notes and directions, is one step of Undo. Like borders, they
+  aren't saved once the lake is solved.
 
 ## The rules
 
@@ -90,6 +92,8 @@ passes to those functions or draws from them.
   answer". The three lessons are left to a test.
 - The check for a solved lake passes exactly when the rules above hold. While playing, you can give
   neighbors the same direction or make a seam false, and the lake then isn't solved.
+- A seam counts as done exactly when plates on both sides have directions that make it, and as false
+  exactly when no pair of the directions left on its sides, by plates or notes, would.
 - The seam rule's arithmetic agrees with a plain account of who pushes in and who backs away, and
   gives the same answer from either side.
 
@@ -98,13 +102,18 @@ passes to those functions or draws from them.
 - Whatever the player, a hint or a saved game does, each plate stays connected, keeps its number,
   stays on the lake, overlaps no other, doesn't outgrow its size and never lies on both sides of a
   seam. Its cells share a direction because only the plate has one.
+- A plate always has a direction left, and has exactly those that its own compass and every note
+  under it allow.
 - A plate spreads to a new cell exactly when it has room, and the cell is on the lake, touches it,
-  has no number and isn't across a seam from it. It gains just that cell, and a refusal leaves the
-  board as it was.
-- Laying out cells or borders changes no direction. Choosing or crossing off a direction moves no
-  cell, and changes no other plate.
+  has no number, isn't across a seam from it and has no note that would leave it no direction. It
+  gains just that cell, and a refusal leaves the board as it was.
+- Laying out cells or borders changes no note and no plate's own compass, so a plate that has the
+  same cells again has the same directions. That letting a cell go leaves it the rest is only tested.
+- Choosing or crossing off a plate's direction moves no cell, and changes no other plate. Choosing
+  rubs out exactly the notes under it that forbid that direction, and crossing off rubs out none.
+  Noting a cell changes no plate, border or other note.
 - Taking or releasing a cell changes only the plates that gain or lose it, drawing or erasing a
-  border only those beside it, and following a hint only the plate that it's about.
+  border only those beside it, and following a hint only the plate or note that it's about.
 - Filling a fenced area never changes a finished plate. An unfinished one only changes if it's
   filled, or loses a cell to one that is.
 - Of these moves, only three remove a border that you drew: erasing it, spreading a plate across it,
@@ -114,20 +123,24 @@ passes to those functions or draws from them.
 **Hints**
 
 - A hint only cites one of the lake's own seams, seen from the side of the plate that it limits, or
-  of the cell that it keeps that plate from. It rules out exactly the directions that can't make
-  that seam by the clues' rule, or that a touching neighbor has.
-- Its chart is of a seam that it cites, with that plate on the near side, whatever lies across on
-  the far side, and the directions that each has left. A tapped seam's chart shows its own two sides.
+  of the bare cell that it notes. It rules out exactly the directions that can't make that seam by
+  the clues' rule, or that a touching neighbor has. A note that it offers says something new.
+- A step rests on one seam at most. One that gives a plate cells rests on none, and only keeps a
+  plate from a cell by a note or a neighbor that would leave it no direction.
+- Its chart is of the seam that it cites, with that plate or cell on the near side, whatever lies
+  across on the far side, and the directions that each has left, going by its note if it's bare. A
+  tapped seam's chart shows its own two sides.
 - A pair of motions in a chart has the kind that the clues' rule gives it, counts as fitting exactly
   when that's the seam's kind, and has a figure whose sign agrees.
 - Given the lake's answer, a mistake that a hint points out is on the board and not in the answer.
-  A deduction is only offered when every plate agrees with the answer, and following it keeps that so.
+  A deduction is only offered when every plate and note agrees with the answer, and following it
+  keeps that so. So a hint's note never rules out the true drift.
 
 **Progress**
 
-- Recording a board credits its lake if it's solved, and otherwise keeps all its cells, directions
-  and borders as a draft. It takes away no credit, gives no other, and leaves other lakes' drafts
-  alone. That's about progress that has been read. Reading is only tested.
+- Recording a board credits its lake if it's solved, and otherwise keeps all its cells, compasses,
+  notes and borders as a draft. It takes away no credit, gives no other, and leaves other lakes'
+  drafts alone. That's about progress that has been read. Reading is only tested.
 
 ## What's checked at run time
 
@@ -143,23 +156,26 @@ passes to those functions or draws from them.
   random lakes at every volcano.
 - **That the lakes stay as published.** Every cell, number and seam is pinned for the lessons and for
   26 lakes at each volcano. One of those is also read back from the page.
-- **That hints go on to the answer,** from blank lakes and after random moves.
+- **That hints go on to the answer,** from blank lakes and after random moves and notes, and that
+  each note that they offer is cited by the next step that isn't a note.
 - **What a hint says and shows.** Its sentence about a seam is checked against measured gaps, for
   every set of motions on every side. Its dashed shapes, their count, and "no other plate can reach"
   are checked by brute force through whole games. Its other words are checked on examples.
 - **That a plate that's cut keeps all that's still joined to its number,** on random lakes, and that
   a fence of the right size fills, on examples.
-- **The reason that's given for a refused drag,** for straight drags on random lakes.
-- **Reading saved progress,** whole, damaged or cut off, and resuming a draft after random moves.
+- **The reason that's given for a refused drag,** for straight drags on random lakes, and for a move
+  or a fence that a note refuses, on examples.
+- **Reading saved progress,** whole, damaged or cut off, or from before there were notes, and
+  resuming a draft after random moves. That includes taking a cell, reloading and letting it go.
 - **The page:** which moves its gestures and keys make, and that the two agree, touch, undo,
   addresses, saving, two tabs at once, its figures, and sampled pixels of what it draws, including a
-  hint's dashes and dots. The sparks have no test.
+  hint's dashes and dots, and a note's arrows. The sparks have no test.
 
 ## The code
 
 | In site/src | What it has |
 |-|-|
-| rules/ | The seam rule, plates, the verdict, and what an answer is |
+| rules/ | The seam rule, plates, notes, the verdict, and what an answer is |
 | logic/ | The solver and its proof, the generator and the list of lakes |
 | play/ | Moves, drags, hints and saved progress, as plain values |
 | geometry/, drawing/ | The picture on the canvas |
@@ -171,6 +187,6 @@ It uses Stet's look, icons, dialogs, tooltips, shortcuts and undo, and leaves th
 - **extra/data_table.** The motion chart is a matrix of at most four by four, with headings on both
   axes. It has no records to sort, filter or turn into cards.
 - **widgets/floating and widgets/menus.** They put a box beside its anchor, and the compass is a
-  ring centered on a number.
+  ring centered on a number or a cell.
 - **widgets/toasts.** The reason for a refused move belongs on the lake, and should go at the next
   touch. Toasts would pile up in a corner.
