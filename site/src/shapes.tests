@@ -73,3 +73,11 @@ test "a hint dots the cells that only its plate can reach" {
     color => color == "white"
   ) == [false, false, false, true]
 }
+
+test "a dot on a noted cell leaves the note's arrows clear" {
+  set_time_limit(120s)
+  you = hinted(3, 3)
+  you.note(0.5, 3.5, "east or west")
+  you.tab.click("Hint")
+  expect (you.sees(0.73, 3.73), you.sees(0.5, 3.5)) == ("white", "dark")
+}

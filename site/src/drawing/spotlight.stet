@@ -38,8 +38,14 @@ pub fn draw(pen: Pen, sketch: Sketch, focus: Focus, time: F64) {
   }
 
   for cell in focus.dotted {
-    if sketch.notes.has(cell) { fill(pen, circle(center(cell), 0.1), soot) }
-    fill(pen, circle(center(cell), 0.07), chalk)
+    var spot = center(cell)
+    if sketch.notes.has(cell) {
+      // A slip's corners are clear of its arrows.
+      spot = spot.moved(:south, 0.23).moved(:east, 0.23)
+      fill(pen, circle(spot, 0.11), soot)
+    }
+
+    fill(pen, circle(spot, 0.07), chalk)
   }
 
   for id in focus.plates { marks.draw_number(pen, id, sketch.plates[id]) }
