@@ -10,13 +10,6 @@ It's written in Stet, whose pages are experimental. It has been tried only in Ch
     stet test           # runs the tests, which need Node 22.15 or later, and Chromium
     stet release        # writes the site to site/dist
 
-## Open questions
-
-- **Should crossing off the last direction bring back all four, where no note is under the plate?**
-  The ticket on notes says that it brings back all that a plate's notes allow, and also that moves
-  without notes work as before, when it did nothing. So it only brings them back for a plate that
-  has a note under it. For any other plate, and for a bare cell's note, it does nothing.
-
 ## How to play
 
 - **Lay out the plates.** With Fill, drag from a number or tap cells. With Border, draw along the
@@ -24,9 +17,11 @@ It's written in Stet, whose pages are experimental. It has been tried only in Ch
   that you last worked on, or else the only one that can have it, but never across a border that you
   drew. A drag does cross one, and rubs it out. Fences fill only when you draw or erase a border.
 - **Choose their drifts.** Tap a number for its compass, where you can also cross directions off.
+  Crossing off the last brings back all that the plate's notes allow, or all four if it has none.
 - **Note a bare cell's drift,** if you know that before you know its plate. See [Notes](#notes).
 - **Tap a seam** for a chart of the motions that would make it. A seam that none of the remaining
-  pairs could make gets a warning.
+  pairs could make gets a warning. The chart's button, [Keep what fits](#keep-what-fits), crosses
+  off the rest for you.
 - **Ask for a hint.** It points out a mistake, or explains the next deduction and offers to make it.
 
 Three lessons lead on to five volcanoes of rising difficulty, whose lakes are generated from their
@@ -45,7 +40,8 @@ Two tabs on one lake share its board. A move in one clears the other's Undo, and
 
 With the Note tool, whose key is O, tap a bare cell for a compass like a plate's. Tapping a plate's
 cell opens that plate's compass, and dragging does nothing. With any tool, N, E, S and W note the
-bare cell under the cursor, and Shift crosses off. Four directions left means no note.
+bare cell under the cursor, and Shift crosses off. Four directions left means no note, and crossing
+off a note's last direction leaves no note either.
 
 - **A note stays under the plate that takes its cell.** The plate has only the directions that its
   own compass and all its notes allow. If none would be left, it doesn't get the cell, a fence
@@ -53,9 +49,9 @@ bare cell under the cursor, and Shift crosses off. Four directions left means no
   Under a plate, just the note's outline shows.
 - **A cell that leaves a plate keeps its note,** and the plate regains what only that note ruled out.
 - **A plate's compass marks what its notes rule out.** Choosing such a direction rubs out just the
-  notes that forbid it. Crossing off never changes a note under a plate, and crossing off the last
-  direction brings back all that the notes allow. Choosing the way that a plate already drifts opens
-  its compass again, unless the notes alone hold it there. Then it becomes the plate's own choice.
+  notes that forbid it. Crossing off never changes a note under a plate. Choosing the way that a
+  plate already drifts opens its compass again, unless the notes alone hold it there. Then it
+  becomes the plate's own choice.
 - **Charts and warnings go by notes,** but only plates make a seam count as done, or solve a lake.
 - **A note that rules out its cell's true drift is a mistake,** even under a plate. A hint points it
   out before any deduction, and offers to rub it out.
@@ -65,6 +61,20 @@ bare cell under the cursor, and Shift crosses off. Four directions left means no
 - **Notes are part of the board.** They're saved and shared between tabs, and Start over clears them.
   A move, with all that it does to notes and directions, is one step of Undo. Like borders, they
   aren't saved once the lake is solved.
+
+### Keep what fits
+
+A tapped seam's chart has this button, and D presses it. On both sides of the seam, it leaves just
+the directions that are in a lit pair. A side that's in a plate narrows that plate, and a bare side
+gets a note, or has its note narrowed. A hint keeps its own button and its D, and doesn't get this one.
+
+- **It goes only by the board,** so a wrong guess is carried across the seam as a right one is. It
+  doesn't go on to other seams or to neighbors.
+- **The chart stays open,** and shows what's left. The button is disabled when it would change
+  nothing. That includes a seam with no lit pair, since a plate or a note always keeps a direction.
+- **It only crosses off what the chart shows.** A note under a plate stays as it is, and what only
+  that note rules out still comes back if the cell is let go.
+- **It's a move like any other.** It's saved, is one step of Undo, and may solve the lake.
 
 ## The rules
 
