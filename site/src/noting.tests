@@ -71,6 +71,24 @@ test "a compass marks what notes rule out, and choosing that anyway is one step 
   expect you.notes()[0] == "The note in row 2, column 3, under plate A, says south."
 }
 
+test "crossing off the last direction opens a plate's compass again, and leaves a cell no note" {
+  you = third_lesson()
+  you.tab.click("Note")
+  you.steer(2.5, 0.5, "north")
+  you.steer(2.5, 1.5, "south")
+  expect you.plates()[0] == "Plate A has 1 of 4 cells, and drifts north."
+  expect you.notes() == ["The note in row 2, column 3 says south."]
+  for (y, last) in [(0.5, "north"), (1.5, "south")] {
+    you.tap(2.5, y)
+    you.tab.click("Cross off")
+    you.tab.click("Cross off {last}")
+    you.tab.click("Close the compass")
+  }
+
+  expect you.plates()[0] == "Plate A has 1 of 4 cells, and has no direction yet."
+  expect you.notes().is_empty()
+}
+
 fn fenced_first_lesson(second_note: Str, is_dragged: Bool) -> Player {
   you = first_visit()
   you.note(0.5, 1.5, "north")

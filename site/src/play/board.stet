@@ -121,28 +121,22 @@ pub fn Board.choose(edit self, id: Int, direction: Direction) {
   @sketch.allow_only(id, left)
 }
 
-// Crosses a direction off a plate's own compass, or restores one that's crossed off. Its last
-// direction stays, and if it has notes, all that they allow come back.
+// Crosses a direction off a plate's own compass, or restores one that's crossed off. Crossing off
+// its last direction brings back all that its notes allow.
 pub fn Board.cross_off(edit self, id: Int, direction: Direction) {
   spec before = old @sketch
   spec was = before.plates[id]
   spec is_last = every left in was.options { left == direction }
-  spec has_notes = any cell in was.cells { before.notes.has(cell) }
   claim @sketch.keeps_all_but(before, id) and @sketch.keeps_cells(before)
   claim every other: Direction {
     @sketch.plates[id].compass.has(other)
-      == if is_last {
-        has_notes or was.compass.has(other)
-      } else {
-        was.compass.has(other) != (other == direction)
-      }
+      == (is_last or was.compass.has(other) != (other == direction))
   }
 
   claim identical(@sketch.notes, before.notes) and identical(@cracks, old @cracks)
 
   plate = copy @sketch.plates[id]
-  if plate.options.all(left => left == direction)
-      and plate.cells.any(cell => @sketch.notes.has(cell)) {
+  if plate.options.all(left => left == direction) {
     prove Direction.all.has(direction) and @sketch.notes.all_allow(plate.cells, plate.options[0])
     @sketch.allow_only(id, Direction.all)
   } else {
@@ -178,19 +172,20 @@ pub fn Board.choose_at(edit self, cell: Cell, direction: Direction) {
   @sketch.note(cell, Direction.all.filter(other => is_chosen or other == direction))
 }
 
-// Crosses a direction off a bare cell's note, unless it's the last, or restores it.
+// Crosses a direction off a bare cell's note, or restores it. Crossing off the last leaves no note.
 pub fn Board.cross_off_at(edit self, cell: Cell, direction: Direction) {
   spec before = old @sketch.notes
-  spec has_more = any other: Direction { other != direction and before.allow(cell, other) }
+  spec is_last = every other: Direction { other == direction or not before.allow(cell, other) }
   claim @keeps_all_but_note(old self, cell)
   claim if @sketch.puzzle.cells.has(cell) and @sketch.is_bare(cell) {
     every other: Direction {
       @sketch.notes.allow(cell, other)
-        == (before.allow(cell, other) != (other == direction and has_more))
+        == (is_last or before.allow(cell, other) != (other == direction))
     }
   }
 
-  @sketch.note(cell, toggled(@sketch.notes.at(cell), direction))
+  left = toggled(@sketch.notes.at(cell), direction)
+  @sketch.note(cell, if left.is_empty() { Direction.all } else { left })
 }
 
 pub fn Board.is_border(self, edge: Edge) -> Bool {

@@ -22,9 +22,8 @@ test "a note is chosen and crossed off as a plate's drift is, and four direction
   var board = noted(Direction.all)
   blank = copy board
   board.choose_at(below, :south)
-  board.cross_off_at(below, :south)
   expect board.sketch.notes.at(below) == [:south]
-  board.choose_at(below, :south)
+  if each(true, false) { board.cross_off_at(below, :south) } else { board.choose_at(below, :south) }
   expect board == blank
   board.cross_off_at(below, :east)
   expect board.sketch.notes.at(below) == [:north, :south, :west]
@@ -91,11 +90,11 @@ test "crossing off the last direction, or choosing it again, brings back all tha
   expect drifts(board) == [:south, :west]
 }
 
-test "a plate with no note under it just keeps its last direction" {
+test "crossing off the last direction of a plate with no note under it brings back all four" {
   var board = noted([:south])
   board.choose(0, :east)
   board.cross_off(0, :east)
-  expect drifts(board) == [:east]
+  expect drifts(board) == [:north, :east, :south, :west]
 }
 
 test "a direction that's crossed off while a note rules it out stays off without the note" {
