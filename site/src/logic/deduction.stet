@@ -190,11 +190,8 @@ pub fn Narrowing.apply(self, edit sketch: Sketch) {
     if completes(answer, old sketch) and @holds_in(answer) { completes(answer, sketch) }
   }
 
-  // Another narrowing may have been applied since this one was found. What only a note rules out
-  // stays on the compass, to come back if the note goes.
-  plate = sketch.plates[@plate]
-  left = plate.compass.filter(direction => @left.has(direction) or not plate.options.has(direction))
-  sketch.allow_only(@plate, left)
+  // Another narrowing may have been applied since this one was found.
+  sketch.narrow(@plate, @left)
 }
 
 pub fn Growth.apply(self, edit sketch: Sketch) {

@@ -5,6 +5,7 @@ import ../logic/solver
 import ../rules/grid { Edge }
 import ../rules/motion { Direction }
 import ./board { Board }
+import ./keeping { keep_what_fits }
 
 pub type Move =
   | spread(plate: u8, from: u8, side: Direction)
@@ -14,11 +15,13 @@ pub type Move =
   | cross_off(plate: u8, direction: Direction)
   | choose_at(cell: u8, direction: Direction)
   | cross_off_at(cell: u8, direction: Direction)
+  | keep_what_fits(seam: u8)
   // Left to chance, few notes would end up under a plate.
   | spread_over_note(plate: u8, from: u8, side: Direction, noted: (Direction, Direction))
 
 fn Move.make(self, edit board: Board) {
   cells = board.sketch.puzzle.cells.keys()
+  seams = copy board.sketch.puzzle.seams
   count = board.sketch.plates.size
   match self {
     :spread(plate, from, side) => {
@@ -31,6 +34,7 @@ fn Move.make(self, edit board: Board) {
     :cross_off(plate, direction) => board.cross_off(plate % count, direction)
     :choose_at(cell, direction) => board.choose_at(cells[cell % cells.size], direction)
     :cross_off_at(cell, direction) => board.cross_off_at(cells[cell % cells.size], direction)
+    :keep_what_fits(seam) => keep_what_fits(edit board.sketch, seams[seam % seams.size])
     :spread_over_note(plate, from, side, noted) => {
       own = board.sketch.plates[plate % count].cells
       cell = own[from % own.size].step(side)

@@ -206,6 +206,14 @@ pub fn Sketch.allow_only(edit self, id: Int, directions: [Direction]) {
   @plates[id].allow_only(directions, @notes)
 }
 
+// Crosses off those of a plate's directions that aren't among these. What only a note rules out
+// stays on the compass, to come back if the note goes.
+pub fn Sketch.narrow(edit self, id: Int, kept: [Direction]) {
+  plate = @plates[id]
+  left = plate.compass.filter(direction => kept.has(direction) or not plate.options.has(direction))
+  @allow_only(id, left)
+}
+
 // Only a bare cell can be noted. Under a plate, a note can only be rubbed out.
 pub fn Sketch.note(edit self, cell: Cell, directions: [Direction]) {
   claim identical(@puzzle, old @puzzle) and identical(@plates, old @plates)
