@@ -9,7 +9,7 @@ pub table Command | label: Str                      | keys: Str {
   border          | "Border"                        | "b"
   note            | "Note"                          | "o"
   hint            | "Hint"                          | "h"
-  follow_hint     | "Do what the hint says"         | "d"
+  follow_advice | "Do what the hint says, or keep what fits"       | "d"
   close           | "Close the hint or the compass" | "escape"
   undo            | "Undo"                          | "mod+z"
   redo            | "Redo"                          | "mod+shift+z"
@@ -26,7 +26,7 @@ pub fn run(command: Command) {
     :border => controls.pick_tool(:border)
     :note => controls.pick_tool(:note)
     :hint => advice.ask_for_hint()
-    :follow_hint => advice.follow_hint()
+    :follow_advice => advice.follow()
     :close => advice.dismiss()
     :undo => game.step_back()
     :redo => game.step_forward()

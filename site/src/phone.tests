@@ -1,4 +1,5 @@
 import test_tabs { css, wait }
+import ./geometry/point { middle }
 import ./logic/lakes { Lake }
 import ./player { Player }
 
@@ -70,4 +71,18 @@ test "a note can be made and read on the largest lake" {
   you.tab.finger_up()
   for label in ["Cross off", "Cross off east", "Close the compass"] { you.tab.tap(label) }
   expect you.arrows_at(3.5, 3.5) == [:north, :south, :west]
+}
+
+test "a finger can keep what fits a seam of the largest lake, without scrolling" {
+  set_time_limit(120s)
+  lake = Lake.wild(:nyiragongo, 12)
+  you = on_a_phone(lake)
+  spot = middle(lake.puzzle().seams[0].edge)
+  touch(you, spot.x, spot.y)
+  you.tab.finger_up()
+  button = you.tab.bounding_box("Keep what fits")
+  expect button.y + button.height <= 740.0 and not you.tab.overflows_horizontally(css("html"))
+  expect you.tab.count(css(".change")) == 16
+  you.tab.tap("Keep what fits")
+  expect you.tab.count(css(".change")) == 9 and you.tab.is_disabled("Keep what fits")
 }

@@ -39,7 +39,7 @@ view Adrift() {
 }
 
 view Answer(told: Explanation) {
-  // The button that was pressed is about to go, so the focus needs somewhere else to be.
+  // The button that was pressed is about to go or be disabled, so the focus has to move.
   fn finish(command: Command) {
     commands.run(command)
     Window.focus("hint")
@@ -50,9 +50,11 @@ view Answer(told: Explanation) {
   if told.comparison is some(compared) { <MotionChart compared={compared}/> }
   <div class="buttons">
     if advice.offered is some(offered) {
-      <button on.click={finish(:follow_hint)}>
+      <button on.click={finish(:follow_advice)}>
         if offered is :step(_) { "Do it" } else { "Take it back" }
       </button>
+    } else if advice.tapped_seam is not none {
+      <button disabled={not advice.can_keep} on.click={finish(:follow_advice)}>"Keep what fits"</button>
     }
     <button class="ghost" on.click={finish(:close)}>"Close"</button>
   </div>
