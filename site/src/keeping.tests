@@ -97,6 +97,23 @@ test "it can solve the lake" {
   expect you.tab.is_visible("Lesson 3, solved")
 }
 
+test "the keys go on working once the button that had the focus is disabled" {
+  set_time_limit(120s)
+  you = third_lesson()
+  for key in ["down", "down", "shift+down"] { you.tab.press_in(css("canvas"), key) }
+  you.tab.press_in("Keep what fits", each("enter", "d"))
+  expect you.notes() == ["The note in row 2, column 3 says east, south or west."]
+  you.tab.press("ctrl+z")
+  expect you.notes().is_empty()
+}
+
+test "the help explains it" {
+  tab = third_lesson().tab
+  tab.click("How to play")
+  expect tab.has_text(css(".help"), "just the directions that are in a lit pair")
+  expect tab.has_text(css(".help"), "D presses Keep what fits")
+}
+
 test "D does nothing once the chart is closed" {
   you = third_lesson()
   open_chart(you, :closing)

@@ -52,6 +52,9 @@ view Rules() {
     <li><b>"Note: "</b>"tap a bare cell to note its drift, or a plate's cell for its compass."</li>
     <li>"Tap a number to choose its drift, or to cross directions off. Cross off the last, and they come back."</li>
     <li>"Tap a seam to compare the motions across it."</li>
+    <li>
+      <b>"Keep what fits, "</b>"on that seam's chart, leaves the plate or bare cell on each side just the directions that are in a lit pair. It goes only by your board, so it carries a wrong guess across too."
+    </li>
   </ul>
   <h3>"Notes"</h3>
   <ul>
@@ -75,6 +78,7 @@ view Keys() {
     <li>
       "N, E, S and W choose a plate's drift, or note a bare cell's. With Shift they cross it off."
     </li>
+    <li>"Shift and an arrow toward a seam open its chart, where D presses Keep what fits."</li>
   </ul>
   <shortcuts.Sheet commands={commands.with_shortcuts}/>
 }
