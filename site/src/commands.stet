@@ -4,16 +4,16 @@ import ./advice
 import ./controls
 import ./game
 
-pub table Command | label: Str                      | keys: Str {
-  fill            | "Fill"                          | "f"
-  border          | "Border"                        | "b"
-  note            | "Note"                          | "o"
-  hint            | "Hint"                          | "h"
-  follow_advice | "Do what the hint says, or keep what fits"       | "d"
-  close           | "Close the hint or the compass" | "escape"
-  undo            | "Undo"                          | "mod+z"
-  redo            | "Redo"                          | "mod+shift+z"
-  start_over      | "Start over"                    | ""
+pub table Command | label: Str                                 | keys: Str {
+  fill            | "Fill"                                     | "f"
+  border          | "Border"                                   | "b"
+  note            | "Note"                                     | "o"
+  hint            | "Hint"                                     | "h"
+  follow_advice   | "Do what the hint says, or keep what fits" | "d"
+  close           | "Close the hint or the compass"            | "escape"
+  undo            | "Undo"                                     | "mod+z"
+  redo            | "Redo"                                     | "mod+shift+z"
+  start_over      | "Start over"                               | ""
 }
 
 pub const with_shortcuts =

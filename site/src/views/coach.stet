@@ -54,7 +54,9 @@ view Answer(told: Explanation) {
         if offered is :step(_) { "Do it" } else { "Take it back" }
       </button>
     } else if advice.tapped_seam is not none {
-      <button disabled={not advice.can_keep} on.click={finish(:follow_advice)}>"Keep what fits"</button>
+      <button disabled={not advice.can_keep} on.click={finish(:follow_advice)}>
+        "Keep what fits"
+      </button>
     }
     <button class="ghost" on.click={finish(:close)}>"Close"</button>
   </div>

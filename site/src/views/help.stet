@@ -50,15 +50,20 @@ view Rules() {
     <li><b>"Fill: "</b>"drag from a plate to spread it. Tap a cell to add it or let it go."</li>
     <li><b>"Border: "</b>"drag along the grid, or tap an edge. Go over a border to erase it."</li>
     <li><b>"Note: "</b>"tap a bare cell to note its drift, or a plate's cell for its compass."</li>
-    <li>"Tap a number to choose its drift, or to cross directions off. Cross off the last, and they come back."</li>
+    <li>
+      "Tap a number to choose its drift, or to cross directions off. Cross off the last, and they come back."
+    </li>
     <li>"Tap a seam to compare the motions across it."</li>
     <li>
-      <b>"Keep what fits, "</b>"on that seam's chart, leaves the plate or bare cell on each side just the directions that are in a lit pair. It goes only by your board, so it carries a wrong guess across too."
+      <b>"Keep what fits, "</b>
+      "on that seam's chart, leaves the plate or bare cell on each side just the directions that are in a lit pair. It goes only by your board, so it carries a wrong guess across too."
     </li>
   </ul>
   <h3>"Notes"</h3>
   <ul>
-    <li>"A note shows the ways that a bare cell may still drift. Four left means no note, and so does crossing off the last."</li>
+    <li>
+      "A note shows the ways that a bare cell may still drift. Four left means no note, and so does crossing off the last."
+    </li>
     <li>
       "It stays under the plate that takes the cell, and limits that plate's drift until the cell is let go. A plate can't take a cell that would leave it no direction."
     </li>
