@@ -209,6 +209,14 @@ pub fn Sketch.allow_only(edit self, id: Int, directions: [Direction]) {
 // Crosses off those of a plate's directions that aren't among these. What only a note rules out
 // stays on the compass, to come back if the note goes.
 pub fn Sketch.narrow(edit self, id: Int, kept: [Direction]) {
+  spec was = old @plates[id]
+  claim @keeps_all_but(old self, id) and @keeps_cells(old self) and identical(@notes, old @notes)
+  claim if any direction in kept { was.options.has(direction) } {
+    every direction: Direction {
+      @plates[id].options.has(direction) == (was.options.has(direction) and kept.has(direction))
+    }
+  }
+
   plate = @plates[id]
   left = plate.compass.filter(direction => kept.has(direction) or not plate.options.has(direction))
   @allow_only(id, left)
