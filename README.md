@@ -21,7 +21,7 @@ It's written in Stet, whose pages are experimental. It has been tried only in Ch
 - **Note a bare cell's drift,** if you know that before you know its plate. See [Notes](#notes).
 - **Tap a seam** for a chart of the motions that would make it. A seam that none of the remaining
   pairs could make gets a warning. The chart's button, [Keep what fits](#keep-what-fits), crosses
-  off the rest for you.
+  off the directions that can't make it.
 - **Ask for a hint.** It points out a mistake, or explains the next deduction and offers to make it.
 
 Three lessons lead on to five volcanoes of rising difficulty, whose lakes are generated from their
@@ -66,7 +66,7 @@ off a note's last direction leaves no note either.
 
 A tapped seam's chart has this button, and D presses it. On both sides of the seam, it leaves just
 the directions that are in a lit pair. A side that's in a plate narrows that plate, and a bare side
-gets a note, or has its note narrowed. A hint keeps its own button and its D, and doesn't get this one.
+gets a note, or has its note narrowed. A hint has only its own button, which D presses instead.
 
 - **It goes only by the board,** so a wrong guess is carried across the seam as a right one is. It
   doesn't go on to other seams or to neighbors.
@@ -121,7 +121,12 @@ passes to those functions or draws from them.
   same cells again has the same directions. That letting a cell go leaves it the rest is only tested.
 - Choosing or crossing off a plate's direction moves no cell, and changes no other plate. Choosing
   rubs out exactly the notes under it that forbid that direction, and crossing off rubs out none.
-  Noting a cell changes no plate, border or other note.
+  Noting a cell changes no plate, border or other note. Crossing off the last direction gives a
+  plate all that its notes allow, and a bare cell all four.
+- Keep what fits leaves each side of its seam exactly the directions that were in a lit pair, or
+  changes nothing if no pair was. Plates and notes that all agreed with the answer still do. It moves
+  no cell, isn't given the borders, and changes only the plates and the bare cells' notes on the
+  seam's two sides. The check that enables its button passes exactly when it would change something.
 - Taking or releasing a cell changes only the plates that gain or lose it, drawing or erasing a
   border only those beside it, and following a hint only the plate or note that it's about.
 - Filling a fenced area never changes a finished plate. An unfinished one only changes if it's
@@ -157,6 +162,7 @@ passes to those functions or draws from them.
 - A lake's numbers are on its cells, and no two share one. That's checked whenever a lake is opened.
 - The solver finishes the lake, whenever a hint or a solved lake that's opened again needs the
   answer. What passes that check is proved to be the only answer.
+- Keep what fits is given one of the lake's own seams, with lake on both sides.
 
 ## What's only tested
 
@@ -173,13 +179,16 @@ passes to those functions or draws from them.
   are checked by brute force through whole games. Its other words are checked on examples.
 - **That a plate that's cut keeps all that's still joined to its number,** on random lakes, and that
   a fence of the right size fills, on examples.
+- **That Keep what fits does just what copying the chart by hand would,** on random boards. That
+  includes leaving on a plate's compass what only its notes rule out.
 - **The reason that's given for a refused drag,** for straight drags on random lakes, and for a move
   or a fence that a note refuses, on examples.
 - **Reading saved progress,** whole, damaged or cut off, or from before there were notes, and
   resuming a draft after random moves. That includes taking a cell, reloading and letting it go.
 - **The page:** which moves its gestures and keys make, and that the two agree, touch, undo,
   addresses, saving, two tabs at once, its figures, and sampled pixels of what it draws, including a
-  hint's dashes and dots, and a note's arrows. The sparks have no test.
+  hint's dashes and dots, and a note's arrows. That covers pressing Keep what fits, and that one
+  Undo takes it all back. The sparks have no test.
 
 ## The code
 
