@@ -91,8 +91,9 @@ that's separating or closing.
 
 ## What's proved
 
-These hold for every call that returns. They cover rules/, logic/ and play/, and not what the page
-passes to those functions or draws from them.
+The proofs are about the game's logic, in rules/, logic/ and play/. They don't show that a
+calculation ends, which move a tap, a drag or a key makes, or what the page draws. Those are only
+tested.
 
 **Lakes**
 
@@ -102,8 +103,9 @@ passes to those functions or draws from them.
   answer". The three lessons are left to a test.
 - The check for a solved lake passes exactly when the rules above hold. While playing, you can give
   neighbors the same direction or make a seam false, and the lake then isn't solved.
-- A seam counts as done exactly when plates on both sides have directions that make it, and as false
-  exactly when no pair of the directions left on its sides, by plates or notes, would.
+- A seam counts as false exactly when no pair of the directions left on its sides, by plates or
+  notes, would make it. It counts as done exactly when its two sides' directions make it. That notes
+  alone can't make it done is only tested.
 - The seam rule's arithmetic agrees with a plain account of who pushes in and who backs away, and
   gives the same answer from either side.
 
@@ -118,44 +120,45 @@ passes to those functions or draws from them.
   has no number, isn't across a seam from it and has no note that would leave it no direction. It
   gains just that cell, and a refusal leaves the board as it was.
 - Laying out cells or borders changes no note and no plate's own compass, so a plate that has the
-  same cells again has the same directions. That letting a cell go leaves it the rest is only tested.
+  same cells again has the same directions.
 - Choosing or crossing off a plate's direction moves no cell, and changes no other plate. Choosing
   rubs out exactly the notes under it that forbid that direction, and crossing off rubs out none.
   Noting a cell changes no plate, border or other note. Crossing off the last direction gives a
   plate all that its notes allow, and a bare cell all four.
 - Keep what fits leaves each side of its seam exactly the directions that were in a lit pair, or
   changes nothing if no pair was. Plates and notes that all agreed with the answer still do. It moves
-  no cell, isn't given the borders, and changes only the plates and the bare cells' notes on the
-  seam's two sides. The check that enables its button passes exactly when it would change something.
-- Taking or releasing a cell changes only the plates that gain or lose it, drawing or erasing a
-  border only those beside it, and following a hint only the plate or note that it's about.
-- Filling a fenced area never changes a finished plate. An unfinished one only changes if it's
-  filled, or loses a cell to one that is.
+  no cell or border, and changes only the plates and the bare cells' notes on the seam's two sides.
+  The check that enables its button passes exactly when it would change something.
+- Taking a cell or letting it go changes only the plates that gain or lose it. Following a hint
+  changes only the plate, note or border that it's about.
+- Drawing or erasing a border changes only the plates beside it, but then fences fill, anywhere on
+  the lake. Filling never changes a finished plate. An unfinished one only changes if it's filled,
+  or loses a cell to one that is. Which fences fill, and which cells a plate keeps when it's cut or
+  loses one, are only tested.
 - Of these moves, only three remove a border that you drew: erasing it, spreading a plate across it,
-  and following a hint that names it. The plate that's chosen for a tapped cell has no such border
-  in its way. Which of these moves a drag makes is only tested.
+  and following a hint that names it. A tapped cell is never given to a plate across such a border.
 
 **Hints**
 
-- A hint only cites one of the lake's own seams, seen from the side of the plate that it limits, or
-  of the bare cell that it notes. It rules out exactly the directions that can't make that seam by
-  the clues' rule, or that a touching neighbor has. A note that it offers says something new.
-- A step rests on one seam at most. One that gives a plate cells rests on none, and only keeps a
-  plate from a cell by a note or a neighbor that would leave it no direction.
-- Its chart is of the seam that it cites, with that plate or cell on the near side, whatever lies
-  across on the far side, and the directions that each has left, going by its note if it's bare. A
-  tapped seam's chart shows its own two sides.
-- A pair of motions in a chart has the kind that the clues' rule gives it, counts as fitting exactly
-  when that's the seam's kind, and has a figure whose sign agrees.
-- Given the lake's answer, a mistake that a hint points out is on the board and not in the answer.
-  A deduction is only offered when every plate and note agrees with the answer, and following it
-  keeps that so. So a hint's note never rules out the true drift.
+- A mistake that a hint points out is on the board, and not in the lake's answer. A deduction is
+  only offered when every plate and note agrees with the answer, and following it keeps that so.
+  That there's always a hint, and that following it gets you further, are only tested.
+- A deduction about directions cites one seam at most, and its seam or neighbor really touches the
+  plate or cell. It rules out exactly the directions that can't make that seam by the clues' rule,
+  or the one that the neighbor has. A note that it offers says something new.
+- A hint that gives a plate cells cites no seam's motions, though it still treats seams as walls.
+  Where it says that a note or a neighbor keeps a plate from a cell, that would leave the plate no
+  direction. The cells are right, but that the reasons it gives are enough is only tested.
+- A chart is of the seam that was cited or tapped, and has the directions that are left on each of
+  its sides. A bare cell goes by its note.
+- Each pair of motions in a chart has the kind that the clues' rule gives it, and a figure whose
+  sign agrees. It counts as lit exactly when that's the seam's kind.
 
 **Progress**
 
 - Recording a board credits its lake if it's solved, and otherwise keeps all its cells, compasses,
   notes and borders as a draft. It takes away no credit, gives no other, and leaves other lakes'
-  drafts alone. That's about progress that has been read. Reading is only tested.
+  drafts alone. Storing that in the browser and reading it back are only tested.
 
 ## What's checked at run time
 
