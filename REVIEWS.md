@@ -1,5 +1,51 @@
 # Reviews
 
+## 2027-01-08, second review, at 9039344
+
+One more bug, which a reload recovers from. The code is as the review below found it, so that one's
+bug still stands.
+
+### Bug: the lake vanishes when the browser's graphics restart, until you reload
+
+- **Input.** Open Lesson 3 in a Chromium that accelerates its canvases, and send it the DevTools
+  command `Browser.crashGpuProcess`. That stands in for a graphics driver's reset, or a phone taking
+  back its graphics memory. With no GPU here, this used Chromium 156 with `--enable-gpu
+  --ignore-gpu-blocklist --use-gl=angle --use-angle=swiftshader --enable-gpu-rasterization
+  --enable-unsafe-swiftshader`. It wasn't tried on a real GPU or phone.
+- **Right answer.** The lake is drawn again. The browser restores the canvas and sends it
+  `contextrestored`, and a plain animated canvas that was added to the same page did come back.
+- **What it did.** In four runs out of four, the whole lake went black, with no message. Waiting 20
+  seconds, moving, resizing the window and opening another lake all left it so. Clicks still made
+  moves, unseen. A reload brought the board back, though a reload also clears Undo. Without those
+  flags the lake survives, but the crater's walls go until you open another lake.
+
+### For the owner to decide
+
+- **On a phone, a second tap on a number by the shore chooses a drift.** Elsewhere it closes the
+  compass, but there the compass is shifted to fit, and an arrow lies over the number. On Nyiragongo
+  1, 390 pixels wide, tapping F twice does nothing, and tapping D twice sends it west. Is that wanted?
+- **With reduced motion, a hint only ever outlines one of its shapes.** Lesson 2's third hint says
+  "Only 2 shapes fit plate A", and the picture stays on one. Should there be a way to see the rest?
+- **High contrast (forced colors) hides some state.** In a dark theme, a compass's crossed-off arrows
+  look like the rest, a solved lake looks unsolved in the list, and the page shows through that
+  list. In a light theme, a crossed-off arrow's button is invisible. Should it be supported?
+- **Letter keys do nothing in a Russian layout.** That was seen for H, N and Ctrl+Z. Should they go
+  by the key's place there?
+
+### What was tried
+
+- **Boards that are right but that hints wouldn't have made,** natively: 9,000 of them on 1,500 lakes,
+  half numbered near 999,999,999, with true cells, notes, compasses and borders chosen at random. No
+  hint called one a mistake, and hints finished them all. Another 1,500 lakes were laid out by
+  borders alone, in random order, and every plate filled.
+- **The released site, in Chromium:** in a subfolder, by `index.html`, and with storage blocked, which
+  it reports. Where the focus goes when a compass closes or a button goes, Caps Lock, and keys with
+  the list of lakes open. Undo 260 deep, and Undo while another tab plays a different lake.
+- **Gestures:** double clicks, right clicks, two mouse buttons or two fingers at once, a canceled
+  touch, and Undo during a drag.
+- **Time and memory:** the slowest hint in three large lakes took 53 ms, and the heap stayed at 5 MB
+  while a solved Nyiragongo drifted for a minute and a half.
+
 ## 2027-01-08, at a286cd8
 
 One bug, which Undo recovers from. No wrong verdict, chart or hint was found.
