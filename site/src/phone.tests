@@ -1,17 +1,9 @@
 import test_tabs { css, wait }
 import ./geometry/point { middle }
 import ./logic/lakes { Lake }
-import ./player { Player }
+import ./player { Player, on_a_phone }
 
 with test_tabs
-
-fn on_a_phone(lake: Lake) -> Player {
-  tab = player.quiet_tab()
-  tab.add_touch_screen()
-  tab.resize(360, 740)
-  tab.visit("/?lake={lake.slug()}")
-  player.facing(tab, lake)
-}
 
 fn touch(you: Player, x: F64, y: F64, finger: Int = 1) {
   (left, top) = you.pixels(x, y)

@@ -51,6 +51,13 @@ pub fn Player.drag(self, path: [(F64, F64)]) {
 
 pub fn Player.tap(self, x: F64, y: F64) { @drag([(x, y)]) }
 
+// A finger's tap lands on whatever is there, which may be a compass.
+pub fn Player.tap_with_finger(self, x: F64, y: F64) {
+  (left, top) = @pixels(x, y)
+  @tab.finger_down(css(".stage"), left, top)
+  @tab.finger_up()
+}
+
 pub fn Player.steer(self, x: F64, y: F64, direction: Str) {
   @tap(x, y)
   @tab.click("Drift {direction}")
@@ -121,6 +128,14 @@ pub fn Player.solve_first_lesson(self) {
 
 pub fn visit(lake: Lake) -> Player {
   tab = quiet_tab()
+  tab.visit("/?lake={lake.slug()}")
+  facing(tab, lake)
+}
+
+pub fn on_a_phone(lake: Lake, width: Int = 360, height: Int = 740) -> Player {
+  tab = quiet_tab()
+  tab.add_touch_screen()
+  tab.resize(width, height)
   tab.visit("/?lake={lake.slug()}")
   facing(tab, lake)
 }
