@@ -12,6 +12,8 @@ import ./ink { Pen, arrowhead, circle, fill, glow, line, polygon, rounded_square
 
 const badge_radius = 0.215
 const slip_reach = 0.29
+const seam_width = 0.055
+const sign_outline = 0.03
 
 pub fn draw_labels(pen: Pen, id: Int, plate: Plate) {
   draw_compass_points(pen, center(plate.clue.home), plate)
@@ -81,10 +83,10 @@ pub fn draw_seam(pen: Pen, seam: Seam, time: F64) {
   color = colors.of_seam(seam.kind)
   spot = middle(seam.edge)
   pulse = 1.0 + 0.35 * (time * 1.7 + spot.x * 2.0 + spot.y * 3.0).sin()
-  glow(pen, line(outline.crack(seam.edge)), color, 0.055, strength: pulse)
+  glow(pen, line(outline.crack(seam.edge)), color, seam_width, strength: pulse)
   for face in [seam, seam.flipped()] {
     for sign in signs(face) {
-      stroke(pen, polygon(sign), soot, 0.03)
+      stroke(pen, polygon(sign), soot, sign_outline)
       fill(pen, polygon(sign), color)
     }
   }
