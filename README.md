@@ -21,7 +21,8 @@ It's written in Stet, whose pages are experimental. It has been tried only in Ch
 - **Note a bare cell's drift,** if you know that before you know its plate. See [Notes](#notes).
 - **Tap a seam** for a chart of the motions that would make it. A seam that none of the remaining
   pairs could make gets a warning. The chart's button, [Keep what fits](#keep-what-fits), crosses
-  off the directions that can't make it.
+  off the directions that can't make it. With any tool, a seam is its whole line and its arrowheads,
+  and where two meet, the nearer wins. Tapping the seam whose chart is open puts the chart away.
 - **Ask for a hint.** It points out a mistake, or explains the next deduction and offers to make it.
 
 Three lessons lead on to five volcanoes of rising difficulty, whose lakes are generated from their
@@ -186,6 +187,8 @@ tested.
   includes leaving on a plate's compass what only its notes rule out.
 - **The reason that's given for a refused drag,** for straight drags on random lakes, and for a move
   or a fence that a note refuses, on examples.
+- **That all that's drawn of a seam can be tapped,** with each tool, on random lakes, and that it
+  takes no tap from a cell's center, or from Border on another edge.
 - **Reading saved progress,** whole, damaged or cut off, or from before there were notes, and
   resuming a draft after random moves. That includes taking a cell, reloading and letting it go.
 - **The page:** which moves its gestures and keys make, and that the two agree, touch, undo,

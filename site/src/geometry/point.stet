@@ -10,6 +10,12 @@ pub fn Point.moved(self, toward: Direction, distance: F64) -> Point {
 
 pub fn Point.distance(self, other: Point) -> F64 { (@x - other.x).hypot(@y - other.y) }
 
+// The distance to whichever part of the edge is nearest.
+pub fn Point.distance_to_edge(self, edge: Edge) -> F64 {
+  (a, b) = ends(edge)
+  @distance(Point { x: @x.clamp(min(a.x, b.x), max(a.x, b.x)), y: @y.clamp(min(a.y, b.y), max(a.y, b.y)) })
+}
+
 // The point that's this share of the way to another.
 pub fn Point.toward(self, other: Point, share: F64) -> Point {
   Point { x: @x + (other.x - @x) * share, y: @y + (other.y - @y) * share }

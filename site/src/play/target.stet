@@ -9,29 +9,36 @@ pub type Tool = fill | border | note
 // A cell's `drift` is its plate's compass, or its note if it's bare.
 pub type Target = number(Int) | seam(Seam) | cell(Cell) | drift(Cell) | edge(Edge)
 
-// These are distances in cells.
+// These are distances in cells. A seam's reach takes in its arrowheads, and its line's reach only
+// the ragged line itself.
 const number_reach = 0.3
 const seam_reach = 0.2
+const line_reach = 0.07
 
 pub fn target_at(puzzle: Puzzle, tool: Tool, spot: Point) -> Target? {
   cell = spot.cell()
-  if not puzzle.cells.has(cell) { return none }
   edge = try Direction.all
     .map(side => Edge { near: cell, side })
     .min_by(near => middle(near).distance(spot))
-  is_on_edge = match tool {
-    :fill | :note => middle(edge).distance(spot) < seam_reach
-    :border => center(cell).distance(spot) > number_reach
+  is_on_edge =
+    tool == :border and center(cell).distance(spot) > number_reach and puzzle.is_inner(edge)
+  if seam_within(puzzle, spot, if is_on_edge { line_reach } else { seam_reach }) is some(seam) {
+    return :seam(seam)
   }
 
-  if is_on_edge and puzzle.seam_at(edge) is some(seam) { return :seam(seam) }
-  if is_on_edge and tool == :border and puzzle.is_inner(edge) { return :edge(edge) }
+  if is_on_edge { return :seam(puzzle.seam_at(edge) else return :edge(edge)) }
+  if not puzzle.cells.has(cell) { return none }
   if puzzle.clues.find_where(clue => clue.home == cell) is some(id) { return :number(id) }
   match tool {
     :fill => :cell(cell)
     :border => none
     :note => :drift(cell)
   }
+}
+
+fn seam_within(puzzle: Puzzle, spot: Point, reach: F64) -> Seam? {
+  nearest = try puzzle.seams.min_by(seam => spot.distance_to_edge(seam.edge))
+  if spot.distance_to_edge(nearest.edge) < reach { nearest } else { none }
 }
 
 test "each tool aims at its own things, and all at numbers and seams" {
