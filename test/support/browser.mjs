@@ -1,5 +1,6 @@
 // Drives the built site in Chromium, for what a page test can't do: restart the browser's graphics,
 // force its colors, and read the pixels that reach the screen.
+import assert from "node:assert/strict";
 import { spawn } from "node:child_process";
 import { once } from "node:events";
 import { mkdtemp, readFile, rm } from "node:fs/promises";
@@ -109,10 +110,8 @@ class Tab {
 
   async visit(lake) {
     await this.send("Page.navigate", { url: `${this.origin}/?lake=${lake}` });
-    if (!(await becomesTrue(() => this.run(() => !!document.querySelector("#lake"))))) {
-      throw new Error(`${lake} didn't open`);
-    }
-
+    const isOpen = () => this.run(() => !!document.querySelector("#lake"));
+    assert(await becomesTrue(isOpen), `${lake} didn't open`);
     await this.settle();
   }
 
@@ -143,6 +142,22 @@ class Tab {
     await this.settle();
   }
 
+  async solveFirstLesson() {
+    await this.press("ArrowDown n shift+ArrowLeft shift+ArrowDown shift+ArrowLeft shift+ArrowDown");
+    await this.press("ArrowRight ArrowRight s shift+ArrowLeft ArrowRight");
+    await this.press("shift+ArrowUp shift+ArrowRight shift+ArrowUp");
+    assert.deepEqual(await this.texts(".coach h2"), ["The lake is adrift"]);
+  }
+
+  async whileHidden(steps) {
+    const { targetId } = await this.sendToBrowser("Target.createTarget", { url: "about:blank" });
+    assert(await becomesTrue(() => this.run(() => document.hidden)), "the tab wasn't hidden");
+    await steps();
+    await sleep(1000);
+    await this.sendToBrowser("Target.closeTarget", { targetId });
+    await this.send("Page.bringToFront");
+  }
+
   texts(selector) {
     return this.run(
       (selector) => [...document.querySelectorAll(selector)].map((found) => found.textContent),
@@ -166,7 +181,7 @@ class Tab {
 
 // The share of two pictures' pixels in which some color differs by more than `tolerance`, of 255.
 export function difference(a, b, tolerance) {
-  if (a.length !== b.length) throw new Error("the pictures have different sizes");
+  assert.equal(a.length, b.length, "the pictures have different sizes");
   const differs = (pixel, at) => pixel.some((level, i) => Math.abs(level - b[at][i]) > tolerance);
   return a.filter(differs).length / a.length;
 }
