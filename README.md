@@ -8,6 +8,7 @@ It's written in Stet, whose pages are experimental. It has been tried only in Ch
     stet run --watch    # serves it on port 8080
     stet prove          # proves the claims
     stet test           # runs the tests, which need Node 22.15 or later, and Chromium
+    stet test --scripts # also runs those in test/, which drive Chromium themselves
     stet release        # writes the site to site/dist
 
 ## How to play
@@ -34,6 +35,9 @@ A saved draft that can't be read is dropped, and the solved lakes and other draf
 text that's cut off is read as far as its last comma. If even that isn't the start of a JSON object,
 progress starts afresh. In each case, the next save copies the old text to the key
 `lava-lake.progress.replaced` or `lava-lake.progress.unread`.
+
+If the browser's graphics restart, the picture comes back by itself, with the board and Undo as they
+were.
 
 Two tabs on one lake share its board. A move in one clears the other's Undo, and ends its drag.
 
@@ -195,6 +199,8 @@ tested.
   addresses, saving, two tabs at once, its figures, and sampled pixels of what it draws, including a
   hint's dashes and dots, and a note's arrows. That covers pressing Keep what fits, and that one
   Undo takes it all back. The sparks have no test.
+- **That the picture comes back** after a real restart of Chromium's graphics, with and without
+  acceleration, and after any one canvas is wiped. The GPU in that test is made of software.
 
 ## The code
 

@@ -12,7 +12,7 @@ const night = "#0e090b"
 const terraces = 11
 const facets_around = 46
 
-pub fn paint(puzzle: Puzzle, frame: Frame, width: Int, height: Int) -> HTMLCanvasElement {
+pub fn paint(puzzle: Puzzle, frame: Frame, width: Int, height: Int) -> Pen {
   pen = offscreen(width, height)
   pen.fill_style = night
   pen.fill_rect(0, 0, width, height)
@@ -27,7 +27,7 @@ pub fn paint(puzzle: Puzzle, frame: Frame, width: Int, height: Int) -> HTMLCanva
   aim(pen, frame)
   pen.global_composite_operation = :destination_out
   fill(pen, region(puzzle.cells.keys(), -0.025), "black")
-  pen.canvas
+  pen
 }
 
 // The innermost ring is a single point, under the middle of the lake.

@@ -12,9 +12,27 @@ pub type Pen = CanvasRenderingContext2D
 // A pen for a canvas that isn't on the page.
 pub fn offscreen(width: Int, height: Int) -> Pen {
   canvas = document.create_element("canvas")
-  canvas.width = width
-  canvas.height = height
-  canvas.get_context("2d") else panic("a new canvas has no 2D context")
+  pen = canvas.get_context("2d") else panic("a new canvas has no 2D context")
+  resize(pen, width, height)
+  pen
+}
+
+// When a browser's graphics restart, it wipes its canvases and resets their pens. So a pen that
+// still has this miter limit, which is just off the default of 10, still has its picture.
+const unwiped_miter_limit = 11.0
+
+// This also clears the canvas.
+pub fn resize(pen: Pen, width: Int, height: Int) {
+  pen.canvas.width = width
+  pen.canvas.height = height
+  pen.miter_limit = unwiped_miter_limit
+}
+
+pub fn was_wiped(pen: Pen) -> Bool { pen.miter_limit != unwiped_miter_limit }
+
+// Whether the graphics are still restarting. Not every browser can be asked.
+pub fn is_lost(pen: Pen) -> Bool {
+  pen.is_context_lost() catch _ { false }
 }
 
 // From here on, the pen measures in cells from the lake's corner.

@@ -8,7 +8,7 @@ import ../rules/sketch { Sketch }
 import ./crater
 import ./crust
 import ./drift
-import ./ink { Pen, aim, region }
+import ./ink { Pen, aim, is_lost, region, resize, was_wiped }
 import ./marks
 import ./spotlight
 import ./textures { Texture }
@@ -28,7 +28,7 @@ pub data Scene {
 
 // What the crater's picture depends on.
 type Setting { cells: Set<Cell>, frame: Frame, pixel_ratio: F64 }
-type Backdrop { setting: Setting, walls: HTMLCanvasElement, lake: Path2D }
+type Backdrop { setting: Setting, walls: Pen, lake: Path2D }
 
 pub type Painter { pen: Pen, lava: Texture, rock: Texture, backdrop: Backdrop? = none }
 
@@ -38,6 +38,8 @@ pub fn Painter.new(pen: Pen) -> Painter {
 
 // `time` is in seconds, and so is `adrift`, which is how long ago the lake was solved.
 pub fn Painter.draw(edit self, scene: Scene, time: F64, adrift: F64?) {
+  if is_lost(@pen) { return }
+  if @has_lost_a_picture() { self = Painter(@pen) }
   backdrop = @backdrop_for(scene)
   aim(@pen, scene.frame)
   crust.draw_lava(@pen, backdrop.lake, @lava, time)
@@ -56,6 +58,12 @@ pub fn Painter.draw(edit self, scene: Scene, time: F64, adrift: F64?) {
   }
 }
 
+// Nothing has been drawn until there's a backdrop.
+fn Painter.has_lost_a_picture(self) -> Bool {
+  backdrop = @backdrop else return false
+  was_wiped(@pen) or was_wiped(backdrop.walls) or @lava.was_wiped() or @rock.was_wiped()
+}
+
 fn Painter.draw_crust(self, scene: Scene) {
   crust.draw_skin(@pen, scene.sketch, @rock)
   for plate in scene.sketch.plates {
@@ -69,7 +77,7 @@ fn Painter.draw_crust(self, scene: Scene) {
 fn Painter.draw_walls(self, backdrop: Backdrop) {
   @pen.save()
   @pen.reset_transform()
-  @pen.draw_image(backdrop.walls, 0, 0)
+  @pen.draw_image(backdrop.walls.canvas, 0, 0)
   @pen.restore()
 }
 
@@ -97,8 +105,7 @@ fn Painter.backdrop_for(edit self, scene: Scene) -> Backdrop {
 
   width = (scene.frame.width * pixel_ratio).to_int_clamped(1, 8192)
   height = (scene.frame.height * pixel_ratio).to_int_clamped(1, 8192)
-  @pen.canvas.width = width
-  @pen.canvas.height = height
+  resize(@pen, width, height)
   walls = crater.paint(scene.sketch.puzzle, scene.frame, width, height)
   backdrop = Backdrop { setting, walls, lake: region(setting.cells.keys(), -0.08) }
   @backdrop = copy backdrop

@@ -7,7 +7,7 @@ import ./ink { Pen, offscreen }
 const tile_pixels = 512
 const tile = 512.0
 
-pub type Texture { pattern: CanvasPattern, cells_across: F64 }
+pub type Texture { source: Pen, pattern: CanvasPattern, cells_across: F64 }
 
 // Fills a path with the texture, slid by a distance in cells.
 pub fn Texture.fill(self, pen: Pen, path: Path2D, slide_x: F64 = 0.0, slide_y: F64 = 0.0) {
@@ -17,9 +17,11 @@ pub fn Texture.fill(self, pen: Pen, path: Path2D, slide_x: F64 = 0.0, slide_y: F
   pen.fill(path)
 }
 
+pub fn Texture.was_wiped(self) -> Bool { ink.was_wiped(@source) }
+
 fn texture_from(pen: Pen, cells_across: F64) -> Texture {
   pattern = pen.create_pattern(pen.canvas, "repeat") else panic("a tile is never empty")
-  Texture { pattern, cells_across }
+  Texture { source: pen, pattern, cells_across }
 }
 
 pub fn lava() -> Texture {

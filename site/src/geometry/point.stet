@@ -13,7 +13,10 @@ pub fn Point.distance(self, other: Point) -> F64 { (@x - other.x).hypot(@y - oth
 // The distance to whichever part of the edge is nearest.
 pub fn Point.distance_to_edge(self, edge: Edge) -> F64 {
   (a, b) = ends(edge)
-  @distance(Point { x: @x.clamp(min(a.x, b.x), max(a.x, b.x)), y: @y.clamp(min(a.y, b.y), max(a.y, b.y)) })
+  @distance(Point {
+    x: @x.clamp(min(a.x, b.x), max(a.x, b.x)),
+    y: @y.clamp(min(a.y, b.y), max(a.y, b.y)),
+  })
 }
 
 // The point that's this share of the way to another.
