@@ -19,6 +19,8 @@ It's written in Stet, whose pages are experimental. It has been tried only in Ch
   drew. A drag does cross one, and rubs it out. Fences fill only when you draw or erase a border.
 - **Choose their drifts.** Tap a number for its compass, where you can also cross directions off.
   Crossing off the last brings back all that the plate's notes allow, or all four if it has none.
+  A second tap in the same place closes a compass. By the shore, the arrows move aside to stay on the
+  screen, and the button that closes them stays on the number or the bare cell.
 - **Note a bare cell's drift,** if you know that before you know its plate. See [Notes](#notes).
 - **Tap a seam** for a chart of the motions that would make it. A seam that none of the remaining
   pairs could make gets a warning. The chart's button, [Keep what fits](#keep-what-fits), crosses
@@ -193,6 +195,9 @@ tested.
   or a fence that a note refuses, on examples.
 - **That all that's drawn of a seam can be tapped,** with each tool, on random lakes, and that it
   takes no tap from a cell's center, or from Border on another edge.
+- **That a second tap closes a compass, and that its buttons fit the screen,** for every cell in
+  windows from 320 pixels wide. Where the lake has under 300 pixels of height, the arrows can't
+  always dodge both a plate's number and another of its cells that was tapped with Note.
 - **Reading saved progress,** whole, damaged or cut off, or from before there were notes, and
   resuming a draft after random moves. That includes taking a cell, reloading and letting it go.
 - **The page:** which moves its gestures and keys make, and that the two agree, touch, undo,

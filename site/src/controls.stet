@@ -14,7 +14,7 @@ type Press { pointer: Int, drag: Drag }
 // What a compass sets the directions of.
 pub type Subject = plate(Int) | note(Cell)
 
-type OpenCompass { subject: Subject, is_crossing_off: Bool = false }
+type OpenCompass { subject: Subject, tapped: Cell, is_crossing_off: Bool = false }
 
 pub var tool = Tool.fill
 var compass: OpenCompass? = none
@@ -28,6 +28,9 @@ var last_plate: Int? = none
 
 // The plate or the bare cell whose compass is open.
 pub live steered = @compass?.subject
+
+// The cell that opened it. With Note, that can be any of a plate's.
+pub live opened_from = @compass?.tapped
 pub live is_crossing_off = @compass?.is_crossing_off else false
 pub live is_pressed = @press is not none
 pub live shown = @press?.drag.board else game.work
@@ -100,16 +103,17 @@ pub fn tap(tapped: Target?) {
   // A tap that closes the compass shouldn't also change the lake.
   was_steering = @compass.take() is not none
   match tapped else return {
-    :number(id) => open_compass(:plate(id))
-    :drift(cell) => open_compass(subject_at(cell))
+    :number(id) => open_compass(game.work.sketch.plates[id].clue.home)
+    :drift(cell) => open_compass(cell)
     :seam(seam) => advice.ask_about(seam)
     :cell(cell) => if not was_steering { toggle_cell(cell) }
     :edge(edge) => if not was_steering { toggle_border(edge) }
   }
 }
 
-fn open_compass(subject: Subject) {
-  @compass = OpenCompass { subject }
+fn open_compass(tapped: Cell) {
+  subject = subject_at(tapped)
+  @compass = OpenCompass { subject, tapped }
   if subject is :plate(id) { @last_plate = id }
 }
 

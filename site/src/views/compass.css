@@ -1,8 +1,7 @@
+/* geometry/compass_layout.stet places the compass, and goes by the sizes here. */
 .compass {
   position: absolute;
   z-index: 1;
-  left: clamp(80px, var(--x), 100% - 80px);
-  top: clamp(80px, var(--y), 100% - 118px);
   display: grid;
   grid-template: ". north ." 46px "west hub east" 46px ". south ." 46px / 46px 46px 46px;
   padding: 8px;
@@ -16,7 +15,19 @@
 @keyframes open { from { opacity: 0; } }
 
 button { display: flex; align-items: center; justify-content: center; border-radius: 99px; cursor: pointer; }
-.hub { grid-area: hub; font-size: 1.2rem; font-weight: 700; }
+.hub { grid-area: hub; z-index: 1; font-size: 1.2rem; font-weight: 700; }
+.hub.aside { background: #171013; box-shadow: 0 0 0 1px #ffffff70; }
+
+/* This lies unseen over the plate's cell that opened the compass, and under the buttons. */
+.second-tap {
+  position: absolute;
+  z-index: -1;
+  grid-area: hub;
+  place-self: center;
+  aspect-ratio: 1;
+  border-radius: 50%;
+  cursor: pointer;
+}
 
 .point { color: var(--tint); background: color-mix(in srgb, var(--tint) 20%, transparent); font-size: 1.3rem; }
 .point:hover { background: color-mix(in srgb, var(--tint) 38%, transparent); }

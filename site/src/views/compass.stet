@@ -3,8 +3,9 @@ import icons { Icon }
 import ../controls { Subject }
 import ../drawing/colors
 import ../game
+import ../geometry/compass_layout { Layout }
 import ../geometry/frame { Frame }
-import ../geometry/point { center }
+import ../geometry/point { Point, center }
 import ../play/words
 import ../rules/grid { Cell }
 import ../rules/motion { Direction }
@@ -41,6 +42,11 @@ fn dial_for(sketch: Sketch, subject: Subject) -> Dial? {
   }
 }
 
+fn in_pixels(frame: Frame, cell: Cell) -> Point {
+  (x, y) = frame.to_pixels(center(cell))
+  Point { x, y }
+}
+
 pub view Compass(subject: Subject, frame: Frame, on.close) {
   fn pick(direction: Direction, always_crosses_off: Bool) {
     controls.steer(subject, direction, always_crosses_off)
@@ -48,16 +54,34 @@ pub view Compass(subject: Subject, frame: Frame, on.close) {
   }
 
   dial = dial_for(game.work.sketch, subject) else return
-  (x, y) = frame.to_pixels(center(dial.middle))
+  opener = controls.opened_from else return
+  tapped = in_pixels(frame, opener)
+  Layout { ring, hub } = Layout(frame, in_pixels(frame, dial.middle), tapped)
 
   <div
     class="compass"
     role="group"
     aria-label="Drift of {dial.name}"
-    style.--x="{x}px"
-    style.--y="{y}px"
+    style.left="{ring.x}px"
+    style.top="{ring.y}px"
   >
-    <button class="plain hub" aria-label="Close the compass" autofocus on.click={on.close()}>
+    if opener != dial.middle {
+      <div
+        class="second-tap"
+        role="presentation"
+        style.width="{0.5 * frame.scale}px"
+        style.translate="{tapped.x - ring.x}px {tapped.y - ring.y}px"
+        on.click={on.close()}
+      ></div>
+    }
+    <button
+      class="plain hub"
+      class.aside={hub != ring}
+      style.translate="{hub.x - ring.x}px {hub.y - ring.y}px"
+      aria-label="Close the compass"
+      autofocus
+      on.click={on.close()}
+    >
       if subject is :plate(id) { {letter(id)} } else { <Icon name={icons.sticky_note}/> }
     </button>
     for direction in Direction.all {
