@@ -166,16 +166,30 @@ class Tab {
   }
 
   // What's on the screen in an element's box, as a [red, green, blue] for each pixel.
-  async picture(selector) {
+  async picture(selector, { inset = 0 } = {}) {
     const box = await this.run(
       (selector) => document.querySelector(selector).getBoundingClientRect().toJSON(),
       selector,
     );
     const [x, y, width, height] = [box.x, box.y, box.width, box.height].map(Math.round);
     const { data } = await this.send("Page.captureScreenshot", {
-      clip: { x, y, width, height, scale: 1 },
+      clip: { x: x + inset, y: y + inset, width: width - 2 * inset, height: height - 2 * inset, scale: 1 },
     });
     return decodePng(Buffer.from(data, "base64"));
+  }
+
+  // The same box, as it would be without the element.
+  async blankPicture(selector) {
+    await this.setStyle(selector, "opacity", "0");
+    const picture = await this.picture(selector);
+    await this.setStyle(selector, "opacity", "");
+    return picture;
+  }
+
+  async setStyle(selector, name, value) {
+    const set = (selector, name, value) => (document.querySelector(selector).style[name] = value);
+    await this.run(set, selector, name, value);
+    await this.settle();
   }
 }
 
