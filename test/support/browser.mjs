@@ -130,7 +130,7 @@ class Tab {
 
   // Presses keys on the lake, such as "ArrowDown shift+n".
   async press(keys) {
-    for (const chord of keys.split(" ")) {
+    for (const chord of keys.split(/ +/)) {
       const key = chord.replace("shift+", "");
       await this.run(() => document.querySelector("#lake").focus());
       for (const type of ["keyDown", "keyUp"]) {
