@@ -39,7 +39,8 @@ progress starts afresh. In each case, the next save copies the old text to the k
 `lava-lake.progress.replaced` or `lava-lake.progress.unread`.
 
 If the browser's graphics restart, the picture comes back by itself, with the board and Undo as they
-were.
+were. With the system's forced colors, a compass's chosen arrow is filled, a crossed-off one is
+struck through, and one that a note forbids has a dashed rim. Solved lakes are filled in the list.
 
 Two tabs on one lake share its board. A move in one clears the other's Undo, and ends its drag.
 
@@ -206,6 +207,8 @@ tested.
   Undo takes it all back. The sparks have no test.
 - **That the picture comes back** after a real restart of Chromium's graphics, with and without
   acceleration, and after any one canvas is wiped. The GPU in that test is made of software.
+- **That forced colors hide nothing,** dark or light. No two states of an arrow, a lake in the list,
+  a toggle or a chart's pair look alike, and nothing shows through the list or the help.
 
 ## The code
 

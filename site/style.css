@@ -27,6 +27,10 @@ body { background: var(--night); }
 .masthead nav { display: flex; justify-content: space-between; gap: 0.25rem; }
 
 dialog { background: linear-gradient(160deg, #251513, #171011); }
+/* Forced colors drop the gradient, which would leave nothing behind a dialog's words. */
+@media (forced-colors: active) {
+  dialog { background: Canvas; }
+}
 .dialog-title h2 { font-size: 1.4rem; }
 .dialog-title { display: flex; align-items: center; justify-content: space-between; }
 h2 { font-family: var(--font-heading); }

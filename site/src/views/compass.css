@@ -67,3 +67,22 @@ button { display: flex; align-items: center; justify-content: center; border-rad
   box-shadow: 0 0 0 1px #ffffff30;
 }
 .mode[aria-pressed="true"] { color: var(--night); background: var(--chalk); }
+
+/* Forced colors drop tints and gradients, so here each state has a shape, in the system's colors. */
+@media (forced-colors: active) {
+  .compass .point, .compass .point[aria-pressed] {
+    forced-color-adjust: none;
+    color: ButtonText;
+    background: ButtonFace;
+    border: 2px solid;
+  }
+  .compass .point.chosen { color: HighlightText; background: Highlight; border-color: Highlight; }
+  .compass .point.forbidden { border-style: dashed; }
+  .compass .point.crossed-off {
+    color: GrayText;
+    background: linear-gradient(45deg, ButtonFace 47.5%, ButtonText 47.5% 52.5%, ButtonFace 52.5%);
+  }
+  .point:focus-visible { outline-color: Highlight; }
+  .slip { color: ButtonFace; background: ButtonText; }
+  .mode[aria-pressed="true"] { color: HighlightText; background: Highlight; }
+}

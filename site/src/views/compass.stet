@@ -87,6 +87,7 @@ pub view Compass(subject: Subject, frame: Frame, on.close) {
     for direction in Direction.all {
       <button
         class="plain point {direction.name}"
+        class.chosen={dial.left == [direction]}
         class.crossed-off={not dial.own.has(direction)}
         class.forbidden={dial.forbidden.has(direction)}
         style.--tint={colors.of_arrow(direction)}

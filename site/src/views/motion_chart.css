@@ -12,3 +12,7 @@ small { display: block; color: var(--muted-foreground); font-size: 0.7rem; font-
 .change.fits { color: var(--night); background: var(--tint); font-weight: 700; }
 
 figcaption { color: var(--muted-foreground); font-size: 0.75rem; text-align: center; }
+
+@media (forced-colors: active) {
+  .change.fits { forced-color-adjust: none; color: HighlightText; background: Highlight; }
+}

@@ -14,3 +14,7 @@
 @media (max-width: 430px) {
   .segmented :global(svg) { display: none; }
 }
+
+@media (forced-colors: active) {
+  .segmented [aria-pressed="true"] { color: HighlightText; background: Highlight; }
+}
