@@ -41,6 +41,19 @@ test "a lake depends on its number and on nothing else" {
 
 test "a slug leads back to its lake" (lake: Lake) { expect from_slug(lake.slug()) == lake }
 
+test "so it does with any of its letters in capitals" (lake: Lake, capitals: u16) {
+  slug = lake.slug()
+  var written = ""
+  for index in 0..slug.size {
+    letter = slug[index..index + 1]
+    written.add(
+      if (capitals >> (index % 16)) & 1 == 1 { letter.upper_ascii() } else { Text(letter) }
+    )
+  }
+
+  expect from_slug(written) == lake
+}
+
 expect ["", "masaya", "masaya-0", "lesson-4", "etna-1"].all(slug => from_slug(slug) is none)
 expect Lake.lesson(3).next() == :wild(:erebus, 1)
 expect Lake.wild(:ambrym, 7).next() == :wild(:ambrym, 8)
