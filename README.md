@@ -29,9 +29,13 @@ It's written in Stet, whose pages are experimental. It has been tried only in Ch
 - **Ask for a hint.** It points out a mistake, or explains the next deduction and offers to make it.
 
 Three lessons lead on to five volcanoes of rising difficulty, whose lakes are generated from their
-numbers. Each has an address to share, such as `?lake=ambrym-12`. Progress is kept in the browser.
-A browser that's killed may lose its last minute. Start over doesn't ask first, and can be undone
-until you reload or change lakes. The page's help lists the keys.
+numbers. Each has an address to share, such as `?lake=ambrym-12`, in which capitals don't
+matter. A name that's no lake's opens the last lake played, or else Lesson 1, and the page says so
+until your next move in that tab, or change of lake. An address with no name, or an empty one, opens
+the same lake with no message.
+
+Progress is kept in the browser. A browser that's killed may lose its last minute. Start over doesn't
+ask first, and can be undone until you reload or change lakes. The page's help lists the keys.
 
 A saved draft that can't be read is dropped, and the solved lakes and other drafts are kept. Saved
 text that's cut off is read as far as its last comma. If even that isn't the start of a JSON object,
@@ -201,6 +205,8 @@ tested.
   always dodge both a plate's number and another of its cells that was tapped with Note.
 - **Reading saved progress,** whole, damaged or cut off, or from before there were notes, and
   resuming a draft after random moves. That includes taking a cell, reloading and letting it go.
+- **That a link opens the lake that it names, or says that it didn't,** for any capitals in random
+  lakes' names, and for examples of garbled links.
 - **The page:** which moves its gestures and keys make, and that the two agree, touch, undo,
   addresses, saving, two tabs at once, its figures, and sampled pixels of what it draws, including a
   hint's dashes and dots, and a note's arrows. That covers pressing Keep what fits, and that one

@@ -3,7 +3,7 @@ import widgets/shortcuts
 import widgets/tooltips
 import ./commands
 import ./views/atlas { Atlas }
-import ./views/coach { Coach, Tally }
+import ./views/coach { BadLink, Coach, Tally }
 import ./views/help { Help }
 import ./views/legend { Legend }
 import ./views/stage { Stage }
@@ -28,6 +28,7 @@ view Page() {
     <Stage/>
     <Toolbar/>
     <aside class="notes">
+      <BadLink/>
       <Tally/>
       <Coach/>
       <Legend/>

@@ -16,13 +16,17 @@ live saved = storage.slot(
 
 live last_opened = storage.slot("lava-lake.last", Text(""))
 
-// The lake that the page's address names, if it names one.
-pub live addressed = lakes.from_slug(router.query("lake") else "")
+// The name in the page's address, and the lake that has that name, if one does.
+live addressed_name = router.query("lake") else ""
+pub live addressed = lakes.from_slug(@addressed_name)
 
 pub var lake = @addressed else lakes.from_slug(@last_opened.value) else Lake.lesson(1)
 pub var blank = Board(@lake.puzzle())
 pub var work: Board = @saved.value.resume(@lake.slug(), @blank)
 var history = undo.History<Board>.new()
+
+// Whether this lake was opened in place of a bad link's, and hasn't been played here since.
+pub var is_stand_in = false
 
 pub live is_solved = verdict.is_solved(@work.sketch)
 pub live is_untouched = @work == @blank
@@ -31,7 +35,12 @@ pub live can_redo = @history.can_redo()
 
 pub fn has_solved(some_lake: Lake) -> Bool { @saved.value.has_solved(some_lake.slug()) }
 
+pub fn stand_in_for_the_address() {
+  if not @addressed_name.is_empty() { @is_stand_in = true }
+}
+
 pub fn open(opened: Lake) {
+  @is_stand_in = false
   @lake = opened
   @blank = Board(opened.puzzle())
   @work = @saved.value.resume(opened.slug(), @blank)
@@ -59,6 +68,7 @@ pub fn step_forward() {
 pub fn start_over() { change(it => it = copy @blank) }
 
 fn save() {
+  @is_stand_in = false
   (slug, board) = (@lake.slug(), copy @work)
   @saved.change(it => it.record(slug, board))
   @last_opened.set(slug)

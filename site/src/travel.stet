@@ -10,7 +10,11 @@ pub fn go_to(lake: Lake) { router.push("?lake={lake.slug()}") }
 task follow_the_address {
   restart on game.addressed
 
-  lake = game.addressed else return router.replace("?lake={game.lake.slug()}")
+  lake = game.addressed else {
+    game.stand_in_for_the_address()
+    return router.replace("?lake={game.lake.slug()}")
+  }
+
   if lake == game.lake { return }
   controls.leave_lake()
   advice.dismiss()

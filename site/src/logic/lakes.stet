@@ -67,7 +67,8 @@ pub fn Lake.slug(self) -> Text {
 }
 
 pub fn from_slug(slug: Str) -> Lake? {
-  (name, some(digits)) = slug.cut('-') else return none
+  lowered = slug.lower_ascii()
+  (name, some(digits)) = lowered.cut('-') else return none
   number = try digits.to_int()
   if name == "lesson" { return :lesson(try LessonNumber.of(number)) }
   :wild(try Volcano.from_name(name), try LakeNumber.of(number))

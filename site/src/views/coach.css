@@ -21,10 +21,18 @@ p { margin: 0; font-size: 0.92rem; line-height: 1.5; }
 dt { color: var(--muted-foreground); font-weight: 400; }
 dd { margin: 0; font-variant-numeric: tabular-nums; }
 
+.bad-link {
+  padding: 0.5rem 1rem;
+  border: 1px solid transparent;
+  border-radius: 0.9rem;
+  color: var(--night);
+  background: var(--chalk);
+}
+
 .buttons { display: flex; flex-wrap: wrap; gap: 0.5rem; margin-top: 0.2rem; }
 
 /* Under the lake, there's only room for the words and the buttons without scrolling. */
 @media (max-width: 640px), (orientation: portrait) {
-  .coach { order: -1; }
+  .bad-link, .coach { order: -1; }
   .coach :global(.chart) { order: 1; }
 }

@@ -85,6 +85,14 @@ view Advice() {
   }
 }
 
+pub view BadLink() {
+  if game.is_stand_in {
+    <p class="bad-link" role="alert">
+      "The link named no lake, so the page opened {game.lake.title()} instead."
+    </p>
+  }
+}
+
 pub view Tally() {
   sketch = controls.shown.sketch
   seams = sketch.puzzle.seams
