@@ -17,6 +17,8 @@ It's written in Stet, whose pages are experimental. It has been tried only in Ch
   grid, and a plate fills in once it's fenced off at the right size. A tapped cell joins the plate
   that you last worked on, or else the only one that can have it, but never across a border that you
   drew. A drag does cross one, and rubs it out. Fences fill only when you draw or erase a border.
+  Letting a cell go doesn't count as working on its plate. Only plates solve a lake, even if a border
+  that you drew is left inside one.
 - **Choose their drifts.** Tap a number for its compass, where you can also cross directions off.
   Crossing off the last brings back all that the plate's notes allow, or all four if it has none.
   A second tap in the same place closes a compass. By the shore, the arrows move aside to stay on the
@@ -27,6 +29,7 @@ It's written in Stet, whose pages are experimental. It has been tried only in Ch
   off the directions that can't make it. With any tool, a seam is its whole line and its arrowheads,
   and where two meet, the nearer wins. Tapping the seam whose chart is open puts the chart away.
 - **Ask for a hint.** It points out a mistake, or explains the next deduction and offers to make it.
+  Where it speaks of several shapes, they're outlined in turn, or just one is with reduced motion.
 
 Three lessons lead on to five volcanoes of rising difficulty, whose lakes are generated from their
 numbers. Each has an address to share, such as `?lake=ambrym-12`, in which capitals don't
@@ -35,7 +38,8 @@ until your next move in that tab, or change of lake. An address with no name, or
 the same lake with no message.
 
 Progress is kept in the browser. A browser that's killed may lose its last minute. Start over doesn't
-ask first, and can be undone until you reload or change lakes. The page's help lists the keys.
+ask first, and can be undone until you reload or change lakes. The page's help lists the keys. They
+go by their letters and not by their places, so a layout with no Latin letters doesn't have them.
 
 A saved draft that can't be read is dropped, and the solved lakes and other drafts are kept. Saved
 text that's cut off is read as far as its last comma. If even that isn't the start of a JSON object,
@@ -223,7 +227,7 @@ tested.
 | rules/ | The seam rule, plates, notes, the verdict, and what an answer is |
 | logic/ | The solver and its proof, the generator and the list of lakes |
 | play/ | Moves, drags, hints and saved progress, as plain values |
-| geometry/, drawing/ | The picture on the canvas |
+| geometry/, drawing/ | The picture on the canvas, and where a compass goes |
 | game, controls, keyboard, advice, travel, commands | The page's state, and what changes it |
 | views/ | The markup |
 
