@@ -203,9 +203,10 @@ tested.
 - **The reason that's given for a refused drag,** for straight drags on random lakes, and for a move
   or a fence that a note refuses, on examples.
 - **That all that's drawn of a seam can be tapped,** with each tool, on random lakes, and that it
-  takes no tap from a cell's center, or from Border on another edge.
-- **That a second tap closes a compass, and that its buttons fit the screen,** for every cell in
-  windows from 320 pixels wide. Where the lake has under 300 pixels of height, the arrows can't
+  takes no tap from a cell's center, or from Border on another edge, except where its line ends.
+- **That a second tap closes a compass, and that its buttons fit the screen,** on five screens. Its
+  layout is checked for every cell, at random sizes from 320 by 200 pixels. Where the lake has under
+  300 pixels of height, the button that closes it may cover an arrow's rim, and the arrows can't
   always dodge both a plate's number and another of its cells that was tapped with Note.
 - **Reading saved progress,** whole, damaged or cut off, or from before there were notes, and
   resuming a draft after random moves. That includes taking a cell, reloading and letting it go.

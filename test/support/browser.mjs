@@ -171,9 +171,10 @@ class Tab {
       (selector) => document.querySelector(selector).getBoundingClientRect().toJSON(),
       selector,
     );
-    const [x, y, width, height] = [box.x, box.y, box.width, box.height].map(Math.round);
+    const [x, y] = [box.x, box.y].map((start) => Math.round(start) + inset);
+    const [width, height] = [box.width, box.height].map((size) => Math.round(size) - 2 * inset);
     const { data } = await this.send("Page.captureScreenshot", {
-      clip: { x: x + inset, y: y + inset, width: width - 2 * inset, height: height - 2 * inset, scale: 1 },
+      clip: { x, y, width, height, scale: 1 },
     });
     return decodePng(Buffer.from(data, "base64"));
   }
