@@ -117,3 +117,45 @@ test "one hint offers a note with its seam's chart, and the next cites it" {
   you.tab.click("Do it")
   expect you.plates()[0] == "Plate A has 3 of 4 cells, and drifts south."
 }
+
+test "a hint points out a border through a plate, and taking it back leaves the lake blank" {
+  you = first_visit()
+  you.tab.click("Border")
+  you.tap(1.5, 1.0)
+  you.tab.click("Hint")
+  expect you.tab.texts(css(".coach h2, .coach p")) == [
+    "One border too many",
+    "The circled border, south of row 1, column 2, runs through a plate.",
+  ]
+  you.tab.click("Take it back")
+  expect you.tab.is_disabled("Start over")
+}
+
+test "of two neighbors that drift alike, a hint takes back just the wrong one's direction" {
+  you = player.visit(:lesson(2))
+  you.steer(0.5, 1.5, "west")
+  you.tap(1.5, 1.5)
+  you.steer(1.5, 2.5, "west")
+  you.tab.click("Hint")
+  expect you.tab.texts(css(".coach h2, .coach p")) == [
+    "Plate A is off course",
+    "Plates A and C can't touch and both drift west.",
+    "Plate A doesn't drift west.",
+  ]
+  you.tab.click("Take it back")
+  expect you.plates()[0] == "Plate A has 2 of 3 cells, and has no direction yet."
+  expect you.plates()[2] == "Plate C has 1 of 3 cells, and drifts west."
+}
+
+test "hints finish a volcano's last lake, which leads on to its first" {
+  you = player.visit(:wild(:erebus, 999_999_999))
+  while you.tab.is_enabled("Hint") {
+    you.tab.click("Hint")
+    you.tab.click("Do it")
+  }
+
+  expect you.tab.texts(css(".coach p, .coach button")) == [
+    "Every seam has come true. Your 5 plates meet along 13 edges: 7 separating, 5 closing, 1 slipping.",
+    "On to Erebus 1",
+  ]
+}

@@ -168,3 +168,36 @@ test "random use doesn't break the page" {
   set_time_limit(120s)
   first_visit().tab.run_random_steps(60)
 }
+
+test "a tapped cell goes to the plate whose compass was last open, even after it's let go" {
+  you = player.visit(:lesson(2))
+  you.tap(1.5, 2.5)
+  you.tab.click("Close the compass")
+  you.tap(1.5, 1.5)
+  expect you.sizes() == [1, 1, 2]
+  you.tap(0.5, 1.5)
+  you.tab.click("Close the compass")
+  you.tap(1.5, 1.5)
+  expect you.sizes() == [1, 1, 1]
+  you.tap(1.5, 1.5)
+  expect you.sizes() == [2, 1, 1]
+}
+
+test "with a compass open, a number or a seam can still be tapped, but an edge only closes it" {
+  you = player.visit(:lesson(3))
+  you.tap(2.5, 2.5)
+  you.tab.click("Cross off")
+  expect you.tab.attribute("Cross off", "aria-pressed") == "true"
+  you.tap(2.5, 0.5)
+  expect you.tab.name_of(css(".compass")) == "Drift of plate A"
+  expect you.tab.attribute("Cross off", "aria-pressed") == "false"
+  you.tap(0.5, 3.0)
+  expect you.tab.count(css(".compass")) == 0 and you.tab.is_visible("A slipping seam")
+  you.tab.click("Border")
+  you.tap(2.5, 0.5)
+  expect you.tab.count(css(".compass")) == 1
+  you.tap(1.0, 1.5)
+  expect you.tab.count(css(".compass")) == 0 and you.tab.is_disabled("Undo")
+  you.tap(1.0, 1.5)
+  expect you.tab.is_enabled("Undo")
+}

@@ -5,8 +5,7 @@ with test_tabs
 
 fn keyed(keys: Str) -> Player {
   you = first_visit()
-  you.tab.focus(css("canvas"))
-  for key in keys.words() { you.tab.press(key) }
+  you.press(keys)
   you
 }
 
@@ -100,8 +99,7 @@ test "every move does the same from the keyboard as from the pointer" {
   (plates, saved) = (you.plates(), you.tab.stored(:local, "lava-lake.progress"))
 
   you.tab.click("Start over")
-  you.tab.focus(css("canvas"))
-  for key in "down enter enter right down {move.keys} up space".words() { you.tab.press(key) }
+  you.press("down enter enter right down {move.keys} up space")
   expect you.plates() == plates
   expect you.tab.stored(:local, "lava-lake.progress") == saved
 }
@@ -118,4 +116,21 @@ test "nothing is told by hovering alone" {
     expect tab.count(hover_only) == 0
     tab.press("escape")
   }
+}
+
+test "with Border, Space still takes a cell, though a tap on its center does nothing" {
+  you = keyed("b down left space")
+  expect you.sizes() == [2, 1]
+  you.tap(1.5, 0.5)
+  expect you.sizes() == [2, 1]
+}
+
+test "a plate that the keys can't spread says why, and the cursor stays on it" {
+  you = player.visit(:lesson(2))
+  you.press("down shift+right shift+down")
+  expect you.notice() == "A plate holds just one number." and you.sizes() == [2, 1, 1]
+  expect you.tab.texts(css(".cursor"))[0].starts_with("At row 2, column 2.")
+  you.press("shift+up shift+right")
+  expect you.notice() == "Plate A has all 3 cells. Tap one to let it go."
+  expect you.tab.texts(css(".cursor"))[0].starts_with("At row 1, column 2.")
 }

@@ -6,8 +6,6 @@ with test_tabs
 
 fn third_lesson() -> Player { player.visit(:lesson(3)) }
 
-fn notice(you: Player) -> Text { you.tab.texts(css(".notice")).join("") }
-
 test "with Note, a bare cell has a compass of its own, and a plate's cell has its plate's" {
   you = third_lesson()
   you.drag([(2.5, 0.5), (2.5, 1.5)])
@@ -51,7 +49,7 @@ test "a drag, a tap or a key that a note refuses says so, and changes nothing" {
     }
   }
 
-  expect notice(you) == "The note in row 2, column 3 says south, but plate A drifts north."
+  expect you.notice() == "The note in row 2, column 3 says south, but plate A drifts north."
   expect you.sizes() == [1, 1, 1] and you.tab.stored(:local, "lava-lake.progress") == before
 }
 
@@ -106,13 +104,24 @@ fn fenced_first_lesson(second_note: Str, is_dragged: Bool) -> Player {
 test "a fence round notes that disagree doesn't fill, and the page says why" {
   you = fenced_first_lesson("south", each(false, true))
   expect you.sizes() == [1, 5]
-  expect notice(you)
+  expect you.notice()
     == "Plate A can't fill its fence. The notes inside would leave it no direction."
+}
+
+test "when notes keep two fences from filling, the page names both plates" {
+  you = first_visit()
+  for (x, y) in [(0.5, 1.5), (3.5, 0.5)] { you.note(x, y, "north") }
+  for (x, y) in [(0.5, 2.5), (3.5, 1.5)] { you.note(x, y, "south") }
+  you.tab.click("Border")
+  for (x, y) in [(2.0, 1.5), (1.5, 2.0), (1.0, 2.5)] { you.tap(x, y) }
+  expect you.sizes() == [1, 1]
+  expect you.notice()
+    == "Plates A and B can't fill their fences. The notes inside would leave them no direction."
 }
 
 test "a fence round notes that agree fills, and its plate goes by them" {
   you = fenced_first_lesson("north", each(false, true))
-  expect you.sizes() == [5, 5] and notice(you) == ""
+  expect you.sizes() == [5, 5] and you.notice() == ""
   expect you.plates()[0] == "Plate A has 5 of 5 cells, and drifts north."
 }
 
@@ -129,8 +138,7 @@ test "with any tool, the keys note the bare cell under the cursor" {
 
 test "with Note, Space opens a cell's compass, and Shift spreads nothing" {
   you = third_lesson()
-  you.tab.focus(css("canvas"))
-  for key in "o down shift+down space left".words() { you.tab.press(key) }
+  you.press("o down shift+down space left")
   expect you.notes() == ["The note in row 2, column 3 says west."]
 }
 

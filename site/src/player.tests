@@ -63,6 +63,14 @@ pub fn Player.steer(self, x: F64, y: F64, direction: Str) {
   @tab.click("Drift {direction}")
 }
 
+// Gives the lake the focus, and presses keys such as "down shift+left".
+pub fn Player.press(self, keys: Str) {
+  @tab.focus(css("canvas"))
+  for key in keys.words() { @tab.press(key) }
+}
+
+pub fn Player.notice(self) -> Text { @tab.texts(css(".notice")).join("") }
+
 pub fn Player.plates(self) -> List<Text> { @tab.texts(css(".plates li")) }
 
 pub fn Player.notes(self) -> List<Text> { @tab.texts(css(".noted li")) }
