@@ -30,7 +30,7 @@ test "a tap gives a cell to a plate or takes it away, and asks when it's in doub
   expect you.sizes() == [2, 1]
 }
 
-test "a tapped cell doesn't join a plate that you've fenced it off from" {
+test "a tapped cell doesn't join a plate across a border that you drew" {
   you = first_visit()
   you.tap(1.5, 2.5)
   you.tap(1.5, 0.5)

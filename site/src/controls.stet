@@ -122,9 +122,7 @@ fn toggle_border(edge: Edge) {
   explain_fences()
 }
 
-fn explain_fences() {
-  @notice = words.blocked_enclosures(game.work.blocked_enclosures())
-}
+fn explain_fences() { @notice = words.blocked_fences(game.work.blocked_fences()) }
 
 fn toggle_cell(cell: Cell) {
   sketch = game.work.sketch
@@ -177,9 +175,9 @@ pub fn steer(subject: Subject, direction: Direction, always_crosses_off: Bool) {
   game.change(it => match subject {
     :plate(id) => if crosses_off { it.cross_off(id, direction) } else { it.choose(id, direction) }
     :note(cell) => if crosses_off {
-      it.cross_off_at(cell, direction)
+      it.cross_off_note(cell, direction)
     } else {
-      it.choose_at(cell, direction)
+      it.choose_note(cell, direction)
     }
   })
 

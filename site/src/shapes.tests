@@ -22,10 +22,10 @@ fn hinted(lesson: Int, followed: Int) -> Player {
 
 // Looks along one dash and one gap, just inside the edge, for both chalk and crust.
 fn is_dashed(you: Player, edge: Edge) -> Bool {
-  crack = outline.crack(edge)
+  line = outline.ragged_line(edge)
   var chalked = 0
   for step in 0..5 {
-    spot = crack[1].toward(crack[2], 0.112 * F64(step)).moved(edge.side, -0.09)
+    spot = line[1].toward(line[2], 0.112 * F64(step)).moved(edge.side, -0.09)
     (left, top) = you.pixels(spot.x, spot.y)
     color = you.tab.color_at(css("canvas"), left, top)
     if min(color.r, min(color.g, color.b)) > 200 { chalked += 1 }

@@ -44,9 +44,9 @@ pub fn draw_plate(pen: Pen, plate: Plate, rock: Texture, stream: F64 = 0.0) {
 }
 
 // A border that was drawn by hand. Along a finished plate, the lava already shows.
-pub fn draw_crack(pen: Pen, sketch: Sketch, edge: Edge) {
+pub fn draw_border(pen: Pen, sketch: Sketch, edge: Edge) {
   if sketch.full_owner(edge.near) != sketch.full_owner(edge.far()) { return }
-  path = line(outline.crack(edge))
+  path = line(outline.ragged_line(edge))
   stroke(pen, path, "#961e06", 0.085)
   stroke(pen, path, "#fa7c20", 0.045)
 }
@@ -54,6 +54,6 @@ pub fn draw_crack(pen: Pen, sketch: Sketch, edge: Edge) {
 // The faint lines by which a plate's cells can be counted.
 pub fn draw_joints(pen: Pen, plate: Plate) {
   for edge in inner_edges(Set.of(plate.cells)) {
-    stroke(pen, line(outline.crack(edge)), "rgb(0 0 0 / 0.2)", 0.014)
+    stroke(pen, line(outline.ragged_line(edge)), "rgb(0 0 0 / 0.2)", 0.014)
   }
 }

@@ -83,7 +83,7 @@ pub fn draw_seam(pen: Pen, seam: Seam, time: F64) {
   color = colors.of_seam(seam.kind)
   spot = middle(seam.edge)
   pulse = 1.0 + 0.35 * (time * 1.7 + spot.x * 2.0 + spot.y * 3.0).sin()
-  glow(pen, line(outline.crack(seam.edge)), color, seam_width, strength: pulse)
+  glow(pen, line(outline.ragged_line(seam.edge)), color, seam_width, strength: pulse)
   for face in [seam, seam.flipped()] {
     for sign in signs(face) {
       stroke(pen, polygon(sign), soot, sign_outline)

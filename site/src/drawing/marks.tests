@@ -35,7 +35,7 @@ test "whatever is drawn of a seam can be tapped, with any tool" (
     }
 
     // At its tips, the line may overlap another seam's.
-    for spot in inked(outline.crack(seam.edge), seam_width) {
+    for spot in inked(outline.ragged_line(seam.edge), seam_width) {
       tapped = target_at(lake, tool, spot)
       expect tapped == :seam(seam)
         or (tapped is some(:seam(_)) and spot.distance(middle(seam.edge)) > 0.43)

@@ -19,7 +19,7 @@ const max_pixel_ratio = 2.0
 
 pub data Scene {
   sketch: Sketch,
-  cracks: Set<Edge>,
+  drawn_borders: Set<Edge>,
   frame: Frame,
   focus: Focus?,
   aim: Target?,
@@ -71,7 +71,7 @@ fn Painter.draw_crust(self, scene: Scene) {
     crust.draw_joints(@pen, plate)
   }
 
-  for edge in scene.cracks { crust.draw_crack(@pen, scene.sketch, edge) }
+  for edge in scene.drawn_borders { crust.draw_border(@pen, scene.sketch, edge) }
 }
 
 fn Painter.draw_walls(self, backdrop: Backdrop) {

@@ -89,7 +89,7 @@ pub fn draw_aim(pen: Pen, sketch: Sketch, aim: Target) {
     :number(id) => stroke(pen, circle(center(sketch.plates[id].clue.home), 0.38), faint, 0.02)
     :seam(seam) => stroke(pen, circle(middle(seam.edge), 0.4), faint, 0.02)
     :cell(cell) | :drift(cell) => fill(pen, region([cell], 0.05), "rgb(255 246 234 / 0.05)")
-    :edge(edge) => stroke(pen, line(outline.crack(edge)), faint, 0.05)
+    :edge(edge) => stroke(pen, line(outline.ragged_line(edge)), faint, 0.05)
   }
 }
 

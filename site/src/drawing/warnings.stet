@@ -12,7 +12,7 @@ pub fn draw(pen: Pen, sketch: Sketch) {
     near = sketch.owner(edge.near) else continue
     far = sketch.owner(edge.far()) else continue
     if not verdict.clash(sketch, near, far) or sketch.puzzle.seam_at(edge) is not none { continue }
-    glow(pen, line(outline.crack(edge)), alarm, 0.06)
+    glow(pen, line(outline.ragged_line(edge)), alarm, 0.06)
     draw_badge(pen, edge, "=")
   }
 

@@ -17,8 +17,8 @@ pub fn loops(cells: [Cell], inset: F64) -> List<List<Point>> {
   found
 }
 
-// One edge, from end to end.
-pub fn crack(edge: Edge) -> List<Point> {
+// Any edge, from end to end.
+pub fn ragged_line(edge: Edge) -> List<Point> {
   (from, to) = ends(edge)
   [0.0, 0.25, 0.5, 0.75, 1.0].map(share => roughened(from.toward(to, share)))
 }
@@ -42,7 +42,7 @@ fn following(cells: [Cell], edge: Edge) -> Edge {
 }
 
 fn points_along(edge: Edge, next: Edge, inset: F64) -> List<Point> {
-  var points = crack(edge)[1..].map(spot => spot.moved(edge.side, -inset))
+  var points = ragged_line(edge)[1..].map(spot => spot.moved(edge.side, -inset))
   if next.side != edge.side { points[3] = points[3].moved(next.side, -inset) }
   points
 }

@@ -25,5 +25,5 @@ test "a hole is walked the other way, so that it isn't filled" {
 
 test "an edge is ragged in the same way from both sides" (side: Direction) {
   edge = Edge { near: Cell { x: 3, y: 2 }, side }
-  expect crack(edge) == crack(edge.flipped()).reversed()
+  expect ragged_line(edge) == ragged_line(edge.flipped()).reversed()
 }

@@ -5,9 +5,10 @@ import ../rules/motion { Direction }
 import ../rules/puzzle { Puzzle }
 import ../rules/sketch { Refusal, Sketch }
 
-// `cracks` are the borders that were drawn by hand, normalized. They're a way to mark plates out,
-// and only the plates are judged.
-pub data Board { sketch: Sketch, cracks: Set<Edge> = Set() }
+// A border is one edge that the player has drawn, or that lies along a finished plate. A fence is a
+// whole ring of borders, seams and shore. Borders are only a way to mark plates out, and aren't
+// judged. The drawn ones are kept normalized.
+pub data Board { sketch: Sketch, drawn_borders: Set<Edge> = Set() }
 
 pub fn Board.new(take puzzle: Puzzle) -> Board { Board { sketch: Sketch(puzzle) } }
 
@@ -28,7 +29,9 @@ pub fn Board.spread(edit self, id: Int, cell: Cell) -> ignorable Refusal? {
   }
 
   claim if result is not none { identical(self, old self) }
-  claim every edge in old @cracks { @cracks.has(edge) or before.plates[id].faces(cell, edge) }
+  claim every edge in old @drawn_borders {
+    @drawn_borders.has(edge) or before.plates[id].faces(cell, edge)
+  }
 
   if @sketch.owner(cell) == id { return none }
   var sketch = @sketch
@@ -37,31 +40,31 @@ pub fn Board.spread(edit self, id: Int, cell: Cell) -> ignorable Refusal? {
   @sketch = sketch
   for side in Direction.all {
     edge = Edge { near: cell, side }
-    if @sketch.owner(edge.far()) == id { @cracks.swap_remove(edge.normalized()) }
+    if @sketch.owner(edge.far()) == id { @drawn_borders.swap_remove(edge.normalized()) }
   }
 
   none
 }
 
 // Whether a border has been drawn between a plate and a cell. `spread` rubs out no others.
-spec fn Board.fences_off(self, id: Int, cell: Cell) -> Bool {
+spec fn Board.borders_off(self, id: Int, cell: Cell) -> Bool {
   plate = @sketch.plates.get(id) else return false
-  any edge in @cracks { plate.faces(cell, edge) }
+  any edge in @drawn_borders { plate.faces(cell, edge) }
 }
 
 spec fn Board.is_open_to(self, id: Int, cell: Cell) -> Bool {
-  @sketch.is_bare(cell) and @sketch.may_take(id, cell) and not @fences_off(id, cell)
+  @sketch.is_bare(cell) and @sketch.may_take(id, cell) and not @borders_off(id, cell)
 }
 
 fn Board.can_tap_into(self, id: Int, cell: Cell) -> Bool {
   claim result == @is_open_to(id, cell)
 
-  @sketch.refusal(id, cell) is none and not @has_fence(id, cell)
+  @sketch.refusal(id, cell) is none and not @has_border_between(id, cell)
 }
 
-fn Board.has_fence(self, id: Int, cell: Cell) -> Bool {
+fn Board.has_border_between(self, id: Int, cell: Cell) -> Bool {
   own = @sketch.plates[id].cells
-  @cracks.any(edge => {
+  @drawn_borders.any(edge => {
     (edge.near == cell and own.has(edge.far())) or (edge.far() == cell and own.has(edge.near))
   })
 }
@@ -82,8 +85,9 @@ pub fn Board.taker(self, cell: Cell, preferred: Int? = none) -> Int? {
 // For a tap that found no taker, the plate that was only kept from the cell by its note.
 pub fn Board.refused_taker(self, cell: Cell, preferred: Int? = none) -> Int? {
   ids = List.filled_by(@sketch.plates.size, id => id)
-  refused =
-    ids.filter(id => @sketch.refusal(id, cell) == :against_note(cell) and not @has_fence(id, cell))
+  refused = ids.filter(
+    id => @sketch.refusal(id, cell) == :against_note(cell) and not @has_border_between(id, cell)
+  )
   is_in_doubt = ids.any(id => @can_tap_into(id, cell))
   if preferred is some(id) and refused.has(id) { return id }
   if is_in_doubt { none } else { refused.first() }
@@ -106,7 +110,7 @@ pub fn Board.choose(edit self, id: Int, direction: Direction) {
 
   claim reopens or @sketch.plates[id].direction() == direction
   claim @sketch.notes.gave_way(before.notes, was.cells, direction)
-  claim identical(@cracks, old @cracks)
+  claim identical(@drawn_borders, old @drawn_borders)
 
   // A direction that the notes alone hold the plate to hasn't been chosen yet.
   plate = copy @sketch.plates[id]
@@ -133,7 +137,7 @@ pub fn Board.cross_off(edit self, id: Int, direction: Direction) {
       == (is_last or was.compass.has(other) != (other == direction))
   }
 
-  claim identical(@sketch.notes, before.notes) and identical(@cracks, old @cracks)
+  claim identical(@sketch.notes, before.notes) and identical(@drawn_borders, old @drawn_borders)
 
   plate = copy @sketch.plates[id]
   if plate.options.all(left => left == direction) {
@@ -154,12 +158,12 @@ fn toggled(directions: [Direction], direction: Direction) -> List<Direction> {
 
 spec fn Board.keeps_all_but_note(self, before: Board, cell: Cell) -> Bool {
   identical(@sketch.plates, before.sketch.plates)
-    and identical(@cracks, before.cracks)
+    and identical(@drawn_borders, before.drawn_borders)
     and @sketch.notes.keep_all_but(before.sketch.notes, cell)
 }
 
 // Choosing a bare cell's direction a second time leaves it no note.
-pub fn Board.choose_at(edit self, cell: Cell, direction: Direction) {
+pub fn Board.choose_note(edit self, cell: Cell, direction: Direction) {
   claim @keeps_all_but_note(old self, cell)
   claim if @sketch.puzzle.cells.has(cell) and @sketch.is_bare(cell) {
     every other: Direction {
@@ -173,7 +177,7 @@ pub fn Board.choose_at(edit self, cell: Cell, direction: Direction) {
 }
 
 // Crosses a direction off a bare cell's note, or restores it. Crossing off the last leaves no note.
-pub fn Board.cross_off_at(edit self, cell: Cell, direction: Direction) {
+pub fn Board.cross_off_note(edit self, cell: Cell, direction: Direction) {
   spec before = old @sketch.notes
   spec is_last = every other: Direction { other == direction or not before.allow(cell, other) }
   claim @keeps_all_but_note(old self, cell)
@@ -189,7 +193,8 @@ pub fn Board.cross_off_at(edit self, cell: Cell, direction: Direction) {
 }
 
 pub fn Board.is_border(self, edge: Edge) -> Bool {
-  @cracks.has(edge.normalized()) or @sketch.full_owner(edge.near) != @sketch.full_owner(edge.far())
+  @drawn_borders.has(edge.normalized())
+    or @sketch.full_owner(edge.near) != @sketch.full_owner(edge.far())
 }
 
 // The shore and the seams are given, so they can't be drawn or erased.
@@ -205,14 +210,14 @@ pub fn Board.draw_border(edit self, edge: Edge) {
   }
 
   claim every other: Edge {
-    @cracks.has(other) == ((old @cracks).has(other) or other == edge.normalized())
+    @drawn_borders.has(other) == ((old @drawn_borders).has(other) or other == edge.normalized())
   }
 
-  @cracks.add(edge.normalized())
+  @drawn_borders.add(edge.normalized())
   id = @sketch.owner(edge.near) else return
   plate = @sketch.plates[id]
   kept = flood([plate.clue.home], plate.clue.size, step => {
-    plate.cells.has(step.far()) and not @cracks.has(step.normalized())
+    plate.cells.has(step.far()) and not @drawn_borders.has(step.normalized())
   })
 
   if kept.size < plate.cells.size { @sketch.reshape(id, kept) }
@@ -225,19 +230,21 @@ pub fn Board.erase_border(edit self, edge: Edge) {
     (before.is_full() and before.lies_beside(edge)) or identical(@sketch.plates[other], before)
   }
 
-  claim not @cracks.has(edge.normalized())
-  claim every other in old @cracks { @cracks.has(other) or other == edge.normalized() }
+  claim not @drawn_borders.has(edge.normalized())
+  claim every other in old @drawn_borders {
+    @drawn_borders.has(other) or other == edge.normalized()
+  }
 
   for cell in [edge.near, edge.far()] {
     id = @sketch.full_owner(cell) else continue
     outline = outer_edges(@sketch.plates[id].cells).map(outer => outer.normalized())
     if not outline.has(edge.normalized()) { continue }
     drawable = outline.filter(outer => @can_draw_on(outer))
-    @cracks.extend(drawable)
+    @drawn_borders.extend(drawable)
     @sketch.reshape(id, [])
   }
 
-  @cracks.swap_remove(edge.normalized())
+  @drawn_borders.swap_remove(edge.normalized())
 }
 
 pub fn Board.toggle_border(edit self, edge: Edge) {
@@ -246,11 +253,13 @@ pub fn Board.toggle_border(edit self, edge: Edge) {
     if before.is_full() and not before.lies_beside(edge) { identical(@sketch.plates[id], before) }
   }
 
-  claim every other in old @cracks { @cracks.has(other) or other == edge.normalized() }
+  claim every other in old @drawn_borders {
+    @drawn_borders.has(other) or other == edge.normalized()
+  }
 
   if not @can_draw_on(edge) { return }
   if @is_border(edge) { @erase_border(edge) } else { @draw_border(edge) }
-  @fill_enclosures()
+  @fill_fences()
 }
 
 // A plate that has changed was unfinished. It's now full, or has lost a cell to a plate that is.
@@ -266,26 +275,26 @@ spec fn only_fills(before: Sketch, after: Sketch) -> Bool {
 
 // Fills each area that's fenced in round one number, if it's the right size. A plate that's filled
 // may complete the fence round another.
-pub fn Board.fill_enclosures(edit self) {
+pub fn Board.fill_fences(edit self) {
   claim only_fills(old @sketch, @sketch)
-  claim identical(@cracks, old @cracks)
+  claim identical(@drawn_borders, old @drawn_borders)
 
   for id in 0..@sketch.plates.size {
-    @sketch = @with_enclosure_filled(id) else continue
-    return @fill_enclosures()
+    @sketch = @with_fence_filled(id) else continue
+    return @fill_fences()
   }
 }
 
 // The plates whose fences would fill, but for the notes inside them.
-pub fn Board.blocked_enclosures(self) -> List<Int> {
+pub fn Board.blocked_fences(self) -> List<Int> {
   var unnoted = copy self
   for cell, _ in @sketch.notes.written { unnoted.sketch.rub_out(cell) }
   List.filled_by(@sketch.plates.size, id => id).filter(id => {
-    unnoted.with_enclosure_filled(id) is not none and @with_enclosure_filled(id) is none
+    unnoted.with_fence_filled(id) is not none and @with_fence_filled(id) is none
   })
 }
 
-fn Board.with_enclosure_filled(self, id: Int) -> Sketch? {
+fn Board.with_fence_filled(self, id: Int) -> Sketch? {
   claim if result is some(filled) { only_fills(@sketch, filled) }
 
   plate = @sketch.plates[id]

@@ -58,14 +58,14 @@ test "a border cuts a plate, and spreading across it heals it" {
   board.toggle_border(edge(2, 0, :south))
   expect sizes(board) == [3, 2, 3]
   board.spread(2, at(2, 0))
-  expect board.cracks.is_empty()
+  expect board.drawn_borders.is_empty()
 }
 
 test "the shore and the seams can't be drawn on" {
   var board = Board { sketch: pond() }
   board.toggle_border(edge(0, 0, :north))
   board.toggle_border(edge(2, 0, :west))
-  expect board.cracks.is_empty()
+  expect board.drawn_borders.is_empty()
 }
 
 fn still_joined(cells: [Cell], are_joined: fn(Cell, Cell) -> Bool) -> Set<Cell> {
@@ -92,10 +92,10 @@ test "a plate that's cut keeps all that's still joined to its number" (
       expect Set.of(sketch.plates[id].cells) == still_joined(plate.cells, (_, to) => to != lost)
     }
 
-    for crack in grid.inner_edges(Set.of(plate.cells)) {
+    for border in grid.inner_edges(Set.of(plate.cells)) {
       var cut = copy board
-      cut.draw_border(crack)
-      sides = [crack.near, crack.far()]
+      cut.draw_border(border)
+      sides = [border.near, border.far()]
       expect Set.of(cut.sketch.plates[id].cells)
         == still_joined(plate.cells, (from, to) => not (sides.has(from) and sides.has(to)))
     }

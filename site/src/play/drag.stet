@@ -65,7 +65,7 @@ pub fn Drag.has_worked_on_borders(self) -> Bool { @is_erasing is not none }
 
 pub fn Drag.finish(self) -> Board {
   var board = @board
-  if @has_worked_on_borders() { board.fill_enclosures() }
+  if @has_worked_on_borders() { board.fill_fences() }
   board
 }
 

@@ -37,7 +37,7 @@ spec fn Mistake.is_real(self, board: Board, answer: Sketch) -> Bool {
       and every option in plate.options { right.direction() != option }
     :wrong_note(cell) => is_misnoted(board.sketch, answer, cell)
     :stray_border(edge) =>
-      board.cracks.has(edge) and answer.owner(edge.near) == answer.owner(edge.far())
+      board.drawn_borders.has(edge) and answer.owner(edge.near) == answer.owner(edge.far())
   }
 }
 
@@ -94,7 +94,7 @@ pub fn find(board: Board, answer: Sketch) -> Hint? {
 
   prove if is_answer(answer, sketch.puzzle) { bears_out_notes(answer, sketch) }
 
-  for edge in board.cracks {
+  for edge in board.drawn_borders {
     if answer.owner(edge.near) == answer.owner(edge.far()) {
       return :mistake(:stray_border(edge), none)
     }
@@ -197,8 +197,8 @@ pub fn Hint.apply(self, edit board: Board) {
   }
 
   claim every edge: Edge {
-    board.cracks.has(edge)
-      == ((old board.cracks).has(edge)
+    board.drawn_borders.has(edge)
+      == ((old board.drawn_borders).has(edge)
         and not (self is :mistake(:stray_border(stray), _) and stray == edge))
   }
 
@@ -213,7 +213,7 @@ pub fn Hint.apply(self, edit board: Board) {
     :mistake(:stray_cell(_, cell), _) => board.sketch.release(cell)
     :mistake(:lost_direction(id), _) => board.sketch.allow_only(id, Direction.all)
     :mistake(:wrong_note(cell), _) => board.sketch.rub_out(cell)
-    :mistake(:stray_border(edge), _) => board.cracks.swap_remove(edge)
+    :mistake(:stray_border(edge), _) => board.drawn_borders.swap_remove(edge)
     :step(deduction) => deduction.apply(edit board.sketch)
   }
 }

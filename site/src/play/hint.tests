@@ -85,7 +85,7 @@ test "so is a border through the middle of a plate" {
 test "a wrong note is a mistake, bare or under its plate, and only the note is taken back" {
   var board = Board(Lake.lesson(3).puzzle())
   var unnoted = copy board
-  board.choose_at(at(2, 1), :west)
+  board.choose_note(at(2, 1), :west)
   if each(false, true) {
     board.spread(0, at(2, 1))
     unnoted.spread(0, at(2, 1))

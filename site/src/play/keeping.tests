@@ -46,7 +46,7 @@ fn copy_by_hand(edit board: Board, seam: Seam) {
 }
 
 fn cross_off_by_hand(edit board: Board, cell: Cell, direction: Direction) {
-  id = board.sketch.owner(cell) else return board.cross_off_at(cell, direction)
+  id = board.sketch.owner(cell) else return board.cross_off_note(cell, direction)
   board.cross_off(id, direction)
 }
 

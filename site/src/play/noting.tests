@@ -21,13 +21,18 @@ fn drifts(board: Board) -> List<Direction> { board.sketch.plates[0].options }
 test "a note is chosen and crossed off as a plate's drift is, and four directions are no note" {
   var board = noted(Direction.all)
   blank = copy board
-  board.choose_at(below, :south)
+  board.choose_note(below, :south)
   expect board.sketch.notes.at(below) == [:south]
-  if each(true, false) { board.cross_off_at(below, :south) } else { board.choose_at(below, :south) }
+  if each(true, false) {
+    board.cross_off_note(below, :south)
+  } else {
+    board.choose_note(below, :south)
+  }
+
   expect board == blank
-  board.cross_off_at(below, :east)
+  board.cross_off_note(below, :east)
   expect board.sketch.notes.at(below) == [:north, :south, :west]
-  board.cross_off_at(below, :east)
+  board.cross_off_note(below, :east)
   expect board == blank and not board.sketch.notes.has(below)
 }
 
@@ -36,8 +41,8 @@ test "only bare crust can be noted" {
   board.spread(0, below)
   before = copy board
   for cell in [below, at(2, 0), at(3, 0)] {
-    board.choose_at(cell, :north)
-    board.cross_off_at(cell, :west)
+    board.choose_note(cell, :north)
+    board.cross_off_note(cell, :west)
   }
 
   expect board == before
@@ -67,7 +72,7 @@ test "a plate is refused a cell whose note would leave it no direction" {
 
 test "choosing a direction rubs out just the notes that forbid it" {
   var board = noted([:south], second: [:east, :south])
-  board.choose_at(at(1, 1), :south)
+  board.choose_note(at(1, 1), :south)
   for cell in [below, beside] { board.spread(0, cell) }
   board.choose(0, :east)
   expect drifts(board) == [:east]
@@ -109,7 +114,7 @@ test "a direction that's crossed off while a note rules it out stays off without
 test "a tap passes over a plate that the note keeps out, and only blames the note if that's why" {
   var board = Board { sketch: samples.blank("2 . 2\n\n  2") }
   cell = at(1, 0)
-  board.choose_at(cell, :south)
+  board.choose_note(cell, :south)
   board.choose(0, :north)
   expect board.taker(cell, preferred: 0) is none and board.refused_taker(cell, preferred: 0) == 0
   expect board.refused_taker(cell) is none
@@ -121,10 +126,10 @@ test "notes are only blamed for a fence that would fill without them" {
   var board = Board { sketch: samples.blank("2 .o3 .") }
   for id, cell in [at(1, 0), at(3, 0)] {
     board.choose(id, :north)
-    board.choose_at(cell, :south)
+    board.choose_note(cell, :south)
   }
 
   before = copy board
-  board.fill_enclosures()
-  expect board == before and board.blocked_enclosures() == [0]
+  board.fill_fences()
+  expect board == before and board.blocked_fences() == [0]
 }

@@ -14,6 +14,7 @@ data NoteDraft { cell: Cell, options: List<Direction> }
 NoteDraft is Json
 
 // `notes` isn't last, so a draft that's cut off in the middle of a note can't pass for a whole one.
+// `cracks` is the name that drawn borders are saved under.
 data Draft { plates: List<PlateDraft>, notes: List<NoteDraft> = [], cracks: List<Edge> }
 Draft is Json
 
@@ -26,7 +27,7 @@ spec fn Draft.is_of(self, board: Board) -> Bool {
     and (every cell, _ in board.sketch.notes.written {
       any note in @notes { note.cell == cell }
     })
-    and every edge: Edge { @cracks.has(edge) == board.cracks.has(edge) }
+    and every edge: Edge { @cracks.has(edge) == board.drawn_borders.has(edge) }
 }
 
 // A solved lake needs no draft, since it has only one answer.
@@ -83,7 +84,7 @@ pub fn Progress.record(edit self, slug: Str, board: Board) {
     plates =
       board.sketch.plates.map(plate => PlateDraft { cells: plate.cells, options: plate.compass })
     notes = board.sketch.notes.written.map((cell, options) => NoteDraft { cell, options })
-    @drafts[slug] = Draft { plates, notes, cracks: board.cracks.keys() }
+    @drafts[slug] = Draft { plates, notes, cracks: board.drawn_borders.keys() }
   }
 }
 
@@ -105,7 +106,7 @@ pub fn Progress.resume(self, slug: Str, take blank: Board) -> Board {
   }
 
   for edge in inner_edges(board.sketch.puzzle.cells) {
-    if draft.cracks.has(edge) and board.can_draw_on(edge) { board.cracks.add(edge) }
+    if draft.cracks.has(edge) and board.can_draw_on(edge) { board.drawn_borders.add(edge) }
   }
 
   board

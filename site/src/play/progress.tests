@@ -77,7 +77,7 @@ test "any draft at all can be resumed" (draft: Draft) {
   var progress = Progress()
   progress.drafts["pond"] = draft
   board = progress.resume("pond", Board { sketch: pond() })
-  expect board.cracks.all(edge => board.can_draw_on(edge))
+  expect board.drawn_borders.all(edge => board.can_draw_on(edge))
 }
 
 test "whatever is saved is read back whole" (progress: Progress) {
@@ -115,7 +115,7 @@ test "wherever the text is cut, what came before is kept, and nothing is made up
   set_time_limit(120s)
   var board = Board { sketch: pond() }
   board.toggle_border(Edge { near: at(1, 1), side: :west })
-  board.cross_off_at(at(1, 1), :north)
+  board.cross_off_note(at(1, 1), :north)
   var progress = Progress { solved: Set.of([solved.0.slug(), solved.1.slug(), solved.2.slug()]) }
   for slug in ["pond-12", "pond-34"] { progress.record(slug, board) }
 

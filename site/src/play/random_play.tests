@@ -13,8 +13,8 @@ pub type Move =
   | border(cell: u8, side: Direction)
   | choose(plate: u8, direction: Direction)
   | cross_off(plate: u8, direction: Direction)
-  | choose_at(cell: u8, direction: Direction)
-  | cross_off_at(cell: u8, direction: Direction)
+  | choose_note(cell: u8, direction: Direction)
+  | cross_off_note(cell: u8, direction: Direction)
   | keep_what_fits(seam: u8)
   // Left to chance, few notes would end up under a plate.
   | spread_over_note(plate: u8, from: u8, side: Direction, noted: (Direction, Direction))
@@ -32,8 +32,8 @@ fn Move.make(self, edit board: Board) {
     :border(cell, side) => board.toggle_border(Edge { near: cells[cell % cells.size], side })
     :choose(plate, direction) => board.choose(plate % count, direction)
     :cross_off(plate, direction) => board.cross_off(plate % count, direction)
-    :choose_at(cell, direction) => board.choose_at(cells[cell % cells.size], direction)
-    :cross_off_at(cell, direction) => board.cross_off_at(cells[cell % cells.size], direction)
+    :choose_note(cell, direction) => board.choose_note(cells[cell % cells.size], direction)
+    :cross_off_note(cell, direction) => board.cross_off_note(cells[cell % cells.size], direction)
     :keep_what_fits(seam) => keep_what_fits(edit board.sketch, seams[seam % seams.size])
     :spread_over_note(plate, from, side, noted) => {
       own = board.sketch.plates[plate % count].cells

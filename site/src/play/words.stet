@@ -68,7 +68,7 @@ pub fn refusal(sketch: Sketch, id: Int, reason: Refusal) -> Text {
   }
 }
 
-pub fn blocked_enclosures(ids: [Int]) -> Text {
+pub fn blocked_fences(ids: [Int]) -> Text {
   match ids.size {
     0 => ""
     1 => "{plates(ids)} can't fill its fence. The notes inside would leave it no direction."

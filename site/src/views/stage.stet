@@ -28,7 +28,7 @@ live aim: Target? = if @hover is some(spot) and not game.is_solved {
 
 live scene = Scene {
   sketch: controls.shown.sketch,
-  cracks: controls.shown.cracks,
+  drawn_borders: controls.shown.drawn_borders,
   frame: @frame,
   focus: advice.told?.focus,
   aim: @aim,
