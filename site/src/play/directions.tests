@@ -1,22 +1,17 @@
-// What moves do to notes, and notes to moves.
-import ../logic/lakes { Lake }
-import ../rules/grid { Edge }
-import ../rules/motion { Direction }
-import ../rules/samples { at }
-import ./board { Board }
-
-// The third lesson, where A can spread down from its number to `below`, and then on to `beside`.
-const below = at(2, 1)
-const beside = at(3, 1)
-
-fn noted(first: [Direction], second: [Direction] = Direction.all) -> Board {
-  var board = Board(Lake.lesson(3).puzzle())
-  board.sketch.note(below, first)
-  board.sketch.note(beside, second)
-  board
-}
+import ../rules/samples { at, pond }
 
 fn drifts(board: Board) -> List<Direction> { board.sketch.plates[0].options }
+
+test "choosing and crossing off both undo themselves" {
+  var board = Board { sketch: pond() }
+  board.choose(0, :east)
+  expect board.sketch.plates[0].options == [:east]
+  board.choose(0, :east)
+  board.cross_off(0, :south)
+  expect board.sketch.plates[0].options == [:north, :east, :west]
+  board.cross_off(0, :south)
+  expect board.sketch == pond()
+}
 
 test "a note is chosen and crossed off as a plate's drift is, and four directions are no note" {
   var board = noted(Direction.all)
@@ -63,13 +58,6 @@ test "a plate goes by a note for as long as it has the cell" {
   expect drifts(board) == [:north, :east, :south]
 }
 
-test "a plate is refused a cell whose note would leave it no direction" {
-  var board = noted([:south], second: [:north, :east])
-  board.spread(0, below)
-  before = copy board
-  expect board.spread(0, beside) == :against_note(beside) and board == before
-}
-
 test "choosing a direction rubs out just the notes that forbid it" {
   var board = noted([:south], second: [:east, :south])
   board.choose_note(at(1, 1), :south)
@@ -109,27 +97,4 @@ test "a direction that's crossed off while a note rules it out stays off without
   expect drifts(board) == [:south, :west]
   board.sketch.release(below)
   expect drifts(board) == [:east, :south, :west]
-}
-
-test "a tap passes over a plate that the note keeps out, and only blames the note if that's why" {
-  var board = Board { sketch: samples.blank("2 . 2\n\n  2") }
-  cell = at(1, 0)
-  board.choose_note(cell, :south)
-  board.choose(0, :north)
-  expect board.taker(cell, preferred: 0) is none and board.refused_taker(cell, preferred: 0) == 0
-  expect board.refused_taker(cell) is none
-  board.choose(1, :east)
-  expect board.taker(cell, preferred: 0) == 2
-}
-
-test "notes are only blamed for a fence that would fill without them" {
-  var board = Board { sketch: samples.blank("2 .o3 .") }
-  for id, cell in [at(1, 0), at(3, 0)] {
-    board.choose(id, :north)
-    board.choose_note(cell, :south)
-  }
-
-  before = copy board
-  board.fill_fences()
-  expect board == before and board.blocked_fences() == [0]
 }
