@@ -128,18 +128,14 @@ fn toggle_cell(cell: Cell) {
   sketch = game.work.sketch
   if sketch.owner(cell) is not none { return game.change(it => it.sketch.release(cell)) }
 
-  id = game.work.taker(cell, preferred: @last_plate) else {
-    @notice = if game.work.refused_taker(cell, preferred: @last_plate) is some(refused) {
-      words.refusal(sketch, refused, :against_note(cell))
-    } else {
-      "Drag from a plate to say which one this cell joins."
+  match game.work.taker(cell, preferred: @last_plate) {
+    :plate(id) => {
+      @last_plate = id
+      game.change(it => it.spread(id, cell))
     }
-
-    return
+    :kept_out_by_note(id) => @notice = words.refusal(sketch, id, :against_note(cell))
+    :unclear => @notice = "Drag from a plate to say which one this cell joins."
   }
-
-  @last_plate = id
-  game.change(it => it.spread(id, cell))
 }
 
 // The keyboard's version of a drag. Returns true if the cursor should follow a plate over the edge.

@@ -45,12 +45,6 @@ spec fn Board.is_open_to(self, id: Int, cell: Cell) -> Bool {
   @sketch.is_bare(cell) and @sketch.may_take(id, cell) and not @borders_off(id, cell)
 }
 
-fn Board.can_tap_into(self, id: Int, cell: Cell) -> Bool {
-  claim result == @is_open_to(id, cell)
-
-  @sketch.refusal(id, cell) is none and not @has_border_between(id, cell)
-}
-
 fn Board.has_border_between(self, id: Int, cell: Cell) -> Bool {
   own = @sketch.plates[id].cells
   @drawn_borders.any(edge => {
@@ -58,26 +52,33 @@ fn Board.has_border_between(self, id: Int, cell: Cell) -> Bool {
   })
 }
 
-// The plate that a tap gives a bare cell to: the preferred one, or else the only one that can have
-// it.
-pub fn Board.taker(self, cell: Cell, preferred: Int? = none) -> Int? {
-  claim if result is some(id) { @is_open_to(id, cell) }
-  claim if preferred is some(id) and @is_open_to(id, cell) { result == id }
+// What comes of tapping a bare cell. A plate is `kept_out_by_note` if nothing else is in its way.
+pub type Taker = plate(Int) | kept_out_by_note(plate: Int) | unclear
 
-  ids = List.filled_by(@sketch.plates.size, id => id)
-  able = ids.filter(id => @can_tap_into(id, cell))
-  prove every id in 0..ids.size { ids[id] == id and able.has(id) == @is_open_to(id, cell) }
+// The cell goes to the preferred plate, or else to the only one that can have it.
+pub fn Board.taker(self, cell: Cell, preferred: Int? = none) -> Taker {
+  claim if result is :plate(id) { @is_open_to(id, cell) }
+  claim if preferred is some(id) and @is_open_to(id, cell) { result == :plate(id) }
+  claim every id: Int {
+    if every other: Int { @is_open_to(other, cell) == (other == id) } { result == :plate(id) }
+  }
 
-  if able.size == 1 { able[0] } else { able.first_where(id => preferred == id) }
-}
+  var able = List<Int>(), kept_out = List<Int>()
+  for id in 0..@sketch.plates.size {
+    invariant able.all_distinct(other => other)
+    invariant every other: Int { able.has(other) == (other < id and @is_open_to(other, cell)) }
 
-// For a tap that found no taker, the plate that was only kept from the cell by its note.
-pub fn Board.refused_taker(self, cell: Cell, preferred: Int? = none) -> Int? {
-  ids = List.filled_by(@sketch.plates.size, id => id)
-  refused = ids.filter(
-    id => @sketch.refusal(id, cell) == :against_note(cell) and not @has_border_between(id, cell)
-  )
-  is_in_doubt = ids.any(id => @can_tap_into(id, cell))
-  if preferred is some(id) and refused.has(id) { return id }
-  if is_in_doubt { none } else { refused.first() }
+    match @sketch.refusal(id, cell) {
+      none if not @has_border_between(id, cell) => able.push(id)
+      some(:against_note(_)) if not @has_border_between(id, cell) => kept_out.push(id)
+      else => {}
+    }
+  }
+
+  prove able.size < 2 or (able.has(able[0]) and able.has(able[1]) and able[0] != able[1])
+  if able.size == 1 { return :plate(able[0]) }
+  if preferred is some(id) and able.has(id) { return :plate(id) }
+  if preferred is some(id) and kept_out.has(id) { return :kept_out_by_note(id) }
+  if able.is_empty() and kept_out.first() is some(id) { return :kept_out_by_note(id) }
+  :unclear
 }

@@ -26,8 +26,8 @@ test "a tap passes over a plate that the note keeps out, and only blames the not
   cell = at(1, 0)
   board.choose_note(cell, :south)
   board.choose(0, :north)
-  expect board.taker(cell, preferred: 0) is none and board.refused_taker(cell, preferred: 0) == 0
-  expect board.refused_taker(cell) is none
+  expect board.taker(cell, preferred: 0) == :kept_out_by_note(0)
+  expect board.taker(cell) == :unclear
   board.choose(1, :east)
-  expect board.taker(cell, preferred: 0) == 2
+  expect board.taker(cell, preferred: 0) == :plate(2)
 }
