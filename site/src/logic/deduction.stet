@@ -1,4 +1,4 @@
-// One step of reasoning, with enough of its grounds for a hint to explain it.
+// What the solver deduces, with enough of the grounds for a hint to explain it.
 import ../rules/answer { completes, gives }
 import ../rules/grid { Cell }
 import ../rules/motion { Direction, seam_kind }
@@ -55,11 +55,6 @@ pub type Grounds =
 pub data Growth { plate: Int, cells: List<Cell>, grounds: Grounds }
 pub data Narrowing { plate: Int, left: List<Direction>, limit: Limit }
 
-// The directions that a seam leaves the bare cell on its near side.
-pub data Noting { seam: Seam, left: List<Direction> }
-
-pub type Deduction = narrow(Narrowing) | note(Noting) | grow(Growth, bars: List<Bar>)
-
 // A limit is only cited where it applies, and only rules out what it doesn't allow.
 pub spec fn Narrowing.is_grounded(self, sketch: Sketch) -> Bool {
   plate = sketch.plates.get(@plate) else return false
@@ -69,33 +64,10 @@ pub spec fn Narrowing.is_grounded(self, sketch: Sketch) -> Bool {
     }
 }
 
-// It also says something that the cell's note doesn't already.
-pub spec fn Noting.is_grounded(self, sketch: Sketch) -> Bool {
-  cell = @seam.edge.near
-  sketch.puzzle.has_face(@seam)
-    and sketch.is_bare(cell)
-    and (any direction: Direction {
-      sketch.notes.allow(cell, direction) and not @left.has(direction)
-    })
-    and every direction: Direction {
-      @left.has(direction)
-        == (sketch.notes.allow(cell, direction) and Limit.seam(@seam).allows(sketch, direction))
-    }
-}
-
 pub spec fn Bar.is_grounded(self, sketch: Sketch) -> Bool {
   plate = sketch.plates.get(@plate) else return false
   @limit.applies(sketch, @plate, @cell)
     and every direction in plate.options { not @limit.allows(sketch, direction) }
-}
-
-pub spec fn Deduction.is_grounded(self, sketch: Sketch) -> Bool {
-  match self {
-    :narrow(narrowing) => narrowing.is_grounded(sketch)
-    :note(noting) => noting.is_grounded(sketch)
-    // A seam that keeps a plate from a cell has had a step of its own, which left a note.
-    :grow(_, bars) => every bar in bars { bar.is_grounded(sketch) and bar.limit is not :seam(_) }
-  }
 }
 
 pub spec fn Bar.holds_in(self, answer: Sketch) -> Bool { not gives(answer, @plate, @cell) }
@@ -106,20 +78,6 @@ pub spec fn Growth.holds_in(self, answer: Sketch) -> Bool {
 
 pub spec fn Narrowing.holds_in(self, answer: Sketch) -> Bool {
   0 <= @plate < answer.plates.size and @left.has(answer.plates[@plate].options[0])
-}
-
-pub spec fn Noting.holds_in(self, answer: Sketch) -> Bool {
-  every plate in answer.plates {
-    if plate.cells.has(@seam.edge.near) { @left.has(plate.options[0]) }
-  }
-}
-
-pub spec fn Deduction.holds_in(self, answer: Sketch) -> Bool {
-  match self {
-    :narrow(narrowing) => narrowing.holds_in(answer)
-    :note(noting) => noting.holds_in(answer)
-    :grow(growth, bars) => growth.holds_in(answer) and every bar in bars { bar.holds_in(answer) }
-  }
 }
 
 // A step is sound if it holds in every answer that completes the sketch.
@@ -141,7 +99,13 @@ pub spec fn Narrowing.is_sound(self, sketch: Sketch) -> Bool {
   }
 }
 
-proof fn answers_keep_limits(answer: Sketch, sketch: Sketch, limit: Limit, id: Int, cell: Cell) {
+pub proof fn answers_keep_limits(
+  answer: Sketch,
+  sketch: Sketch,
+  limit: Limit,
+  id: Int,
+  cell: Cell,
+) {
   require completes(answer, sketch) and gives(answer, id, cell) and limit.applies(sketch, id, cell)
   claim limit.allows(sketch, answer.plates[id].options[0])
 
@@ -161,16 +125,6 @@ pub proof fn narrowing_is_sound(narrowing: Narrowing, sketch: Sketch, answer: Sk
   (id, limit) = (narrowing.plate, narrowing.limit)
   if sketch.plates[id].cells.first_where(own => limit.applies(sketch, id, own)) is some(cell) {
     answers_keep_limits(answer, sketch, limit, id, cell)
-  }
-}
-
-pub proof fn noting_is_sound(noting: Noting, sketch: Sketch, answer: Sketch) {
-  require noting.is_grounded(sketch) and completes(answer, sketch)
-  claim noting.holds_in(answer)
-
-  cell = noting.seam.edge.near
-  if answer.owner(cell) is some(id) {
-    answers_keep_limits(answer, sketch, :seam(noting.seam), id, cell)
   }
 }
 
@@ -201,28 +155,4 @@ pub fn Growth.apply(self, edit sketch: Sketch) {
   }
 
   sketch.extend_over(@plate, @cells)
-}
-
-// Whether all that has changed is the plate or the note that the step is about.
-pub spec fn Deduction.changes_no_more(self, before: Sketch, after: Sketch) -> Bool {
-  keeps_notes = identical(after.notes, before.notes)
-  match self {
-    :narrow(narrowing) => after.keeps_all_but(before, narrowing.plate) and keeps_notes
-    :note(noting) => identical(after.plates, before.plates)
-      and after.notes.keep_all_but(before.notes, noting.seam.edge.near)
-    :grow(growth, _) => after.keeps_all_but(before, growth.plate) and keeps_notes
-  }
-}
-
-pub fn Deduction.apply(self, edit sketch: Sketch) {
-  claim @changes_no_more(old sketch, sketch)
-  claim every answer: Sketch {
-    if completes(answer, old sketch) and @holds_in(answer) { completes(answer, sketch) }
-  }
-
-  match self {
-    :narrow(narrowing) => narrowing.apply(edit sketch)
-    :note(noting) => sketch.note(noting.seam.edge.near, noting.left)
-    :grow(growth, _) => growth.apply(edit sketch)
-  }
 }

@@ -2,10 +2,10 @@
 import ../rules/answer { completes }
 import ../rules/motion { Direction, fitting }
 import ../rules/sketch { Sketch }
-import ./deduction { Bar, Limit, Narrowing, Noting, bar_is_sound, narrowing_is_sound }
+import ./deduction { Bar, Limit, Narrowing, bar_is_sound, narrowing_is_sound }
 
 // Those of a plate's or a cell's directions that suit a limit.
-fn suited(sketch: Sketch, options: [Direction], limit: Limit) -> List<Direction> {
+pub fn suited(sketch: Sketch, options: [Direction], limit: Limit) -> List<Direction> {
   claim every direction: Direction {
     result.has(direction) == (options.has(direction) and limit.allows(sketch, direction))
   }
@@ -44,23 +44,6 @@ pub fn narrowings(sketch: Sketch) -> List<Narrowing> {
     for limit in limits {
       left = suited(sketch, plate.options, limit)
       if 0 < left.size < plate.options.size { found.push(Narrowing { plate: id, left, limit }) }
-    }
-  }
-
-  found
-}
-
-// Every way in which a seam rules out more of a bare cell's directions than its note does.
-pub fn notings(sketch: Sketch) -> List<Noting> {
-  claim every noting in result { noting.is_grounded(sketch) }
-
-  var found = List<Noting>()
-  for seam in sketch.puzzle.seam_faces() {
-    if sketch.owner(seam.edge.near) is not none { continue }
-    noted = sketch.notes.at(seam.edge.near)
-    left = suited(sketch, noted, :seam(seam))
-    if not left.is_empty() and noted.any(direction => not left.has(direction)) {
-      found.push(Noting { seam, left })
     }
   }
 

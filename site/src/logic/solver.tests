@@ -10,10 +10,9 @@ test "the pond is worked out to the answer that was found by hand" {
   }
 }
 
-test "it doesn't guess between two answers" {
+test "the solver doesn't guess between two answers" {
   answer = solve(blank("2 .\n\n. 2"), expert)
   expect answer.covered_count() == 2
-  expect next_step(answer) is none
   expect solve(blank("1=1"), expert).plates.all(plate => plate.options == [:north, :south])
 }
 
@@ -21,19 +20,6 @@ test "a neighbor's direction is ruled out" {
   var sketch = blank("1 1")
   sketch.allow_only(0, [:east])
   expect solve(sketch, expert).plates[1].options == [:north, :south, :west]
-}
-
-test "a plate's motion keeps it away from a seam that it wouldn't suit" {
-  var sketch = blank("2 .o1\n\n. 2")
-  sketch.allow_only(0, [:east])
-  sketch = solve(sketch, Skill { ..expert, uses_bars: false })
-  first = next_step(sketch) else panic("there's no next step")
-  expect first is :note(noting)
-    and (noting.seam.edge.near, noting.left) == (at(1, 0), [:north, :south, :west])
-  first.apply(edit sketch)
-  expect next_step(sketch) is some(:grow(growth, bars))
-    and (growth.plate, growth.cells) == (0, [at(0, 1)])
-    and bars.map(bar => (bar.plate, bar.cell)) == [(0, at(1, 0))]
 }
 
 test "a plate keeps away from another that has its direction" {

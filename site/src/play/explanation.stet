@@ -1,11 +1,12 @@
 // Puts a hint into words, and says what to light up on the lake.
-import ../logic/deduction { Bar, Growth, Narrowing, Noting }
+import ../logic/deduction { Bar, Growth, Narrowing }
 import ../rules/grid { Cell, Edge }
 import ../rules/motion { Direction }
 import ../rules/puzzle { Seam, letter }
 import ../rules/sketch { Sketch }
 import ./comparison { Bank, Comparison }
 import ./hint { Hint, Mistake, Symptom }
+import ./step { Noting }
 import ./words { either }
 
 pub data Focus {

@@ -3,9 +3,10 @@ import ../logic/solver
 import ../rules/samples { at, blank, solved_pond }
 import ../rules/verdict
 import ./board { Board }
+import ./next_step
 
 fn next_words(sketch: Sketch) -> List<Text> {
-  told = of_hint(sketch, :step(solver.next_step(sketch) else panic("there's no next step")))
+  told = of_hint(sketch, :step(next_step.find(sketch) else panic("there's no next step")))
   [told.title] + told.lines
 }
 
@@ -56,7 +57,7 @@ test "a hint explains the motion that keeps a plate out of a cell" {
 
 test "a hint shows the shapes that it speaks of" {
   sketch = blank("3 . . 3\n\n  . .")
-  told = of_hint(sketch, :step(solver.next_step(sketch) else panic("there's no next step")))
+  told = of_hint(sketch, :step(next_step.find(sketch) else panic("there's no next step")))
   expect told.lines == [
     "Plate A has to cover each dot, since no other plate can reach there.",
     "Just one shape fits plate A.",

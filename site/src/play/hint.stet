@@ -1,6 +1,4 @@
 // Chooses what to tell a player who's stuck: a mistake to take back, or else the next deduction.
-import ../logic/deduction { Deduction }
-import ../logic/solver
 import ../rules/answer { bears_out_notes, completes, gives, is_answer }
 import ../rules/grid { Cell, Edge }
 import ../rules/motion { Direction }
@@ -8,6 +6,8 @@ import ../rules/puzzle { Seam }
 import ../rules/sketch { Sketch }
 import ../rules/verdict
 import ./board { Board }
+import ./next_step
+import ./step { Step }
 
 pub type Mistake =
   | stray_cell(plate: Int, cell: Cell)
@@ -18,7 +18,7 @@ pub type Mistake =
 // A rule that a mistake visibly breaks.
 pub type Symptom = false_seam(Seam) | alike(plate: Int, neighbor: Int)
 
-pub type Hint = mistake(Mistake, Symptom?) | step(Deduction)
+pub type Hint = mistake(Mistake, Symptom?) | step(Step)
 
 spec fn Symptom.shows_on(self, sketch: Sketch) -> Bool {
   count = sketch.plates.size
@@ -100,7 +100,7 @@ pub fn find(board: Board, answer: Sketch) -> Hint? {
     }
   }
 
-  :step(try solver.next_step(sketch))
+  :step(try next_step.find(sketch))
 }
 
 fn first_symptom(sketch: Sketch) -> Symptom? {
@@ -214,6 +214,6 @@ pub fn Hint.apply(self, edit board: Board) {
     :mistake(:lost_direction(id), _) => board.sketch.allow_only(id, Direction.all)
     :mistake(:wrong_note(cell), _) => board.sketch.rub_out(cell)
     :mistake(:stray_border(edge), _) => board.drawn_borders.swap_remove(edge)
-    :step(deduction) => deduction.apply(edit board.sketch)
+    :step(step) => step.apply(edit board.sketch)
   }
 }

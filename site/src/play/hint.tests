@@ -1,4 +1,5 @@
 import ../logic/lakes { Lake, Volcano }
+import ../logic/solver
 import ../rules/samples { at, pond, solved_pond }
 import ./random_play { Move, played }
 

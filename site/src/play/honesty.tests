@@ -1,6 +1,6 @@
 // Checks what hints show and say against brute force, and against seams that are measured.
 import ../logic/brute_force
-import ../logic/deduction { Bar, Growth, Narrowing, Noting }
+import ../logic/deduction { Bar, Growth, Narrowing }
 import ../logic/lakes { Lake, Volcano }
 import ../logic/solver
 import ../rules/grid { Cell, Edge }
@@ -12,6 +12,7 @@ import ./comparison { Bank, Comparison }
 import ./explanation { Explanation }
 import ./hint
 import ./random_play { Move, played }
+import ./step { Noting }
 
 fn open_shapes(sketch: Sketch, id: Int, bars: [Bar]) -> List<List<Cell>> {
   barred = bars.filter(bar => bar.plate == id).map(bar => bar.cell)

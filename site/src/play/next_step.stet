@@ -1,0 +1,132 @@
+// Chooses which deduction a hint offers. Nothing here has a say in which lakes exist.
+import ../logic/deduction { Bar, Growth }
+import ../logic/drift_logic
+import ../logic/solver
+import ../rules/answer { completes }
+import ../rules/sketch { Sketch }
+import ./step { Noting, Step, noting_is_sound }
+
+// The easiest step that can be taken next.
+pub fn find(sketch: Sketch) -> Step? {
+  claim if result is some(step) { step.is_grounded(sketch) }
+  claim if result is some(step) {
+    every answer: Sketch {
+      if completes(answer, sketch) { step.holds_in(answer) }
+    }
+  }
+
+  if drift_logic.narrowings(sketch).min_by(narrowing => narrowing.left.size) is some(narrowing) {
+    return :narrow(narrowing)
+  }
+
+  if easiest_growth(sketch, []) is some(growth) { return :grow(growth, []) }
+
+  var bars = citable_bars(sketch)
+  if easiest_growth(sketch, bars) is none {
+    noting = try next_noting(sketch)
+    prove every answer: Sketch {
+      if completes(answer, sketch) { noting.holds_in(answer) }
+    } by {
+      noting_is_sound(noting, sketch, answer)
+    }
+
+    return :note(noting)
+  }
+
+  // A hint explains each bar that it leans on, so leave out all that it can do without.
+  for index in reverse 0..bars.size {
+    invariant every bar in bars {
+      bar.is_grounded(sketch) and bar.is_sound(sketch) and bar.limit is not :seam(_)
+    }
+
+    fewer = bars[..index] + bars[index + 1..]
+    if easiest_growth(sketch, fewer) is not none { bars = fewer }
+  }
+
+  :grow(try easiest_growth(sketch, bars), bars)
+}
+
+// A hint only keeps a plate from a seam's cell by way of a note.
+fn citable_bars(sketch: Sketch) -> List<Bar> {
+  drift_logic.bars(sketch).filter(bar => bar.limit is not :seam(_))
+}
+
+// One note can open another way on, which would leave earlier notes unused. So this prefers one
+// after which the rest are still the way.
+fn next_noting(sketch: Sketch) -> Noting? {
+  claim if result is some(noting) { noting.is_grounded(sketch) }
+
+  needed = needed_notings(sketch)
+  seams = needed.map(noting => noting.seam)
+  needed.first_where(noting => {
+    needed.size == 1
+      or needed_notings(with_notes(sketch, [noting])).all(next => seams.has(next.seam))
+  }) else needed.first()
+}
+
+// Notes that would let a plate grow, with none to spare. Fewer still may let a plate's directions
+// be narrowed, and that would then be the coming step.
+fn needed_notings(sketch: Sketch) -> List<Noting> {
+  claim every noting in result { noting.is_grounded(sketch) }
+
+  to_grow = pared_down(sketch, notings(sketch), can_grow)
+  pared_down(
+    sketch,
+    to_grow,
+    noted => can_grow(noted) or not drift_logic.narrowings(noted).is_empty(),
+  )
+}
+
+fn can_grow(sketch: Sketch) -> Bool { easiest_growth(sketch, citable_bars(sketch)) is not none }
+
+// Leaves out each note that the rest are enough without. None is left if even all aren't enough.
+fn pared_down(sketch: Sketch, offered: [Noting], is_enough: fn(Sketch) -> Bool) -> List<Noting> {
+  claim every noting in result { offered.has(noting) }
+
+  if not is_enough(with_notes(sketch, offered)) { return [] }
+  var kept: List<Noting> = copy offered
+  for spare in offered.reversed() {
+    fewer = kept.filter(noting => noting != spare)
+    if is_enough(with_notes(sketch, fewer)) { kept = fewer }
+  }
+
+  kept
+}
+
+fn with_notes(sketch: Sketch, offered: [Noting]) -> Sketch {
+  var noted = copy sketch
+  for noting in offered {
+    cell = noting.seam.edge.near
+    noted.note(cell, noting.left.filter(direction => noted.notes.allow(cell, direction)))
+  }
+
+  noted
+}
+
+// Every way in which a seam rules out more of a bare cell's directions than its note does.
+fn notings(sketch: Sketch) -> List<Noting> {
+  claim every noting in result { noting.is_grounded(sketch) }
+
+  var found = List<Noting>()
+  for seam in sketch.puzzle.seam_faces() {
+    if sketch.owner(seam.edge.near) is not none { continue }
+    noted = sketch.notes.at(seam.edge.near)
+    left = drift_logic.suited(sketch, noted, :seam(seam))
+    if not left.is_empty() and noted.any(direction => not left.has(direction)) {
+      found.push(Noting { seam, left })
+    }
+  }
+
+  found
+}
+
+fn easiest_growth(sketch: Sketch, bars: [Bar]) -> Growth? {
+  claim if result is some(growth) and every bar in bars { bar.is_sound(sketch) } {
+    growth.is_sound(sketch)
+  }
+
+  solver.growths(sketch, bars, solver.expert.max_shapes).min_by(growth => match growth.grounds {
+    :no_other_reaches => 2
+    :in_every_shape(shapes, _) => shapes.size
+  })
+}
