@@ -1,5 +1,5 @@
 // Chooses which deduction a hint offers. Nothing here has a say in which lakes exist.
-import ../logic/deduction { Bar, Growth }
+import ../logic/deduction { Bar, Grounds, Growth }
 import ../logic/drift_logic
 import ../logic/solver
 import ../rules/answer { completes }
@@ -21,29 +21,18 @@ pub fn find(sketch: Sketch) -> Step? {
 
   if easiest_growth(sketch, []) is some(growth) { return :grow(growth, []) }
 
-  var bars = citable_bars(sketch)
-  if easiest_growth(sketch, bars) is none {
-    noting = try next_noting(sketch)
-    prove every answer: Sketch {
-      if completes(answer, sketch) { noting.holds_in(answer) }
-    } by {
-      noting_is_sound(noting, sketch, answer)
-    }
-
-    return :note(noting)
-  }
-
   // A hint explains each bar that it leans on, so leave out all that it can do without.
-  for index in reverse 0..bars.size {
-    invariant every bar in bars {
-      bar.is_grounded(sketch) and bar.is_sound(sketch) and bar.limit is not :seam(_)
-    }
+  needed = pared_down(citable_bars(sketch), bars => easiest_growth(sketch, bars) is not none)
+  if needed is some(bars) { return :grow(try easiest_growth(sketch, bars), bars) }
 
-    fewer = bars[..index] + bars[index + 1..]
-    if easiest_growth(sketch, fewer) is not none { bars = fewer }
+  noting = try next_noting(sketch)
+  prove every answer: Sketch {
+    if completes(answer, sketch) { noting.holds_in(answer) }
+  } by {
+    noting_is_sound(noting, sketch, answer)
   }
 
-  :grow(try easiest_growth(sketch, bars), bars)
+  :note(noting)
 }
 
 // A hint only keeps a plate from a seam's cell by way of a note.
@@ -69,25 +58,28 @@ fn next_noting(sketch: Sketch) -> Noting? {
 fn needed_notings(sketch: Sketch) -> List<Noting> {
   claim every noting in result { noting.is_grounded(sketch) }
 
-  to_grow = pared_down(sketch, notings(sketch), can_grow)
-  pared_down(
-    sketch,
-    to_grow,
-    noted => can_grow(noted) or not drift_logic.narrowings(noted).is_empty(),
-  )
+  to_grow = pared_down(notings(sketch), kept => can_grow(with_notes(sketch, kept))) else return []
+  pared_down(to_grow, kept => can_grow_or_narrow(with_notes(sketch, kept))) else []
+}
+
+fn can_grow_or_narrow(sketch: Sketch) -> Bool {
+  can_grow(sketch) or not drift_logic.narrowings(sketch).is_empty()
 }
 
 fn can_grow(sketch: Sketch) -> Bool { easiest_growth(sketch, citable_bars(sketch)) is not none }
 
-// Leaves out each note that the rest are enough without. None is left if even all aren't enough.
-fn pared_down(sketch: Sketch, offered: [Noting], is_enough: fn(Sketch) -> Bool) -> List<Noting> {
-  claim every noting in result { offered.has(noting) }
+// Leaves out each reason that the rest are enough without, from last to first. That goes by
+// position, since a bar can be listed twice. Returns none if even all aren't enough.
+fn pared_down<T: Equal + Copy>(reasons: [T], is_enough: fn([T]) -> Bool) -> List<T>? {
+  claim if result is some(needed) {
+    every reason in needed { reasons.has(reason) }
+  }
 
-  if not is_enough(with_notes(sketch, offered)) { return [] }
-  var kept: List<Noting> = copy offered
-  for spare in offered.reversed() {
-    fewer = kept.filter(noting => noting != spare)
-    if is_enough(with_notes(sketch, fewer)) { kept = fewer }
+  if not is_enough(reasons) { return none }
+  var kept: List<T> = copy reasons
+  for index in reverse 0..reasons.size {
+    fewer = kept[..index] + kept[index + 1..]
+    if is_enough(fewer) { kept = fewer }
   }
 
   kept
@@ -125,8 +117,12 @@ fn easiest_growth(sketch: Sketch, bars: [Bar]) -> Growth? {
     growth.is_sound(sketch)
   }
 
-  solver.growths(sketch, bars, solver.expert.max_shapes).min_by(growth => match growth.grounds {
-    :no_other_reaches => 2
-    :in_every_shape(shapes, _) => shapes.size
-  })
+  solver.growths(sketch, bars, solver.expert.max_shapes).min_by(growth => effort(growth.grounds))
+}
+
+// How much a player has to look at, counted in shapes. Checking that no other plate reaches a cell
+// is more work than seeing one shape, and less than comparing three.
+table effort(grounds: Grounds) -> Int {
+  :no_other_reaches          => 2
+  :in_every_shape(shapes, _) => shapes.size
 }

@@ -17,3 +17,9 @@ test "a plate's motion keeps it away from a seam that it wouldn't suit" {
     and (growth.plate, growth.cells) == (0, [at(0, 1)])
     and bars.map(bar => (bar.plate, bar.cell)) == [(0, at(1, 0))]
 }
+
+test "paring keeps the earliest reasons that are enough, even of one that's listed twice" {
+  expect pared_down([1, 2, 1, 3], kept => kept.has(2) and kept.has(3)) == [2, 3]
+  expect pared_down([1, 2, 1, 3], kept => kept.has(1) or kept.has(2)) == [1]
+  expect pared_down([1, 2, 1, 3], kept => kept.has(4)) is none
+}
