@@ -53,15 +53,26 @@ pub type Grounds =
   | in_every_shape(shapes: List<List<Cell>>, duties: List<Cell>)
 
 pub data Growth { plate: Int, cells: List<Cell>, grounds: Grounds }
-pub data Narrowing { plate: Int, left: List<Direction>, limit: Limit }
+
+// What a plate touches that can narrow its directions. A note under it has already done so.
+pub type Contact = seam(Seam) | neighbor(Int)
+
+pub fn Contact.limit(self) -> Limit {
+  match self {
+    :seam(face) => :seam(face)
+    :neighbor(other) => :neighbor(other)
+  }
+}
+
+pub data Narrowing { plate: Int, left: List<Direction>, contact: Contact }
 
 // A limit is only cited where it applies, and only rules out what it doesn't allow.
 pub spec fn Narrowing.is_grounded(self, sketch: Sketch) -> Bool {
   plate = sketch.plates.get(@plate) else return false
-  (any cell in plate.cells { @limit.applies(sketch, @plate, cell) })
-    and every direction: Direction {
-      @left.has(direction) == (plate.options.has(direction) and @limit.allows(sketch, direction))
-    }
+  limit = @contact.limit()
+  (any cell in plate.cells { limit.applies(sketch, @plate, cell) }) and every direction: Direction {
+    @left.has(direction) == (plate.options.has(direction) and limit.allows(sketch, direction))
+  }
 }
 
 pub spec fn Bar.is_grounded(self, sketch: Sketch) -> Bool {
@@ -122,7 +133,7 @@ pub proof fn narrowing_is_sound(narrowing: Narrowing, sketch: Sketch, answer: Sk
   require narrowing.is_grounded(sketch) and completes(answer, sketch)
   claim narrowing.holds_in(answer)
 
-  (id, limit) = (narrowing.plate, narrowing.limit)
+  (id, limit) = (narrowing.plate, narrowing.contact.limit())
   if sketch.plates[id].cells.first_where(own => limit.applies(sketch, id, own)) is some(cell) {
     answers_keep_limits(answer, sketch, limit, id, cell)
   }

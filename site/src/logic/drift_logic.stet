@@ -2,7 +2,7 @@
 import ../rules/answer { completes }
 import ../rules/motion { Direction, fitting }
 import ../rules/sketch { Sketch }
-import ./deduction { Bar, Limit, Narrowing, bar_is_sound, narrowing_is_sound }
+import ./deduction { Bar, Contact, Limit, Narrowing, bar_is_sound, narrowing_is_sound }
 
 // Those of a plate's or a cell's directions that suit a limit.
 pub fn suited(sketch: Sketch, options: [Direction], limit: Limit) -> List<Direction> {
@@ -32,18 +32,21 @@ pub fn narrowings(sketch: Sketch) -> List<Narrowing> {
   faces = sketch.puzzle.seam_faces()
   for id, plate in sketch.plates {
     if plate.direction() is not none { continue }
-    var limits = faces.filter(face => plate.cells.has(face.edge.near)).map(face => Limit.seam(face))
+    var contacts =
+      faces.filter(face => plate.cells.has(face.edge.near)).map(face => Contact.seam(face))
     for other_id, other in sketch.plates {
-      invariant every limit in limits {
-        any cell in plate.cells { limit.applies(sketch, id, cell) }
+      invariant every contact in contacts {
+        any cell in plate.cells { contact.limit().applies(sketch, id, cell) }
       }
 
-      if other.direction() is not none and plate.borders(other) { limits.push(:neighbor(other_id)) }
+      if other.direction() is not none and plate.borders(other) {
+        contacts.push(:neighbor(other_id))
+      }
     }
 
-    for limit in limits {
-      left = suited(sketch, plate.options, limit)
-      if 0 < left.size < plate.options.size { found.push(Narrowing { plate: id, left, limit }) }
+    for contact in contacts {
+      left = suited(sketch, plate.options, contact.limit())
+      if 0 < left.size < plate.options.size { found.push(Narrowing { plate: id, left, contact }) }
     }
   }
 

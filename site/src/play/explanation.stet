@@ -1,12 +1,12 @@
 // Puts a hint into words, and says what to light up on the lake.
-import ../logic/deduction { Bar, Growth, Narrowing }
+import ../logic/deduction { Growth, Narrowing }
 import ../rules/grid { Cell, Edge }
 import ../rules/motion { Direction }
 import ../rules/puzzle { Seam, letter }
 import ../rules/sketch { Sketch }
 import ./comparison { Bank, Comparison }
 import ./hint { Hint, Mistake, Symptom }
-import ./step { Noting }
+import ./step { CitedBar, Noting }
 import ./words { either }
 
 pub data Focus {
@@ -37,7 +37,7 @@ pub fn of_hint(sketch: Sketch, hint: Hint) -> Explanation {
   claim match hint {
     :mistake(_, some(:false_seam(seam))) =>
       result.compares(sketch, seam, sketch.owner(seam.edge.near))
-    :step(:narrow(narrowing)) if narrowing.limit is :seam(seam) => if narrowing.is_grounded(
+    :step(:narrow(narrowing)) if narrowing.contact is :seam(seam) => if narrowing.is_grounded(
       sketch
     ) {
       result.compares(sketch, seam, narrowing.plate)
@@ -58,8 +58,7 @@ pub fn of_hint(sketch: Sketch, hint: Hint) -> Explanation {
     :step(:note(noting)) => told.add_noting(sketch, noting)
     :step(:grow(growth, bars)) => {
       told.focus.ringed = growth.cells
-      for bar in bars { told.add_bar(sketch, bar, bars) }
-
+      told.add_bars(sketch, bars)
       told.add_growth(growth)
     }
   }
@@ -142,7 +141,7 @@ fn Explanation.add_narrowing(edit self, sketch: Sketch, narrowing: Narrowing) {
   ruled_out =
     sketch.plates[narrowing.plate].options.filter(option => not narrowing.left.has(option))
   @title = narrowed(name, narrowing.left, ruled_out)
-  match narrowing.limit {
+  match narrowing.contact {
     :seam(seam) => {
       compared = Comparison(sketch, seam)
       @lines.push("The circled seam is {seam.kind.name}. {compared.supposing(ruled_out)}")
@@ -154,7 +153,6 @@ fn Explanation.add_narrowing(edit self, sketch: Sketch, narrowing: Narrowing) {
       )
       @focus.plates.extend([narrowing.plate, other])
     }
-    :note(_) => panic("a plate never has a direction that a note under it rules out")
   }
 }
 
@@ -178,35 +176,30 @@ fn narrowed(name: Str, left: [Direction], ruled_out: [Direction]) -> Text {
   }
 }
 
-fn Explanation.add_bar(edit self, sketch: Sketch, bar: Bar, all_bars: [Bar]) {
+fn Explanation.add_bars(edit self, sketch: Sketch, bars: [CitedBar]) {
   // A note is cited once, against all the plates that it keeps out.
-  plates: List<Int> = if bar.limit is :note(_) {
-    all_bars.filter(other => other.limit == bar.limit).map(other => other.plate)
-  } else {
-    [bar.plate]
+  by_notes = bars.filter(bar => bar.obstacle == :note)
+  for cell in Set.of(by_notes.map(bar => bar.cell)) {
+    plates = by_notes.filter(bar => bar.cell == cell).map(bar => bar.plate)
+    @add_barred_cell(plates, cell, ", whose note says {either(sketch.notes.at(cell))}.")
   }
 
-  if plates[0] != bar.plate { return }
+  for bar in bars {
+    :neighbor(other) = bar.obstacle else continue
+    drift = either(sketch.plates[bar.plate].options)
+    reason = ". It would touch plate {letter(other)}, and both drift {drift}."
+    @add_barred_cell([bar.plate], bar.cell, reason)
+    @focus.plates.push(other)
+  }
+}
 
+fn Explanation.add_barred_cell(edit self, plates: [Int], cell: Cell, reason: Str) {
   // The cell that one plate is kept from may be the very one that another takes.
-  is_ringed = @focus.ringed.has(bar.cell)
+  is_ringed = @focus.ringed.has(cell)
   mark = if is_ringed { "ringed" } else { "crossed" }
-  barred = "{words.plates(plates)} can't take the {mark} cell in {words.place(bar.cell)}"
-  options = sketch.plates[bar.plate].options
-  if not is_ringed { @focus.crossed.push(bar.cell) }
-  match bar.limit {
-    :seam(_) => panic("a hint cites a cell's note, and not its seam")
-    :note(cell) => {
-      @lines.push("{barred}, whose note says {either(sketch.notes.at(cell))}.")
-      @focus.plates.extend(plates)
-    }
-    :neighbor(other) => {
-      @lines.push(
-        "{barred}. It would touch plate {letter(other)}, and both drift {either(options)}."
-      )
-      @focus.plates.extend([bar.plate, other])
-    }
-  }
+  @lines.push("{words.plates(plates)} can't take the {mark} cell in {words.place(cell)}{reason}")
+  @focus.plates.extend(plates)
+  if not is_ringed { @focus.crossed.push(cell) }
 }
 
 fn Explanation.add_growth(edit self, growth: Growth) {

@@ -28,8 +28,8 @@ fn expect_hints_to_finish(take board: Board) {
 
 fn cites(hint: Hint, noted: Cell) -> Bool {
   match hint {
-    :step(:grow(_, bars)) => bars.any(bar => bar.limit == :note(noted))
-    :step(:narrow(narrowing)) => narrowing.limit is :seam(seam) and seam.edge.far() == noted
+    :step(:grow(_, bars)) => bars.any(bar => bar.obstacle == :note and bar.cell == noted)
+    :step(:narrow(narrowing)) => narrowing.contact is :seam(seam) and seam.edge.far() == noted
     else => false
   }
 }

@@ -1,6 +1,6 @@
 // Checks what hints show and say against brute force, and against seams that are measured.
 import ../logic/brute_force
-import ../logic/deduction { Bar, Growth, Narrowing }
+import ../logic/deduction { Growth, Narrowing }
 import ../logic/lakes { Lake, Volcano }
 import ../logic/solver
 import ../rules/grid { Cell, Edge }
@@ -12,9 +12,9 @@ import ./comparison { Bank, Comparison }
 import ./explanation { Explanation }
 import ./hint
 import ./random_play { Move, played }
-import ./step { Noting }
+import ./step { CitedBar, Noting }
 
-fn open_shapes(sketch: Sketch, id: Int, bars: [Bar]) -> List<List<Cell>> {
+fn open_shapes(sketch: Sketch, id: Int, bars: [CitedBar]) -> List<List<Cell>> {
   barred = bars.filter(bar => bar.plate == id).map(bar => bar.cell)
   brute_force.all_shapes(sketch.puzzle, sketch.puzzle.clues[id]).filter(shape => {
     sketch.plates[id].cells.all(cell => shape.has(cell))
@@ -22,7 +22,7 @@ fn open_shapes(sketch: Sketch, id: Int, bars: [Bar]) -> List<List<Cell>> {
   })
 }
 
-fn expect_true_growth(sketch: Sketch, growth: Growth, bars: [Bar], told: Explanation) {
+fn expect_true_growth(sketch: Sketch, growth: Growth, bars: [CitedBar], told: Explanation) {
   focus = told.focus
   out_of_reach = if focus.shapes.is_empty() { focus.ringed } else { focus.dotted }
   for other, clue in sketch.puzzle.clues {
@@ -114,7 +114,7 @@ fn expect_seam_rules_out(sketch: Sketch, edge: Edge, id: Int?, directions: [Dire
 fn expect_true_narrowing(sketch: Sketch, narrowing: Narrowing, line: Str) {
   plate = sketch.plates[narrowing.plate]
   lost = plate.options.filter(option => not narrowing.left.has(option))
-  match narrowing.limit {
+  match narrowing.contact {
     :seam(seam) => {
       expect plate.cells.has(seam.edge.near)
       expect_seam_rules_out(sketch, seam.edge, narrowing.plate, lost, line)
@@ -123,7 +123,6 @@ fn expect_true_narrowing(sketch: Sketch, narrowing: Narrowing, line: Str) {
       expect plate.borders(sketch.plates[other]) and sketch.plates[other].options == lost
       expect line.starts_with("It touches plate {letter(other)}, which drifts {lost[0].name},")
     }
-    :note(_) => panic("the note under the plate already says so")
   }
 }
 
@@ -143,8 +142,8 @@ fn expect_true_noting(sketch: Sketch, noting: Noting, told: Explanation) {
 }
 
 // Reads back every plate that's said to be kept from a cell.
-fn expect_true_bars(sketch: Sketch, bars: [Bar], told: Explanation) {
-  var said = List<Bar>()
+fn expect_true_bars(sketch: Sketch, bars: [CitedBar], told: Explanation) {
+  var said = List<CitedBar>()
   for line in told.lines {
     (names, some(reason)) = line.cut_text(" can't take ") else continue
     for name in names.replace(",", "").replace(" and", "").words().list()[1..] {
@@ -160,13 +159,12 @@ fn expect_true_bars(sketch: Sketch, bars: [Bar], told: Explanation) {
   expect said.size == bars.size and bars.all(bar => said.has(bar))
 }
 
-fn expect_true_bar(sketch: Sketch, bar: Bar, line: Str) {
+fn expect_true_bar(sketch: Sketch, bar: CitedBar, line: Str) {
   options = sketch.plates[bar.plate].options
-  match bar.limit {
-    :seam(_) => panic("the seam should have had a step of its own")
-    :note(cell) => {
-      noted = sketch.notes.at(cell)
-      expect cell == bar.cell and not options.any(option => noted.has(option))
+  match bar.obstacle {
+    :note => {
+      noted = sketch.notes.at(bar.cell)
+      expect not options.any(option => noted.has(option))
       expect line.contains("whose note says") and directions_in(line) == noted
     }
     :neighbor(other) => {

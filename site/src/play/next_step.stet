@@ -1,10 +1,10 @@
 // Chooses which deduction a hint offers. Nothing here has a say in which lakes exist.
-import ../logic/deduction { Bar, Grounds, Growth }
+import ../logic/deduction { Grounds, Growth }
 import ../logic/drift_logic
 import ../logic/solver
 import ../rules/answer { completes }
 import ../rules/sketch { Sketch }
-import ./step { Noting, Step, noting_is_sound }
+import ./step { CitedBar, Noting, Obstacle, Step, noting_is_sound }
 
 // The easiest step that can be taken next.
 pub fn find(sketch: Sketch) -> Step? {
@@ -35,9 +35,20 @@ pub fn find(sketch: Sketch) -> Step? {
   :note(noting)
 }
 
-// A hint only keeps a plate from a seam's cell by way of a note.
-fn citable_bars(sketch: Sketch) -> List<Bar> {
-  drift_logic.bars(sketch).filter(bar => bar.limit is not :seam(_))
+fn citable_bars(sketch: Sketch) -> List<CitedBar> {
+  claim every cited in result {
+    cited.bar().is_grounded(sketch) and cited.bar().is_sound(sketch)
+  }
+
+  drift_logic.bars(sketch).filter_map(bar => {
+    obstacle: Obstacle = match bar.limit {
+      :seam(_) => return none
+      :note(_) => :note
+      :neighbor(other) => :neighbor(other)
+    }
+
+    CitedBar { plate: bar.plate, cell: bar.cell, obstacle }
+  })
 }
 
 // One note can open another way on, which would leave earlier notes unused. So this prefers one
@@ -112,12 +123,13 @@ fn notings(sketch: Sketch) -> List<Noting> {
   found
 }
 
-fn easiest_growth(sketch: Sketch, bars: [Bar]) -> Growth? {
-  claim if result is some(growth) and every bar in bars { bar.is_sound(sketch) } {
+fn easiest_growth(sketch: Sketch, bars: [CitedBar]) -> Growth? {
+  claim if result is some(growth) and every cited in bars { cited.bar().is_sound(sketch) } {
     growth.is_sound(sketch)
   }
 
-  solver.growths(sketch, bars, solver.expert.max_shapes).min_by(growth => effort(growth.grounds))
+  solver.growths(sketch, bars.map(cited => cited.bar()), solver.expert.max_shapes)
+    .min_by(growth => effort(growth.grounds))
 }
 
 // How much a player has to look at, counted in shapes. Checking that no other plate reaches a cell

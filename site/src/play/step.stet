@@ -1,6 +1,7 @@
 // What a hint can deduce. That's whatever the solver can, and a note on a bare cell.
 import ../logic/deduction { Bar, Growth, Limit, Narrowing, answers_keep_limits }
 import ../rules/answer { completes }
+import ../rules/grid { Cell }
 import ../rules/motion { Direction }
 import ../rules/puzzle { Seam }
 import ../rules/sketch { Sketch }
@@ -8,7 +9,22 @@ import ../rules/sketch { Sketch }
 // The directions that a seam leaves the bare cell on its near side.
 pub data Noting { seam: Seam, left: List<Direction> }
 
-pub type Step = narrow(Narrowing) | note(Noting) | grow(Growth, bars: List<Bar>)
+// What a hint says keeps a plate from a cell: that cell's note, or a neighbor that drifts alike.
+// A seam that would do so gets a step of its own, which leaves a note.
+pub type Obstacle = note | neighbor(Int)
+
+pub data CitedBar { plate: Int, cell: Cell, obstacle: Obstacle }
+
+pub fn CitedBar.bar(self) -> Bar {
+  limit: Limit = match @obstacle {
+    :note => :note(@cell)
+    :neighbor(other) => :neighbor(other)
+  }
+
+  Bar { plate: @plate, cell: @cell, limit }
+}
+
+pub type Step = narrow(Narrowing) | note(Noting) | grow(Growth, bars: List<CitedBar>)
 
 // It also says something that the cell's note doesn't already.
 pub spec fn Noting.is_grounded(self, sketch: Sketch) -> Bool {
@@ -28,8 +44,7 @@ pub spec fn Step.is_grounded(self, sketch: Sketch) -> Bool {
   match self {
     :narrow(narrowing) => narrowing.is_grounded(sketch)
     :note(noting) => noting.is_grounded(sketch)
-    // A seam that keeps a plate from a cell has had a step of its own, which left a note.
-    :grow(_, bars) => every bar in bars { bar.is_grounded(sketch) and bar.limit is not :seam(_) }
+    :grow(_, bars) => every cited in bars { cited.bar().is_grounded(sketch) }
   }
 }
 
@@ -43,7 +58,8 @@ pub spec fn Step.holds_in(self, answer: Sketch) -> Bool {
   match self {
     :narrow(narrowing) => narrowing.holds_in(answer)
     :note(noting) => noting.holds_in(answer)
-    :grow(growth, bars) => growth.holds_in(answer) and every bar in bars { bar.holds_in(answer) }
+    :grow(growth, bars) => growth.holds_in(answer)
+      and every cited in bars { cited.bar().holds_in(answer) }
   }
 }
 
