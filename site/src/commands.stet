@@ -20,7 +20,7 @@ pub const with_shortcuts =
   Command.all.map(id => shortcuts.Command { id, label: id.label, keys: id.keys })
 
 pub fn run(command: Command) {
-  controls.let_go()
+  controls.abandon_gesture()
   match command {
     :fill => controls.pick_tool(:fill)
     :border => controls.pick_tool(:border)

@@ -1,7 +1,9 @@
 // What the player is in the middle of, and how their gestures become moves.
 import ./advice
+import ./compass
 import ./game
 import ./geometry/point { Point }
+import ./play/dial { Subject, subject_at }
 import ./play/drag { Drag }
 import ./play/target { Target, Tool, target_at }
 import ./play/words
@@ -11,13 +13,7 @@ import ./rules/sketch { Refusal }
 
 type Press { pointer: Int, drag: Drag }
 
-// What a compass sets the directions of.
-pub type Subject = plate(Int) | note(Cell)
-
-type OpenCompass { subject: Subject, tapped: Cell, is_crossing_off: Bool = false }
-
 pub var tool = Tool.fill
-var compass: OpenCompass? = none
 
 // Why the last move did nothing.
 pub var notice = ""
@@ -26,12 +22,6 @@ var press: Press? = none
 // A tapped cell goes to this plate, if it can.
 var last_plate: Int? = none
 
-// The plate or the bare cell whose compass is open.
-pub live steered = @compass?.subject
-
-// The cell that opened it. With Note, that can be any of a plate's.
-pub live opened_from = @compass?.tapped
-pub live is_crossing_off = @compass?.is_crossing_off else false
 pub live is_pressed = @press is not none
 pub live shown = @press?.drag.board else game.work
 
@@ -42,29 +32,18 @@ task drop_a_stale_press {
   @press = none
 }
 
-// Another tab may give a plate the cell that's being noted.
-task close_a_stale_compass {
-  restart on game.work
-
-  if @steered is some(:note(cell)) and game.work.sketch.owner(cell) is not none { @compass = none }
-}
-
-pub fn subject_at(cell: Cell) -> Subject {
-  :plate(game.work.sketch.owner(cell) else return :note(cell))
-}
-
 pub fn pick_tool(picked: Tool) { @tool = picked }
 
-// Abandons whatever is half done.
-pub fn let_go() {
+// Drops a drag that's under way, the open compass and the reason for the last refusal.
+pub fn abandon_gesture() {
   @press = none
-  @compass = none
+  compass.close()
   @notice = ""
 }
 
 // A plate's id means nothing on another lake.
 pub fn leave_lake() {
-  let_go()
+  abandon_gesture()
   @last_plate = none
 }
 
@@ -77,7 +56,7 @@ pub fn pointer_down(pointer: Int, spot: Point) {
 pub fn pointer_move(pointer: Int, spot: Point) {
   if edit @press is some(held) and held.pointer == pointer {
     held.drag.move_to(spot)
-    if not held.drag.is_tap { @compass = none }
+    if not held.drag.is_tap { compass.close() }
   }
 }
 
@@ -101,7 +80,8 @@ pub fn pointer_cancel(pointer: Int) {
 
 pub fn tap(tapped: Target?) {
   // A tap that closes the compass shouldn't also change the lake.
-  was_steering = @compass.take() is not none
+  was_steering = compass.is_open
+  compass.close()
   match tapped else return {
     :number(id) => open_compass(game.work.sketch.plates[id].clue.home)
     :drift(cell) => open_compass(cell)
@@ -112,8 +92,20 @@ pub fn tap(tapped: Target?) {
 }
 
 fn open_compass(tapped: Cell) {
-  subject = subject_at(tapped)
-  @compass = OpenCompass { subject, tapped }
+  subject = subject_at(game.work.sketch, tapped)
+  work_on(subject)
+  compass.open(subject, tapped)
+}
+
+// An arrow of the compass, or its key.
+pub fn steer(subject: Subject, direction: Direction, always_crosses_off: Bool) {
+  @press = none
+  work_on(subject)
+  is_settled = compass.steer(subject, direction, always_crosses_off)
+  if is_settled { abandon_gesture() }
+}
+
+fn work_on(subject: Subject) {
   if subject is :plate(id) { @last_plate = id }
 }
 
@@ -157,30 +149,4 @@ pub fn use_tool_across(edge: Edge) -> Bool {
   game.change(it => refusal = it.spread(id, edge.far()))
   if refusal is some(reason) { @notice = words.refusal(game.work.sketch, id, reason) }
   refusal is none
-}
-
-pub fn toggle_crossing_off() {
-  if edit @compass is some(open) { open.is_crossing_off = not open.is_crossing_off }
-}
-
-// After a direction is crossed off, the compass stays open for more, until only one is left.
-pub fn steer(subject: Subject, direction: Direction, always_crosses_off: Bool) {
-  crosses_off = always_crosses_off or @is_crossing_off
-  @press = none
-  if subject is :plate(id) { @last_plate = id }
-  game.change(it => match subject {
-    :plate(id) => if crosses_off { it.cross_off(id, direction) } else { it.choose(id, direction) }
-    :note(cell) => if crosses_off {
-      it.cross_off_note(cell, direction)
-    } else {
-      it.choose_note(cell, direction)
-    }
-  })
-
-  left = match subject {
-    :plate(id) => game.work.sketch.plates[id].options.size
-    :note(cell) => game.work.sketch.notes.at(cell).size
-  }
-
-  if not crosses_off or left == 1 { let_go() }
 }

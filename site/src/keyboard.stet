@@ -1,7 +1,9 @@
 // Playing without a pointer. These keys work while the lake or its compass has the focus.
+import ./compass
 import ./controls
 import ./game
 import ./geometry/point { center }
+import ./play/dial { subject_at }
 import ./play/target { Tool, target_at }
 import ./play/words
 import ./rules/grid { Cell, Edge }
@@ -31,15 +33,15 @@ pub fn press(event: KeyEvent) {
   arrow = arrow_key(event.key)
   initial = Direction.all.first_where(direction => direction.name[..1] == event.key.lower_ascii())
 
-  if controls.steered is some(subject) {
+  if compass.steered is some(subject) {
     controls.steer(subject, arrow else initial else return, event.shift)
-    if controls.steered is none { Window.focus("lake") }
+    if not compass.is_open { Window.focus("lake") }
   } else if arrow is some(side) {
     move(side, event.shift)
   } else if initial is some(direction) {
-    controls.steer(controls.subject_at(@cursor else return), direction, event.shift)
+    controls.steer(subject_at(game.work.sketch, @cursor else return), direction, event.shift)
   } else if event.key is " " | "Enter" {
-    controls.let_go()
+    controls.abandon_gesture()
     tool = if controls.tool == :note { Tool.note } else { :fill }
     controls.tap(target_at(game.work.sketch.puzzle, tool, center(@cursor else return)))
   } else {
@@ -58,6 +60,6 @@ fn move(side: Direction, uses_tool: Bool) {
 
   edge = Edge { near, side }
   if not lake.is_inner(edge) { return }
-  controls.let_go()
+  controls.abandon_gesture()
   if not uses_tool or controls.use_tool_across(edge) { @position = edge.far() }
 }

@@ -36,7 +36,7 @@ pub fn Player.point_at(self, x: F64, y: F64) {
   @tab.point_at(css("canvas"), left, top)
 }
 
-// Presses at the first point and moves through the rest, without letting go.
+// Presses at the first point and moves through the rest, without lifting the pointer.
 pub fn Player.hold(self, path: [(F64, F64)]) {
   for index, (x, y) in path {
     @point_at(x, y)

@@ -1,5 +1,5 @@
 // Where a compass goes, so that it fits the stage and a second tap can't land on one of its
-// buttons. Here a Point is in CSS pixels, and the sizes are those of views/compass.css.
+// buttons. Here a Point is in CSS pixels, and the sizes are those of views/compass_ring.css.
 import ../rules/motion { Direction }
 import ./frame { Frame }
 import ./point { Point }

@@ -1,6 +1,7 @@
 // The canvas that shows the lake.
 import browser
 import ../advice
+import ../compass
 import ../controls
 import ../drawing/painter { Painter, Scene }
 import ../game
@@ -9,7 +10,7 @@ import ../geometry/point { Point }
 import ../keyboard
 import ../play/target { Target, target_at }
 import ../play/words
-import ./compass { Compass }
+import ./compass_ring { CompassRing }
 
 // For someone who has asked for less motion, the clock stands at this many seconds.
 const still_moment = 4.0
@@ -70,7 +71,7 @@ fn move(event: PointerEvent) {
 }
 
 fn close_compass() {
-  controls.let_go()
+  controls.abandon_gesture()
   Window.focus("lake")
 }
 
@@ -91,8 +92,8 @@ pub view Stage() {
       // Otherwise a finger's tap goes on to click the compass that it has just opened.
       on.touchend={event.prevent_default()}
     ></canvas>
-    if controls.steered is some(subject) {
-      <Compass key={subject} subject={subject} frame={@frame} on.close={close_compass()}/>
+    if compass.steered is some(subject) {
+      <CompassRing key={subject} subject={subject} frame={@frame} on.close={close_compass()}/>
     }
     <p class="notice" class.silent={controls.notice.is_empty()} role="status">{controls.notice}</p>
     <Narration/>

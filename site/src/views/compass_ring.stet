@@ -1,60 +1,30 @@
 // The ring of arrows that opens round a plate's number, or round a bare cell.
 import icons { Icon }
-import ../controls { Subject }
+import ../compass
+import ../controls
 import ../drawing/colors
 import ../game
 import ../geometry/compass_layout { Layout }
 import ../geometry/frame { Frame }
 import ../geometry/point { Point, center }
+import ../play/dial { Subject }
 import ../play/words
 import ../rules/grid { Cell }
 import ../rules/motion { Direction }
-import ../rules/puzzle { letter }
-import ../rules/sketch { Sketch }
-
-// A bare cell's note is its own compass, so there `own` and `left` are the same.
-data Dial {
-  middle: Cell,
-  name: Text,
-  own: List<Direction>,
-  left: List<Direction>,
-  forbidden: List<Direction> = [],
-}
-
-fn dial_for(sketch: Sketch, subject: Subject) -> Dial? {
-  match subject {
-    :plate(id) => {
-      plate = try sketch.plates.get(id)
-      Dial {
-        middle: plate.clue.home,
-        name: "plate {letter(id)}",
-        own: plate.compass,
-        left: plate.options,
-        forbidden: Direction.all.filter(
-          direction => not sketch.notes.all_allow(plate.cells, direction)
-        ),
-      }
-    }
-    :note(cell) => {
-      noted = sketch.notes.at(cell)
-      Dial { middle: cell, name: words.place(cell), own: noted, left: noted }
-    }
-  }
-}
 
 fn in_pixels(frame: Frame, cell: Cell) -> Point {
   (x, y) = frame.to_pixels(center(cell))
   Point { x, y }
 }
 
-pub view Compass(subject: Subject, frame: Frame, on.close) {
+pub view CompassRing(subject: Subject, frame: Frame, on.close) {
   fn pick(direction: Direction, always_crosses_off: Bool) {
     controls.steer(subject, direction, always_crosses_off)
-    if controls.steered is none { on.close() }
+    if not compass.is_open { on.close() }
   }
 
-  dial = dial_for(game.work.sketch, subject) else return
-  opener = controls.opened_from else return
+  dial = subject.dial(game.work.sketch) else return
+  opener = compass.opened_from else return
   tapped = in_pixels(frame, opener)
   Layout { ring, hub } = Layout(frame, in_pixels(frame, dial.middle), tapped)
 
@@ -82,7 +52,7 @@ pub view Compass(subject: Subject, frame: Frame, on.close) {
       autofocus
       on.click={on.close()}
     >
-      if subject is :plate(id) { {letter(id)} } else { <Icon name={icons.sticky_note}/> }
+      if dial.letter is some(letter) { {letter} } else { <Icon name={icons.sticky_note}/> }
     </button>
     for direction in Direction.all {
       <button
@@ -93,14 +63,14 @@ pub view Compass(subject: Subject, frame: Frame, on.close) {
         style.--tint={colors.of_arrow(direction)}
         aria-describedby={if dial.forbidden.has(direction) { "forbidden" }}
         aria-label={
-          if controls.is_crossing_off {
+          if compass.is_crossing_off {
             "Cross off {direction.name}"
           } else {
             "Drift {direction.name}"
           }
         }
         aria-pressed={
-          if controls.is_crossing_off {
+          if compass.is_crossing_off {
             not dial.own.has(direction)
           } else {
             dial.left == [direction]
@@ -117,8 +87,8 @@ pub view Compass(subject: Subject, frame: Frame, on.close) {
     }
     <button
       class="plain mode"
-      aria-pressed={controls.is_crossing_off}
-      on.click={controls.toggle_crossing_off()}
+      aria-pressed={compass.is_crossing_off}
+      on.click={compass.toggle_crossing_off()}
     >
       <Icon name={icons.pencil}/>"Cross off"
     </button>
