@@ -29,7 +29,10 @@ pub fn facing(tab: BrowserTab, lake: Lake) -> Player {
   Player { tab, frame: Frame(lake.puzzle(), box.width, box.height) }
 }
 
-pub fn Player.pixels(self, x: F64, y: F64) -> (F64, F64) { @frame.to_pixels(Point { x, y }) }
+pub fn Player.pixels(self, x: F64, y: F64) -> (F64, F64) {
+  pixel = @frame.to_pixels(Point { x, y })
+  (pixel.x, pixel.y)
+}
 
 pub fn Player.point_at(self, x: F64, y: F64) {
   (left, top) = @pixels(x, y)

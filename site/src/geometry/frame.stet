@@ -1,5 +1,6 @@
 // Where the lake sits on the canvas. Drawing and pointing both go by this, so they agree.
 import ../rules/puzzle { Puzzle }
+import ./pixel { Pixel }
 import ./point { Point }
 
 // On a small screen the lake needs the room more than the crater does.
@@ -30,12 +31,12 @@ pub fn Frame.to_lake(self, x: F64, y: F64) -> Point {
   Point { x: (x - @left) / @scale, y: (y - @top) / @scale }
 }
 
-pub fn Frame.to_pixels(self, point: Point) -> (F64, F64) {
-  (@left + point.x * @scale, @top + point.y * @scale)
+pub fn Frame.to_pixels(self, point: Point) -> Pixel {
+  Pixel { x: @left + point.x * @scale, y: @top + point.y * @scale }
 }
 
 test "the lake is centered, and pixels convert both ways" {
   frame = Frame(puzzle.from_picture("2 ."), 1000.0, 800.0)
-  expect frame.to_pixels(Point { x: 1.0, y: 0.5 }) == (500.0, 400.0)
+  expect frame.to_pixels(Point { x: 1.0, y: 0.5 }) == Pixel { x: 500.0, y: 400.0 }
   expect frame.to_lake(624.0, 338.0) == Point { x: 2.0, y: 0.0 }
 }

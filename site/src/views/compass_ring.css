@@ -1,10 +1,11 @@
-/* geometry/compass_layout.stet places the compass, and goes by the sizes here. */
+/* geometry/compass_layout.stet places the compass, and gives the sizes that are variables here. */
 .compass {
   position: absolute;
   z-index: 1;
   display: grid;
-  grid-template: ". north ." 46px "west hub east" 46px ". south ." 46px / 46px 46px 46px;
-  padding: 8px;
+  grid-template: repeat(3, var(--button-width)) / repeat(3, var(--button-width));
+  grid-template-areas: ". north ." "west hub east" ". south .";
+  padding: var(--ring-padding);
   translate: -50% -50%;
   border-radius: 50%;
   background: #171013;
@@ -56,7 +57,7 @@ button { display: flex; align-items: center; justify-content: center; border-rad
 
 .mode {
   position: absolute;
-  top: calc(100% + 4px);
+  top: calc(100% + var(--cross-off-gap));
   left: 50%;
   translate: -50% 0;
   gap: 6px;

@@ -4,18 +4,12 @@ import ../compass
 import ../controls
 import ../drawing/colors
 import ../game
-import ../geometry/compass_layout { Layout }
+import ../geometry/compass_layout { Layout, button_width, cross_off_gap, ring_padding }
 import ../geometry/frame { Frame }
-import ../geometry/point { Point, center }
+import ../geometry/point { center }
 import ../play/dial { Subject }
 import ../play/words
-import ../rules/grid { Cell }
 import ../rules/motion { Direction }
-
-fn in_pixels(frame: Frame, cell: Cell) -> Point {
-  (x, y) = frame.to_pixels(center(cell))
-  Point { x, y }
-}
 
 pub view CompassRing(subject: Subject, frame: Frame, on.close) {
   fn pick(direction: Direction, always_crosses_off: Bool) {
@@ -25,8 +19,8 @@ pub view CompassRing(subject: Subject, frame: Frame, on.close) {
 
   dial = subject.dial(game.work.sketch) else return
   opener = compass.opened_from else return
-  tapped = in_pixels(frame, opener)
-  Layout { ring, hub } = Layout(frame, in_pixels(frame, dial.middle), tapped)
+  tapped = frame.to_pixels(center(opener))
+  Layout { ring, hub } = Layout(frame, frame.to_pixels(center(dial.middle)), tapped)
 
   <div
     class="compass"
@@ -34,6 +28,9 @@ pub view CompassRing(subject: Subject, frame: Frame, on.close) {
     aria-label="Drift of {dial.name}"
     style.left="{ring.x}px"
     style.top="{ring.y}px"
+    style.--button-width="{button_width}px"
+    style.--ring-padding="{ring_padding}px"
+    style.--cross-off-gap="{cross_off_gap}px"
   >
     if opener != dial.middle {
       <div
