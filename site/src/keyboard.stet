@@ -2,9 +2,8 @@
 import ./compass
 import ./controls
 import ./game
-import ./geometry/point { center }
 import ./play/dial { subject_at }
-import ./play/target { Tool, target_at }
+import ./play/target { target_at_cursor }
 import ./play/words
 import ./rules/grid { Cell, Edge }
 import ./rules/motion { Direction }
@@ -42,8 +41,7 @@ pub fn press(event: KeyEvent) {
     controls.steer(subject_at(game.work.sketch, @cursor else return), direction, event.shift)
   } else if event.key is " " | "Enter" {
     controls.abandon_gesture()
-    tool = if controls.tool == :note { Tool.note } else { :fill }
-    controls.tap(target_at(game.work.sketch.puzzle, tool, center(@cursor else return)))
+    controls.tap(target_at_cursor(game.work.sketch.puzzle, controls.tool, @cursor else return))
   } else {
     return
   }

@@ -12,8 +12,8 @@ import ./ink { Pen, arrowhead, circle, fill, glow, line, polygon, rounded_square
 
 const badge_radius = 0.215
 const slip_reach = 0.29
-const seam_width = 0.055
-const sign_outline = 0.03
+pub const seam_width = 0.055
+pub const sign_outline = 0.03
 
 pub fn draw_labels(pen: Pen, id: Int, plate: Plate) {
   draw_compass_points(pen, center(plate.clue.home), plate)
@@ -94,7 +94,7 @@ pub fn draw_seam(pen: Pen, seam: Seam, time: F64) {
 
 // The arrowheads on a seam's near side. A slipping seam's point both ways along it, so as not to
 // give away which plate goes where.
-fn signs(face: Seam) -> List<List<Point>> {
+pub fn signs(face: Seam) -> List<List<Point>> {
   side = face.edge.side
   spot = middle(face.edge).moved(side, -0.115)
   [side.clockwise(), side.clockwise().opposite()].map(along => match face.kind {
