@@ -15,8 +15,8 @@ body { background: var(--night); }
   display: grid;
   grid-template:
     "stage masthead" auto
-    "stage notes" minmax(0, 1fr)
-    "toolbar notes" auto / minmax(0, 1fr) clamp(19rem, 31vw, 25rem);
+    "stage panel" minmax(0, 1fr)
+    "toolbar panel" auto / minmax(0, 1fr) clamp(19rem, 31vw, 25rem);
   height: 100dvh;
   background: var(--night);
 }
@@ -35,8 +35,8 @@ dialog { background: linear-gradient(160deg, #251513, #171011); }
 .dialog-title { display: flex; align-items: center; justify-content: space-between; }
 h2 { font-family: var(--font-heading); }
 
-.notes {
-  grid-area: notes;
+.panel {
+  grid-area: panel;
   display: flex;
   flex-direction: column;
   gap: 1rem;
@@ -46,10 +46,10 @@ h2 { font-family: var(--font-heading); }
 
 @media (max-width: 640px), (orientation: portrait) {
   .game {
-    grid-template: "masthead" auto "stage" min(96vw, 58svh) "toolbar" auto "notes" auto / minmax(0, 1fr);
+    grid-template: "masthead" auto "stage" min(96vw, 58svh) "toolbar" auto "panel" auto / minmax(0, 1fr);
     height: auto;
   }
 
   .masthead { grid-template-columns: 1fr auto; align-items: center; padding: 0.75rem 1rem 0.25rem; }
-  .notes { padding: 0 1rem 1.5rem; }
+  .panel { padding: 0 1rem 1.5rem; }
 }

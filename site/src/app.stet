@@ -3,10 +3,12 @@ import widgets/shortcuts
 import widgets/tooltips
 import ./commands
 import ./views/atlas { Atlas }
-import ./views/coach { BadLink, Coach, Tally }
+import ./views/bad_link { BadLink }
+import ./views/coach { Coach }
 import ./views/help { Help }
 import ./views/legend { Legend }
 import ./views/stage { Stage }
+import ./views/tally { Tally }
 import ./views/toolbar { Toolbar }
 
 // The built page works from any folder of a site.
@@ -27,7 +29,7 @@ view Page() {
     </header>
     <Stage/>
     <Toolbar/>
-    <aside class="notes">
+    <aside class="panel">
       <BadLink/>
       <Tally/>
       <Coach/>

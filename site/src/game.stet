@@ -1,7 +1,7 @@
 // The state of play: which lake it is, the work that's been done on it, and its history.
-import router
 import storage
 import extra/undo
+import ./address
 import ./logic/lakes { Lake }
 import ./play/board { Board }
 import ./play/progress { Progress }
@@ -16,17 +16,13 @@ live saved = storage.slot(
 
 live last_opened = storage.slot("lava-lake.last", Text(""))
 
-// The name in the page's address, and the lake that has that name, if one does.
-live addressed_name = router.query("lake") else ""
-pub live addressed = lakes.from_slug(@addressed_name)
-
-pub var lake = @addressed else lakes.from_slug(@last_opened.value) else Lake.lesson(1)
+pub var lake = address.named_lake else lakes.from_slug(@last_opened.value) else Lake.lesson(1)
 pub var blank = Board(@lake.puzzle())
 pub var work: Board = @saved.value.resume(@lake.slug(), @blank)
 var history = undo.History<Board>.new()
 
-// Whether this lake was opened in place of a bad link's, and hasn't been played here since.
-pub var is_stand_in = false
+// In this tab, on any lake. Undo and Redo count as moves.
+pub var moves_made = 0
 
 pub live is_solved = verdict.is_solved(@work.sketch)
 pub live is_untouched = @work == @blank
@@ -35,12 +31,7 @@ pub live can_redo = @history.can_redo()
 
 pub fn has_solved(some_lake: Lake) -> Bool { @saved.value.has_solved(some_lake.slug()) }
 
-pub fn stand_in_for_the_address() {
-  if not @addressed_name.is_empty() { @is_stand_in = true }
-}
-
 pub fn open(opened: Lake) {
-  @is_stand_in = false
   @lake = opened
   @blank = Board(opened.puzzle())
   @work = @saved.value.resume(opened.slug(), @blank)
@@ -54,21 +45,25 @@ pub fn change(make_change: fn(edit Board)) {
   make_change(edit changed)
   if changed == @work { return }
   @history.record(replace(edit @work, changed))
-  save()
+  finish_move()
 }
 
 pub fn step_back() {
-  if @history.undo(edit @work) { save() }
+  if @history.undo(edit @work) { finish_move() }
 }
 
 pub fn step_forward() {
-  if @history.redo(edit @work) { save() }
+  if @history.redo(edit @work) { finish_move() }
 }
 
 pub fn start_over() { change(it => it = copy @blank) }
 
+fn finish_move() {
+  @moves_made += 1
+  save()
+}
+
 fn save() {
-  @is_stand_in = false
   (slug, board) = (@lake.slug(), copy @work)
   @saved.change(it => it.record(slug, board))
   @last_opened.set(slug)

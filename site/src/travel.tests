@@ -3,6 +3,7 @@ import ./play/words
 import ./player { first_visit }
 import ./rules/motion { Direction }
 import ./rules/sketch { Sketch }
+import ./logic/lakes { Lake }
 
 with test_tabs
 

@@ -1,9 +1,9 @@
 // The button that names the lake, and the list of all the others.
 import icons { Icon }
 import widgets/dialog
+import ../address
 import ../game
 import ../logic/lakes { Lake, Volcano }
-import ../travel
 
 const lakes_per_row = 8
 
@@ -58,7 +58,7 @@ view Range(title: Str, detail: Str, listed: [Lake], on.pick) {
           aria-label={if game.has_solved(lake) { "{lake.title()}, solved" } else { lake.title() }}
           aria-current={if lake == game.lake { "true" }}
           on.click={
-            travel.go_to(lake)
+            address.go_to(lake)
             on.pick()
           }
         >

@@ -1,4 +1,5 @@
 // The card beside the lake, which says whatever is most useful just now.
+import ../address
 import ../advice
 import ../commands { Command }
 import ../controls
@@ -7,7 +8,6 @@ import ../play/explanation { Explanation }
 import ../rules/grid { inner_edges }
 import ../rules/motion { SeamKind }
 import ../rules/verdict
-import ../travel
 import ./motion_chart { MotionChart }
 
 pub view Coach() {
@@ -32,7 +32,7 @@ view Adrift() {
     "Every seam has come true. Your {sketch.plates.size} plates meet along {kinds.size} edges: {lengths.join(", ")}."
   </p>
   <div class="buttons">
-    <button class="primary" on.click={travel.go_to(game.lake.next())}>
+    <button class="primary" on.click={address.go_to(game.lake.next())}>
       "On to {game.lake.next().title()}"
     </button>
   </div>
@@ -83,42 +83,4 @@ view Advice() {
   } else {
     <p class="muted">"Tap any seam to compare the motions across it."</p>
   }
-}
-
-pub view BadLink() {
-  if game.is_stand_in {
-    <p class="bad-link" role="alert">
-      "The link named no lake, so the page opened {game.lake.title()} instead."
-    </p>
-  }
-}
-
-pub view Tally() {
-  sketch = controls.shown.sketch
-  seams = sketch.puzzle.seams
-
-  <dl class="tally">
-    <Count
-      label="Plates"
-      done={sketch.plates.count(plate => plate.is_full())}
-      total={sketch.plates.size}
-    />
-    <Count
-      label="Drifts"
-      done={sketch.plates.count(plate => plate.direction() is not none)}
-      total={sketch.plates.size}
-    />
-    <Count
-      label="Seams"
-      done={seams.count(seam => verdict.standing(sketch, seam) == :matched)}
-      total={seams.size}
-    />
-  </dl>
-}
-
-view Count(label: Str, done: Int, total: Int) {
-  <div style.--done="{100 * done / max(total, 1)}%">
-    <dt>{label}</dt>
-    <dd>"{done}/{total}"</dd>
-  </div>
 }
