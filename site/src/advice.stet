@@ -4,7 +4,7 @@ import ./logic/solver
 import ./play/board { Board }
 import ./play/explanation { Explanation }
 import ./play/hint { Hint }
-import ./play/keeping { can_keep_what_fits, keep_what_fits }
+import ./play/what_fits { can_keep_what_fits, keep_what_fits }
 import ./rules/puzzle { Seam }
 
 type Question = hint(Hint, asked_of: Board) | seam(Seam)

@@ -20,7 +20,7 @@ fn steer_plate_a(tab: BrowserTab, lake: Lake, direction: Str) {
   player.facing(tab, lake).steer(number.x, number.y, direction)
 }
 
-test "capitals don't matter, and a name that's no lake's opens the last, and says so" {
+test "a link's capitals don't matter, and a bad link opens the last lake, and says so" {
   set_time_limit(120s)
   you = player.visit(:wild(:masaya, 2))
   steer_plate_a(you.tab, :wild(:masaya, 2), "north")
@@ -91,7 +91,7 @@ fn Act.perform(self, you: Player) {
   }
 }
 
-test "the message stays until your next move or change of lake" {
+test "a bad link's message stays until your next move or change of lake" {
   set_time_limit(120s)
   act = each(Act.all)
   tab = player.quiet_tab()
@@ -100,7 +100,7 @@ test "the message stays until your next move or change of lake" {
   expect tab.is_visible(css(".bad-link")) == not act.ends_the_message
 }
 
-test "a phone shows the message without scrolling, and the lake stays put when it goes" {
+test "a phone shows a bad link's message without scrolling, and the lake stays put when it goes" {
   set_time_limit(120s)
   you = player.on_a_phone(:lesson(1))
   you.tab.visit("/?lake=etna-3")

@@ -4,10 +4,8 @@ import ./player { Player, first_visit }
 
 with test_tabs
 
-fn third_lesson() -> Player { player.visit(:lesson(3)) }
-
 test "with Note, a bare cell has a compass of its own, and a plate's cell has its plate's" {
-  you = third_lesson()
+  you = player.visit(:lesson(3))
   you.drag([(2.5, 0.5), (2.5, 1.5)])
   you.tab.press("o")
   you.steer(3.5, 1.5, "east")
@@ -21,7 +19,7 @@ test "with Note, a bare cell has a compass of its own, and a plate's cell has it
 }
 
 test "a plate goes by a note until it lets the cell go, even across a reload" {
-  you = third_lesson()
+  you = player.visit(:lesson(3))
   you.note(2.5, 1.5, "south or west")
   you.tap(2.5, 0.5)
   you.tab.right_click("Drift west")
@@ -35,7 +33,7 @@ test "a plate goes by a note until it lets the cell go, even across a reload" {
 }
 
 test "a drag, a tap or a key that a note refuses says so, and changes nothing" {
-  you = third_lesson()
+  you = player.visit(:lesson(3))
   you.note(2.5, 1.5, "south")
   you.steer(2.5, 0.5, "north")
   before = you.tab.stored(:local, "lava-lake.progress")
@@ -54,7 +52,7 @@ test "a drag, a tap or a key that a note refuses says so, and changes nothing" {
 }
 
 test "a compass marks what notes rule out, and choosing that anyway is one step to undo" {
-  you = third_lesson()
+  you = player.visit(:lesson(3))
   you.note(2.5, 1.5, "south")
   you.note(3.5, 1.5, "east or south")
   you.drag([(2.5, 0.5), (2.5, 1.5), (3.5, 1.5)])
@@ -70,7 +68,7 @@ test "a compass marks what notes rule out, and choosing that anyway is one step 
 }
 
 test "crossing off the last direction opens a plate's compass again, and leaves a cell no note" {
-  you = third_lesson()
+  you = player.visit(:lesson(3))
   you.tab.click("Note")
   you.steer(2.5, 0.5, "north")
   you.steer(2.5, 1.5, "south")
@@ -126,7 +124,7 @@ test "a fence round notes that agree fills, and its plate goes by them" {
 }
 
 test "with any tool, the keys note the bare cell under the cursor" {
-  you = third_lesson()
+  you = player.visit(:lesson(3))
   for key in "{each("f", "b", "o")} down down s right shift+n shift+w".words() {
     you.tab.press_in(css("canvas"), key)
   }
@@ -137,14 +135,14 @@ test "with any tool, the keys note the bare cell under the cursor" {
 }
 
 test "with Note, Space opens a cell's compass, and Shift spreads nothing" {
-  you = third_lesson()
+  you = player.visit(:lesson(3))
   you.press("o down shift+down space left")
   expect you.notes() == ["The note in row 2, column 3 says west."]
 }
 
 test "two tabs share their notes, and Start over clears them" {
   set_time_limit(120s)
-  (first, second) = (third_lesson(), third_lesson())
+  (first, second) = (player.visit(:lesson(3)), player.visit(:lesson(3)))
   first.note(2.5, 1.5, "south")
   wait(100ms)
   expect second.notes() == ["The note in row 2, column 3 says south."]
@@ -155,7 +153,7 @@ test "two tabs share their notes, and Start over clears them" {
 
 test "a cell's compass closes if another tab gives the cell to a plate" {
   set_time_limit(120s)
-  (first, second) = (third_lesson(), third_lesson())
+  (first, second) = (player.visit(:lesson(3)), player.visit(:lesson(3)))
   first.tab.click("Note")
   first.tap(2.5, 1.5)
   expect first.tab.is_visible("Drift north")

@@ -5,16 +5,6 @@ import ./player { Player, on_a_phone }
 
 with test_tabs
 
-fn touch(you: Player, x: F64, y: F64, finger: Int = 1) {
-  (left, top) = you.pixels(x, y)
-  you.tab.finger_down(css("canvas"), left, top, finger: finger)
-}
-
-fn slide(you: Player, x: F64, y: F64, finger: Int = 1) {
-  (left, top) = you.pixels(x, y)
-  you.tab.finger_move(css("canvas"), left, top, finger: finger)
-}
-
 test "the largest lake and its hint fit a phone" {
   tab = on_a_phone(:wild(:nyiragongo, 12)).tab
   tab.tap("Hint")
@@ -25,20 +15,20 @@ test "the largest lake and its hint fit a phone" {
 
 test "a second finger doesn't disturb a drag" {
   you = on_a_phone(:lesson(1))
-  touch(you, 2.5, 0.5)
-  slide(you, 1.5, 0.5)
-  touch(you, 2.5, 2.5, finger: 2)
-  slide(you, 1.5, 2.5, finger: 2)
+  you.touch(2.5, 0.5)
+  you.slide(1.5, 0.5)
+  you.touch(2.5, 2.5, finger: 2)
+  you.slide(1.5, 2.5, finger: 2)
   you.tab.finger_up(finger: 2)
-  slide(you, 1.5, 1.5)
+  you.slide(1.5, 1.5)
   you.tab.finger_up()
   expect you.sizes() == [3, 1]
 }
 
 test "a drag that's interrupted leaves no trace" {
   you = on_a_phone(:lesson(1))
-  touch(you, 2.5, 0.5)
-  slide(you, 1.5, 0.5)
+  you.touch(2.5, 0.5)
+  you.slide(1.5, 0.5)
   expect you.sees(1.5, 0.5) == "ash"
   you.tab.cancel_touch()
   expect you.sees(1.5, 0.5) == "dark" and you.tab.is_disabled("Undo")
@@ -46,8 +36,7 @@ test "a drag that's interrupted leaves no trace" {
 
 test "a compass at the screen's edge stays on it, and the tap that opens it presses nothing" {
   you = on_a_phone(:lesson(2))
-  touch(you, 0.3, 1.5)
-  you.tab.finger_up()
+  you.tap_with_finger(0.3, 1.5)
   wait(1s)
   expect you.plates()[0] == "Plate A has 1 of 3 cells, and has no direction yet."
   expect you.tab.bounding_box(css(".compass")).x >= 0.0
@@ -59,8 +48,7 @@ test "a note can be made and read on the largest lake" {
   set_time_limit(120s)
   you = on_a_phone(:wild(:nyiragongo, 11))
   you.tab.tap("Note")
-  touch(you, 3.5, 3.5)
-  you.tab.finger_up()
+  you.tap_with_finger(3.5, 3.5)
   for label in ["Cross off", "Cross off east", "Close the compass"] { you.tab.tap(label) }
   expect you.arrows_at(3.5, 3.5) == [:north, :south, :west]
 }
@@ -70,8 +58,7 @@ test "a finger can keep what fits a seam of the largest lake, without scrolling"
   lake = Lake.wild(:nyiragongo, 12)
   you = on_a_phone(lake)
   spot = middle(lake.puzzle().seams[0].edge)
-  touch(you, spot.x, spot.y)
-  you.tab.finger_up()
+  you.tap_with_finger(spot.x, spot.y)
   button = you.tab.bounding_box("Keep what fits")
   expect button.y + button.height <= 740.0 and not you.tab.overflows_horizontally(css("html"))
   expect you.tab.count(css(".change")) == 16

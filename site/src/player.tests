@@ -54,10 +54,19 @@ pub fn Player.drag(self, path: [(F64, F64)]) {
 
 pub fn Player.tap(self, x: F64, y: F64) { @drag([(x, y)]) }
 
-// A finger's tap lands on whatever is there, which may be a compass.
-pub fn Player.tap_with_finger(self, x: F64, y: F64) {
+// A finger lands on whatever is there, which may be a compass.
+pub fn Player.touch(self, x: F64, y: F64, finger: Int = 1) {
   (left, top) = @pixels(x, y)
-  @tab.finger_down(css(".stage"), left, top)
+  @tab.finger_down(css(".stage"), left, top, finger: finger)
+}
+
+pub fn Player.slide(self, x: F64, y: F64, finger: Int = 1) {
+  (left, top) = @pixels(x, y)
+  @tab.finger_move(css(".stage"), left, top, finger: finger)
+}
+
+pub fn Player.tap_with_finger(self, x: F64, y: F64) {
+  @touch(x, y)
   @tab.finger_up()
 }
 

@@ -46,7 +46,7 @@ test "every cell's compass fits, and keeps its buttons off the hub and the tappe
   }
 }
 
-test "so it does for every pair of cells, on the smallest phone" {
+test "on the smallest phone, a compass fits and keeps clear for every pair of cells" {
   set_time_limit(120s)
   (frame, centers) = stage(:kilauea, 320, 307)
   for home in centers {

@@ -15,9 +15,9 @@ test "each volcano's first eight lakes have just one answer, which is the solver
   expect_one_answer(Lake.wild(each(Volcano.all), each(1..=8)).puzzle())
 }
 
-test "so does each lesson" { expect_one_answer(Lake.lesson(each(1..=3)).puzzle()) }
+test "each lesson has just one answer, which is the solver's" { expect_one_answer(Lake.lesson(each(1..=3)).puzzle()) }
 
-test "so does any small lake that needs all of the solver's skill" (seed: u32) {
+test "any small lake that needs all of the solver's skill has just one answer" (seed: u32) {
   set_time_limit(120s)
   expect_one_answer(generator.generate(Recipe { ..recipe(:masaya), skill: solver.expert }, seed))
 }
@@ -41,7 +41,7 @@ test "a lake depends on its number and on nothing else" {
 
 test "a slug leads back to its lake" (lake: Lake) { expect from_slug(lake.slug()) == lake }
 
-test "so it does with any of its letters in capitals" (lake: Lake, capitals: u16) {
+test "a slug leads back to its lake with any letters in capitals" (lake: Lake, capitals: u16) {
   slug = lake.slug()
   var written = ""
   for index in 0..slug.size {

@@ -76,7 +76,7 @@ test "a mistake is pointed out before it has broken any rule" {
   expect find(board, solved_pond()) == :mistake(:stray_cell(0, at(1, 1)), none)
 }
 
-test "so is a border through the middle of a plate" {
+test "a border through the middle of a plate is pointed out as a mistake" {
   var board = Board { sketch: pond() }
   edge = Edge { near: at(0, 0), side: :east }
   board.toggle_border(edge)

@@ -203,7 +203,7 @@ test "every hint is true, whatever the player has done" (seed: u16, moves: List<
   expect_true_hints(played(seed, moves))
 }
 
-test "so is every hint for a lake at each volcano" {
+test "every hint is true, from a blank lake at each volcano" {
   set_time_limit(120s)
   expect_true_hints(Board(Lake.wild(each(Volcano.all), each(1..=2)).puzzle()))
 }

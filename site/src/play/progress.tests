@@ -13,25 +13,22 @@ test "unfinished work comes back just as it was" {
   expect not reread.has_solved("pond")
 }
 
-test "so does anything that a player could make" (seed: u16, moves: List<Move>) {
-  set_time_limit(120s)
-  board = played(seed, moves)
-  var progress = Progress()
-  progress.record("lake", board)
-  reread = from_text(json.encode(progress)) else panic("nothing was read")
-  resumed = reread.resume("lake", Board(board.sketch.puzzle))
-  expect if verdict.is_solved(board.sketch) {
-    verdict.is_solved(resumed.sketch)
-  } else {
-    resumed == board
-  }
-}
-
 fn reloaded(board: Board) -> Board {
   var progress = Progress()
   progress.record("lake", board)
   reread = from_text(json.encode(progress)) else panic("nothing was read")
   reread.resume("lake", Board(board.sketch.puzzle))
+}
+
+test "any board that a player could make comes back as it was" (seed: u16, moves: List<Move>) {
+  set_time_limit(120s)
+  board = played(seed, moves)
+  resumed = reloaded(board)
+  expect if verdict.is_solved(board.sketch) {
+    verdict.is_solved(resumed.sketch)
+  } else {
+    resumed == board
+  }
 }
 
 test "taking a bare cell and letting it go changes no note or direction, even across a reload" (
@@ -105,7 +102,7 @@ test "a damaged draft or slug costs nothing else" {
   )
 }
 
-test "nor does any other JSON in its place" (damage: json.Sample) {
+test "any JSON in place of a draft or a slug costs nothing else" (damage: json.Sample) {
   expect_only_damage_lost(damage.tree().json())
 }
 

@@ -5,7 +5,7 @@ import ../logic/solver
 import ../rules/grid { Edge }
 import ../rules/motion { Direction }
 import ./board { Board }
-import ./keeping { keep_what_fits }
+import ./what_fits { keep_what_fits }
 
 pub type Move =
   | spread(plate: u8, from: u8, side: Direction)

@@ -50,7 +50,10 @@ fn cross_off_by_hand(edit board: Board, cell: Cell, direction: Direction) {
   board.cross_off(id, direction)
 }
 
-test "it does just what copying the chart by hand would" (seed: u16, moves: List<Move>) {
+test "Keep what fits does just what copying the chart by hand would" (
+  seed: u16,
+  moves: List<Move>,
+) {
   set_time_limit(120s)
   board = played(seed, moves)
   for seam in board.sketch.puzzle.seams {

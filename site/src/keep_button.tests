@@ -11,8 +11,6 @@ table Spot          | x: F64 | y: F64 {
   separating_at_top | 1.5    | 1.0
 }
 
-fn third_lesson() -> Player { player.visit(:lesson(3)) }
-
 fn open_chart(you: Player, seam: Spot) { you.tap(seam.x, seam.y) }
 
 fn keep_at(you: Player, seam: Spot) {
@@ -20,8 +18,8 @@ fn keep_at(you: Player, seam: Spot) {
   you.tab.click("Keep what fits")
 }
 
-test "it narrows a plate and notes a bare cell, leaves the chart open, and is one step to undo" {
-  you = third_lesson()
+test "Keep what fits narrows a plate and notes a cell in one step, and leaves the chart open" {
+  you = player.visit(:lesson(3))
   blank = you.plates()
   keep_at(you, :slipping)
   expect you.plates()
@@ -35,8 +33,8 @@ test "it narrows a plate and notes a bare cell, leaves the chart open, and is on
   expect not you.tab.is_disabled("Keep what fits")
 }
 
-test "D presses it, and what it does is saved" {
-  you = third_lesson()
+test "D presses Keep what fits, and what it does is saved" {
+  you = player.visit(:lesson(3))
   you.steer(2.5, 2.5, "east")
   open_chart(you, :closing)
   you.tab.press("d")
@@ -45,8 +43,8 @@ test "D presses it, and what it does is saved" {
   expect you.plates()[2] == "Plate C has 1 of 5 cells, and drifts east."
 }
 
-test "it doesn't go on to other seams" {
-  you = third_lesson()
+test "Keep what fits doesn't go on to other seams" {
+  you = player.visit(:lesson(3))
   first_note = "The note in row 2, column 3 says east, south or west."
   keep_at(you, :closing)
   expect you.notes() == [first_note]
@@ -56,17 +54,17 @@ test "it doesn't go on to other seams" {
   expect you.plates()[2] == "Plate C has 1 of 5 cells, and may drift north or east."
 }
 
-test "between two bare cells, it narrows one's note and gives the other its own" {
-  you = third_lesson()
+test "between two bare cells, Keep what fits narrows one's note and gives the other its own" {
+  you = player.visit(:lesson(3))
   you.note(1.5, 0.5, "south or west")
   keep_at(you, :separating_at_top)
   expect you.notes()
     == ["The note in row 1, column 2 says west.", "The note in row 2, column 2 says south."]
 }
 
-test "it carries a wrong guess across the seam, and only a hint says so" {
+test "Keep what fits carries a wrong guess across the seam, and only a hint says so" {
   set_time_limit(120s)
-  you = third_lesson()
+  you = player.visit(:lesson(3))
   you.steer(0.5, 2.5, "east")
   keep_at(you, :slipping)
   expect you.notes() == ["The note in row 4, column 1 says west."]
@@ -80,8 +78,8 @@ test "it carries a wrong guess across the seam, and only a hint says so" {
   expect you.sees(0.58, 3.0) == "red" and you.tab.is_disabled("Keep what fits")
 }
 
-test "it can solve the lake" {
-  you = third_lesson()
+test "Keep what fits can solve the lake" {
+  you = player.visit(:lesson(3))
   you.drag([(2.5, 0.5), (2.5, 1.5), (3.5, 1.5)])
   you.drag([(2.5, 1.5), (1.5, 1.5)])
   you.drag([(2.5, 2.5), (3.5, 2.5)])
@@ -97,9 +95,9 @@ test "it can solve the lake" {
   expect you.tab.is_visible("Lesson 3, solved")
 }
 
-test "the keys go on working once the button that had the focus is disabled" {
+test "the keys go on working once Keep what fits, which had the focus, is disabled" {
   set_time_limit(120s)
-  you = third_lesson()
+  you = player.visit(:lesson(3))
   for key in ["down", "down", "shift+down"] { you.tab.press_in(css("canvas"), key) }
   you.tab.press_in("Keep what fits", each("enter", "d"))
   expect you.notes() == ["The note in row 2, column 3 says east, south or west."]
@@ -107,23 +105,23 @@ test "the keys go on working once the button that had the focus is disabled" {
   expect you.notes().is_empty()
 }
 
-test "the help explains it" {
-  tab = third_lesson().tab
+test "the help explains Keep what fits" {
+  tab = player.visit(:lesson(3)).tab
   tab.click("How to play")
   expect tab.has_text(css(".help"), "just the directions that are in a lit pair")
   expect tab.has_text(css(".help"), "D presses Keep what fits")
 }
 
 test "D does nothing once the chart is closed" {
-  you = third_lesson()
+  you = player.visit(:lesson(3))
   open_chart(you, :closing)
   you.tab.click("Close")
   you.tab.press("d")
   expect you.tab.is_disabled("Undo")
 }
 
-test "a hint's chart doesn't have it, and there D only does what the hint says" {
-  you = third_lesson()
+test "a hint's chart has no Keep what fits, and there D only does what the hint says" {
+  you = player.visit(:lesson(3))
   open_chart(you, :closing)
   you.tab.click("Hint")
   expect you.tab.is_visible(css(".chart"))
@@ -135,7 +133,7 @@ test "a hint's chart doesn't have it, and there D only does what the hint says" 
 
 test "an open chart's button goes by what another tab has kept" {
   set_time_limit(120s)
-  (first, second) = (third_lesson(), third_lesson())
+  (first, second) = (player.visit(:lesson(3)), player.visit(:lesson(3)))
   open_chart(first, :closing)
   keep_at(second, :closing)
   wait(100ms)
