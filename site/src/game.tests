@@ -1,3 +1,4 @@
+// Saving, and sharing the work between tabs.
 import test_tabs { css, wait }
 import ./player { Player, first_visit }
 
@@ -9,6 +10,20 @@ test "work outlasts a reload, and so does an undo" {
   you.tab.click("Undo")
   you.tab.reload()
   expect you.sizes() == [5, 1]
+}
+
+test "a plate goes by a note until it lets the cell go, even across a reload" {
+  you = player.visit(:lesson(3))
+  you.note(2.5, 1.5, "south or west")
+  you.tap(2.5, 0.5)
+  you.tab.right_click("Drift west")
+  you.tab.click("Close the compass")
+  you.drag([(2.5, 0.5), (2.5, 1.5)])
+  expect you.plates()[0] == "Plate A has 2 of 4 cells, and drifts south."
+  you.tab.reload()
+  you.tap(2.5, 1.5)
+  expect you.notes() == ["The note in row 2, column 3 says south or west."]
+  expect you.plates()[0] == "Plate A has 1 of 4 cells, and may drift north, east or south."
 }
 
 test "the next visit starts at the last lake, and the list shows which are solved" {
@@ -37,6 +52,17 @@ test "two tabs on one lake share the work, and neither can undo the other's" {
   second.tap(1.5, 2.5)
   wait(1s)
   expect first.sizes() == [2, 2] and first.tab.is_disabled("Undo")
+}
+
+test "two tabs share their notes, and Start over clears them" {
+  set_time_limit(120s)
+  (first, second) = (player.visit(:lesson(3)), player.visit(:lesson(3)))
+  first.note(2.5, 1.5, "south")
+  wait(100ms)
+  expect second.notes() == ["The note in row 2, column 3 says south."]
+  second.tab.click("Start over")
+  wait(100ms)
+  expect first.notes().is_empty() and second.notes().is_empty()
 }
 
 test "a tab follows another that solves its lake, and that starts it over" {

@@ -46,6 +46,23 @@ test "Space gives a cell to the plate that the keys last spread" {
   expect keyed("down left space right down down shift+left up space").sizes() == [2, 3]
 }
 
+test "with any tool, the keys note the bare cell under the cursor" {
+  you = player.visit(:lesson(3))
+  for key in "{each("f", "b", "o")} down down s right shift+n shift+w".words() {
+    you.tab.press_in(css("canvas"), key)
+  }
+
+  expect you.notes()[0] == "The note in row 2, column 3 says south."
+  expect you.tab.texts(css(".cursor"))
+    == ["At row 2, column 4. Bare crust. The note here says east or south."]
+}
+
+test "with Note, Space opens a cell's compass, and Shift spreads nothing" {
+  you = player.visit(:lesson(3))
+  you.press("o down shift+down space left")
+  expect you.notes() == ["The note in row 2, column 3 says west."]
+}
+
 // Each thing that can be done to plate C of the second lesson, with the cursor on its number.
 // Either A or C can then take the cell that's marked ?.
 //

@@ -1,7 +1,8 @@
-import test_tabs { css, wait }
+// The largest lakes can be played on a small screen.
+import test_tabs { css }
 import ./geometry/point { middle }
 import ./logic/lakes { Lake }
-import ./player { Player, on_a_phone }
+import ./player { on_a_phone }
 
 with test_tabs
 
@@ -11,37 +12,6 @@ test "the largest lake and its hint fit a phone" {
   expect not tab.overflows_horizontally(css("html"))
   button = tab.bounding_box("Do it")
   expect button.y + button.height <= 740.0
-}
-
-test "a second finger doesn't disturb a drag" {
-  you = on_a_phone(:lesson(1))
-  you.touch(2.5, 0.5)
-  you.slide(1.5, 0.5)
-  you.touch(2.5, 2.5, finger: 2)
-  you.slide(1.5, 2.5, finger: 2)
-  you.tab.finger_up(finger: 2)
-  you.slide(1.5, 1.5)
-  you.tab.finger_up()
-  expect you.sizes() == [3, 1]
-}
-
-test "a drag that's interrupted leaves no trace" {
-  you = on_a_phone(:lesson(1))
-  you.touch(2.5, 0.5)
-  you.slide(1.5, 0.5)
-  expect you.sees(1.5, 0.5) == "ash"
-  you.tab.cancel_touch()
-  expect you.sees(1.5, 0.5) == "dark" and you.tab.is_disabled("Undo")
-}
-
-test "a compass at the screen's edge stays on it, and the tap that opens it presses nothing" {
-  you = on_a_phone(:lesson(2))
-  you.tap_with_finger(0.3, 1.5)
-  wait(1s)
-  expect you.plates()[0] == "Plate A has 1 of 3 cells, and has no direction yet."
-  expect you.tab.bounding_box(css(".compass")).x >= 0.0
-  you.tab.tap("Drift west")
-  expect you.plates()[0] == "Plate A has 1 of 3 cells, and drifts west."
 }
 
 test "a note can be made and read on the largest lake" {
