@@ -37,35 +37,6 @@ test "a hint crosses out a wrong cell, and offers to take it back" {
   expect you.sizes() == [1, 2]
 }
 
-test "a tapped seam is compared again as the player narrows the motions" {
-  you = first_visit()
-  you.tap(2.5, 1.0)
-  expect you.tab.is_visible("5 pairs of the motions that are open would make it.")
-  expect you.tab.texts(css(".change")).join(" ") == "· +1 +2 +1 −1 · +1 0 −2 −1 · −1 −1 0 +1 ·"
-  you.steer(2.5, 0.5, "east")
-  expect you.tab.texts(css(".change")) == ["−1", "·", "+1", "0"]
-  you.steer(2.5, 0.5, "south")
-  expect you.tab.is_visible("None of the motions that you've left open would make it.")
-  you.tab.press("escape")
-  expect you.tab.count(css(".change")) == 0
-}
-
-test "a second tap on a seam puts its chart away" {
-  you = first_visit()
-  you.tap(2.5, 0.95)
-  expect you.tab.texts(css(".bank")).map(text => text.lower_ascii())
-    == ["bare crust south side", "plate a north side"]
-  you.tap(2.5, 1.05)
-  expect you.tab.count(css(".bank")) == 0
-}
-
-test "the chart says what its figures and dots mean" {
-  you = first_visit()
-  you.tap(2.5, 1.0)
-  expect you.tab.has_text(css(".chart"), "+ is separating, − is closing and 0 is slipping")
-  expect you.tab.has_text(css(".chart"), "never drift alike")
-}
-
 test "a chart and a warning go by a note, and a hint by the answer" {
   set_time_limit(120s)
   you = player.visit(:lesson(3))

@@ -1,4 +1,4 @@
-// Presses Keep what fits on the third lesson.
+// Presses Keep what fits on the third lesson. play/what_fits.tests has the rule itself.
 import test_tabs { css, wait }
 import ./player { Player }
 

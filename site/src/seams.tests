@@ -1,10 +1,10 @@
-// Taps the third lesson's seams, away from their middles.
+// Tapping a seam on the page, and the chart that opens. play/target.tests has where a seam ends.
 import test_tabs { css }
-import ./player { Player }
+import ./player { Player, first_visit }
 
 with test_tabs
 
-// The closing seam's four arrowheads, and two points of its line.
+// The four arrowheads of the third lesson's closing seam, and two points of its line.
 const closing_seam = [(2.3, 1.87), (2.7, 1.87), (2.3, 2.13), (2.7, 2.13), (2.25, 2.0), (2.75, 2.0)]
 
 fn give_a_the_second_row(you: Player) {
@@ -46,4 +46,33 @@ test "the nearer of two seams is tapped, but not by a tap on a cell's center or 
   expect you.sizes() == [3, 1, 1]
   you.drag([(2.7, 1.87), (3.5, 1.5)])
   expect you.sizes() == [4, 1, 1]
+}
+
+test "a second tap on a seam puts its chart away" {
+  you = first_visit()
+  you.tap(2.5, 0.95)
+  expect you.tab.texts(css(".bank")).map(text => text.lower_ascii())
+    == ["bare crust south side", "plate a north side"]
+  you.tap(2.5, 1.05)
+  expect you.tab.count(css(".bank")) == 0
+}
+
+test "a tapped seam is compared again as the player narrows the motions" {
+  you = first_visit()
+  you.tap(2.5, 1.0)
+  expect you.tab.is_visible("5 pairs of the motions that are open would make it.")
+  expect you.tab.texts(css(".change")).join(" ") == "· +1 +2 +1 −1 · +1 0 −2 −1 · −1 −1 0 +1 ·"
+  you.steer(2.5, 0.5, "east")
+  expect you.tab.texts(css(".change")) == ["−1", "·", "+1", "0"]
+  you.steer(2.5, 0.5, "south")
+  expect you.tab.is_visible("None of the motions that you've left open would make it.")
+  you.tab.press("escape")
+  expect you.tab.count(css(".change")) == 0
+}
+
+test "the chart says what its figures and dots mean" {
+  you = first_visit()
+  you.tap(2.5, 1.0)
+  expect you.tab.has_text(css(".chart"), "+ is separating, − is closing and 0 is slipping")
+  expect you.tab.has_text(css(".chart"), "never drift alike")
 }
