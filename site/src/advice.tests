@@ -38,7 +38,6 @@ test "a hint crosses out a wrong cell, and offers to take it back" {
 }
 
 test "a chart and a warning go by a note, and a hint by the answer" {
-  set_time_limit(120s)
   you = player.visit(:lesson(3))
   you.tab.click("Note")
   you.steer(1.5, 0.5, "north")
@@ -69,7 +68,7 @@ test "a hint takes back a wrong note from under a plate, and leaves it the cell"
 }
 
 test "one hint offers a note with its seam's chart, and the next cites it" {
-  set_time_limit(120s)
+  set_time_limit(120s)  // It plays most of a lake.
   you = player.visit(:lesson(3))
   you.drag([(2.5, 2.5), (3.5, 2.5)])
   you.drag([(2.5, 2.5), (2.5, 3.5), (0.5, 3.5)])
@@ -119,6 +118,7 @@ test "of two neighbors that drift alike, a hint takes back just the wrong one's 
 }
 
 test "hints finish a volcano's last lake, which leads on to its first" {
+  set_time_limit(120s)  // It plays a whole lake.
   you = player.visit(:wild(:erebus, 999_999_999))
   while you.tab.is_enabled("Hint") {
     you.tab.click("Hint")

@@ -35,6 +35,6 @@ test "shortcuts don't reach the lake from behind the help" {
 }
 
 test "random use doesn't break the page" {
-  set_time_limit(120s)
+  set_time_limit(120s)  // Some of its steps reload the page.
   first_visit().tab.run_random_steps(60)
 }

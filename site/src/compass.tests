@@ -100,7 +100,6 @@ test "crossing off the last direction opens a plate's compass again, and leaves 
 }
 
 test "a cell's compass closes if another tab gives the cell to a plate" {
-  set_time_limit(120s)
   (first, second) = (player.visit(:lesson(3)), player.visit(:lesson(3)))
   first.tab.click("Note")
   first.tap(2.5, 1.5)
@@ -131,7 +130,7 @@ fn tap_twice(you: Player, cell: Cell) {
 }
 
 test "on a phone, a second tap by the shore chooses no drift, and writes no note" {
-  set_time_limit(120s)
+  set_time_limit(120s)  // It taps every number of the largest lake twice.
   (width, height) = each((390, 800), (360, 740))
   you = on_a_phone(largest, width: width, height: height)
   homes = largest.puzzle().clues.map(clue => clue.home)
@@ -152,7 +151,7 @@ fn is_on_screen(box: BoundingBox, width: Int, height: Int) -> Bool {
 }
 
 test "on any screen, a compass is whole and uncovered, and a second tap closes it" {
-  set_time_limit(120s)
+  set_time_limit(120s)  // It opens and measures a dozen compasses.
   (width, height) = each((320, 568), (740, 360), (1366, 600))
   lake = Lake.wild(:ambrym, 1)
   you = on_a_phone(lake, width: width, height: height)
@@ -185,7 +184,7 @@ test "on any screen, a compass is whole and uncovered, and a second tap closes i
 
 // With Note, any of a plate's cells opens the compass, which is round the plate's number.
 test "a compass that a plate's cell opened is closed by that cell, and by the number" {
-  set_time_limit(120s)
+  set_time_limit(120s)  // It opens eight compasses.
   you = on_a_phone(:lesson(3), width: 320, height: 568)
   you.drag([(2.5, 2.5), (3.5, 2.5)])
   you.drag([(2.5, 2.5), (2.5, 3.5), (0.5, 3.5)])

@@ -55,7 +55,6 @@ test "two tabs on one lake share the work, and neither can undo the other's" {
 }
 
 test "two tabs share their notes, and Start over clears them" {
-  set_time_limit(120s)
   (first, second) = (player.visit(:lesson(3)), player.visit(:lesson(3)))
   first.note(2.5, 1.5, "south")
   wait(100ms)
@@ -66,7 +65,7 @@ test "two tabs share their notes, and Start over clears them" {
 }
 
 test "a tab follows another that solves its lake, and that starts it over" {
-  set_time_limit(120s)
+  set_time_limit(120s)  // It plays a whole lake, with two tabs drawing.
   (first, second) = (first_visit(), first_visit())
   second.solve_first_lesson()
   wait(100ms)
@@ -77,7 +76,6 @@ test "a tab follows another that solves its lake, and that starts it over" {
 }
 
 test "a drag doesn't erase a move that another tab makes meanwhile" {
-  set_time_limit(120s)
   (first, second) = (first_visit(), first_visit())
   first.hold([(2.5, 0.5), (1.5, 0.5)])
   second.tap(1.5, 2.5)
@@ -112,7 +110,6 @@ fn Gesture.finish(self, you: Player) {
 }
 
 test "another tab's work outlasts whatever is half done here" {
-  set_time_limit(120s)
   you = first_visit()
   gesture = each(Gesture.all)
   gesture.begin(you)
@@ -132,7 +129,6 @@ fn first_impressions(you: Player) -> (Text, Text) {
 }
 
 test "a lake plays as on a fresh visit, whatever was done on the one before" {
-  set_time_limit(120s)
   you = player.visit(:lesson(2))
   fresh = first_impressions(you)
   you.tab.click("Lesson 2")
@@ -157,7 +153,7 @@ test "two tabs on different lakes leave each other alone" {
 }
 
 test "a solved lake keeps its history while another tab plays a different one" {
-  set_time_limit(120s)
+  set_time_limit(120s)  // It plays a whole lake, with two tabs drawing.
   (first, second) = (first_visit(), player.visit(:lesson(2)))
   first.solve_first_lesson()
   wait(1s)
@@ -190,7 +186,7 @@ fn Stage.reach(self, you: Player) {
 }
 
 test "at every stage of a game, play on another lake changes nothing on the screen" {
-  set_time_limit(120s)
+  set_time_limit(120s)  // It plays a whole lake, with two tabs drawing.
   (you, other) = (first_visit(), player.visit(:lesson(2)))
   for stage in Stage.all {
     stage.reach(you)
@@ -211,7 +207,6 @@ test "a lake can still be played when nothing can be saved" {
 }
 
 test "a draft that can't be read costs no solved lake, and no other draft" {
-  set_time_limit(120s)
   you = first_visit()
   bad = `{"plates":[{"cells":[],"options":["up"]}],"cracks":[]}`
   good = `{"plates":[{"cells":[{"x":1,"y":0}],"options":["west"]}],"cracks":[]}`
@@ -232,7 +227,6 @@ test "a draft that can't be read costs no solved lake, and no other draft" {
 }
 
 test "saved text that's cut off keeps the lakes before the cut, and credits no other" {
-  set_time_limit(120s)
   you = first_visit()
   cut = `{"solved":["lesson-2","erebus-3","erebus-1`
   you.tab.store(:local, "lava-lake.progress", cut)

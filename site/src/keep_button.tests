@@ -63,7 +63,6 @@ test "between two bare cells, Keep what fits narrows one's note and gives the ot
 }
 
 test "Keep what fits carries a wrong guess across the seam, and only a hint says so" {
-  set_time_limit(120s)
   you = player.visit(:lesson(3))
   you.steer(0.5, 2.5, "east")
   keep_at(you, :slipping)
@@ -79,6 +78,7 @@ test "Keep what fits carries a wrong guess across the seam, and only a hint says
 }
 
 test "Keep what fits can solve the lake" {
+  set_time_limit(120s)  // It plays a whole lake.
   you = player.visit(:lesson(3))
   you.drag([(2.5, 0.5), (2.5, 1.5), (3.5, 1.5)])
   you.drag([(2.5, 1.5), (1.5, 1.5)])
@@ -96,7 +96,6 @@ test "Keep what fits can solve the lake" {
 }
 
 test "the keys go on working once Keep what fits, which had the focus, is disabled" {
-  set_time_limit(120s)
   you = player.visit(:lesson(3))
   for key in ["down", "down", "shift+down"] { you.tab.press_in(css("canvas"), key) }
   you.tab.press_in("Keep what fits", each("enter", "d"))
@@ -132,7 +131,6 @@ test "a hint's chart has no Keep what fits, and there D only does what the hint 
 }
 
 test "an open chart's button goes by what another tab has kept" {
-  set_time_limit(120s)
   (first, second) = (player.visit(:lesson(3)), player.visit(:lesson(3)))
   open_chart(first, :closing)
   keep_at(second, :closing)

@@ -106,7 +106,7 @@ fn Move.make_with_pointer(self, you: Player) {
 // Opening A's compass makes it the last plate, so the final tap shows whether the move changed
 // that.
 test "every move does the same from the keyboard as from the pointer" {
-  set_time_limit(120s)
+  set_time_limit(120s)  // It plays each move twice.
   move = each(Move.all)
   you = player.visit(:lesson(2))
   you.tap(0.5, 1.5)
@@ -123,7 +123,6 @@ test "every move does the same from the keyboard as from the pointer" {
 
 // A tooltip shows when its button gets the focus, but a title only ever shows to a mouse.
 test "nothing is told by hovering alone" {
-  set_time_limit(120s)
   tab = keyed("down shift+right enter").tab
   expect tab.is_visible(css(".chart")) and tab.is_visible(css(".compass"))
   hover_only = css("[title], [data-tip]:not(button)")

@@ -15,7 +15,6 @@ test "the largest lake and its hint fit a phone" {
 }
 
 test "a note can be made and read on the largest lake" {
-  set_time_limit(120s)
   you = on_a_phone(:wild(:nyiragongo, 11))
   you.tab.tap("Note")
   you.tap_with_finger(3.5, 3.5)
@@ -24,7 +23,6 @@ test "a note can be made and read on the largest lake" {
 }
 
 test "a finger can keep what fits a seam of the largest lake, without scrolling" {
-  set_time_limit(120s)
   lake = Lake.wild(:nyiragongo, 12)
   you = on_a_phone(lake)
   spot = middle(lake.puzzle().seams[0].edge)

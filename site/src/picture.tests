@@ -18,7 +18,6 @@ test "a separating seam's arrowheads are broad beside it, and a closing one's ar
 }
 
 test "a plate's letter hides no seam's arrowhead, even when its seam is tapped" {
-  set_time_limit(120s)
   you = player.visit(:lesson(3))
   if each(false, true) { you.tap(2.5, 2.0) }
   expect (you.sees(2.29, 2.16), you.sees(2.155, 2.3)) == ("pink", "yellow")
@@ -138,7 +137,6 @@ fn dashed_sides(you: Player, cells: [Cell]) -> List<Text> {
 //     3 a R 4
 //       3 . .
 test "each of a plate's shapes is dashed in its turn, until the hint is closed" {
-  set_time_limit(120s)
   you = hinted(2, 2)
   expect you.tab.is_visible("Only 2 shapes fit plate A, and each covers the ringed cell.")
   cells = [at(0, 1), at(1, 1), at(1, 0), at(2, 1)]
@@ -156,7 +154,6 @@ test "each of a plate's shapes is dashed in its turn, until the hint is closed" 
 }
 
 test "a hint dots the cells that only its plate can reach" {
-  set_time_limit(120s)
   you = hinted(3, 3)
   expect you.tab.is_visible("Plate C has to cover each dot, since no other plate can reach there.")
   expect [you.sees(3.5, 2.5), you.sees(2.5, 3.5), you.sees(1.5, 3.5), you.sees(0.5, 3.5)].map(
@@ -165,7 +162,6 @@ test "a hint dots the cells that only its plate can reach" {
 }
 
 test "a dot on a noted cell leaves the note's arrows clear" {
-  set_time_limit(120s)
   you = hinted(3, 3)
   you.note(0.5, 3.5, "east or west")
   you.tab.click("Hint")

@@ -13,7 +13,7 @@ fn give_a_the_second_row(you: Player) {
 }
 
 test "with any tool, a seam's line and arrowheads open its chart, and leave the board alone" {
-  set_time_limit(120s)
+  set_time_limit(120s)  // It opens and closes the chart 18 times.
   uses_finger = each(false, true)
   you = if uses_finger { player.on_a_phone(:lesson(3)) } else { player.visit(:lesson(3)) }
   give_a_the_second_row(you)
@@ -34,7 +34,6 @@ test "with any tool, a seam's line and arrowheads open its chart, and leave the 
 }
 
 test "the nearer of two seams is tapped, but not by a tap on a cell's center or by a drag" {
-  set_time_limit(120s)
   you = player.visit(:lesson(3))
   give_a_the_second_row(you)
   you.tap(2.1, 2.3)

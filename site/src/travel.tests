@@ -51,7 +51,7 @@ test "a tap on a new lake doesn't favor the plate that was last used on the old 
 
 // The page runs as JavaScript, and the tests that pin the lakes run as native code.
 test "a link opens the published lake, cell for cell" {
-  set_time_limit(120s)
+  set_time_limit(120s)  // It walks the cursor over every cell.
   lake = Lake.wild(:ambrym, 999_999_999)
   published = Sketch(lake.puzzle())
   tab = player.visit(lake).tab
@@ -86,7 +86,7 @@ fn steer_plate_a(tab: BrowserTab, lake: Lake, direction: Str) {
 }
 
 test "a link's capitals don't matter, and a bad link opens the last lake, and says so" {
-  set_time_limit(120s)
+  set_time_limit(120s)  // The page generates a lake at each visit.
   you = player.visit(:wild(:masaya, 2))
   steer_plate_a(you.tab, :wild(:masaya, 2), "north")
   you.tab.visit("/?lake=Ambrym-12")
@@ -100,7 +100,6 @@ test "a link's capitals don't matter, and a bad link opens the last lake, and sa
 }
 
 test "a fresh browser opens the first lesson, and says so only if the link had a name" {
-  set_time_limit(120s)
   tab = player.quiet_tab()
   for link in ["/?lake=lesson-4", "/?lake=ambrym-0", "/?lake=erebus-99999999999999999"] {
     tab.visit(link)
@@ -114,7 +113,7 @@ test "a fresh browser opens the first lesson, and says so only if the link had a
 }
 
 test "however a link is garbled, the page says that it named no lake" {
-  set_time_limit(120s)
+  set_time_limit(120s)  // It loads the page 15 times.
   tab = player.quiet_tab()
   cut_short = ["l", "lesson", "lesson-", "-2"]
   run_on = ["lesson-2.", "lesson-2/", "lesson-2-2", "erebus-1000000000"]
@@ -157,7 +156,6 @@ fn Act.perform(self, you: Player) {
 }
 
 test "a bad link's message stays until your next move or change of lake" {
-  set_time_limit(120s)
   act = each(Act.all)
   tab = player.quiet_tab()
   tab.visit("/?lake=etna-3")
@@ -166,7 +164,6 @@ test "a bad link's message stays until your next move or change of lake" {
 }
 
 test "a phone shows a bad link's message without scrolling, and the lake stays put when it goes" {
-  set_time_limit(120s)
   you = player.on_a_phone(:lesson(1))
   you.tab.visit("/?lake=etna-3")
   (message, lake) = (you.tab.bounding_box(css(".bad-link")), you.tab.bounding_box(css("canvas")))

@@ -37,7 +37,6 @@ test "every cell's compass fits, and keeps its buttons off the hub and the tappe
   height: Height,
   pick: u8,
 ) {
-  set_time_limit(120s)
   (frame, centers) = stage(volcano, width, height)
   for home in centers {
     for tapped in [home, centers[Int(pick) % centers.size]] {
@@ -47,7 +46,6 @@ test "every cell's compass fits, and keeps its buttons off the hub and the tappe
 }
 
 test "on the smallest phone, a compass fits and keeps clear for every pair of cells" {
-  set_time_limit(120s)
   (frame, centers) = stage(:kilauea, 320, 307)
   for home in centers {
     for tapped in centers { expect_room(frame, home, tapped, 22.0) }
@@ -60,7 +58,6 @@ test "on a very short stage, the hub covers at most a button's rim" (
   width: Width,
   height: ShortHeight,
 ) {
-  set_time_limit(120s)
   (frame, centers) = stage(volcano, width, height)
   for home in centers { expect_room(frame, home, home, 5.0) }
 }

@@ -11,14 +11,15 @@ fn expect_one_answer(puzzle: Puzzle) {
 }
 
 test "each volcano's first eight lakes have just one answer, which is the solver's" {
-  set_time_limit(120s)
+  set_time_limit(120s)  // Brute force is slow on the largest lakes.
   expect_one_answer(Lake.wild(each(Volcano.all), each(1..=8)).puzzle())
 }
 
-test "each lesson has just one answer, which is the solver's" { expect_one_answer(Lake.lesson(each(1..=3)).puzzle()) }
+test "each lesson has just one answer, which is the solver's" {
+  expect_one_answer(Lake.lesson(each(1..=3)).puzzle())
+}
 
 test "any small lake that needs all of the solver's skill has just one answer" (seed: u32) {
-  set_time_limit(120s)
   expect_one_answer(generator.generate(Recipe { ..recipe(:masaya), skill: solver.expert }, seed))
 }
 
@@ -27,7 +28,7 @@ test "any lake at all can be made, lettered and finished by the expert" (
   volcano: Volcano,
   number: LakeNumber,
 ) {
-  set_time_limit(120s)
+  set_time_limit(120s)  // Some of the largest lakes take many tries to generate.
   solved = solver.solve(Sketch(Lake.wild(volcano, number).puzzle()), solver.expert)
   expect verdict.is_solved(solved)
   expect puzzle.letter(solved.plates.size - 1).size == 1

@@ -153,7 +153,7 @@ table published(volcano: Volcano) -> Str {
 }
 
 test "each volcano's first three rows of lakes, and two far ones, stay as they were published" {
-  set_time_limit(120s)
+  set_time_limit(120s)  // It generates 26 lakes in a run.
   volcano = each(Volcano.all)
   expect fingerprint(volcano) == published(volcano)
 }

@@ -32,7 +32,6 @@ test "a plate that's cut keeps all that's still joined to its number" (
   seed: u16,
   moves: List<Move>,
 ) {
-  set_time_limit(120s)
   board = Board { sketch: solver.solve(played(seed, moves).sketch, solver.expert) }
   for id, plate in board.sketch.plates {
     for lost in plate.cells {

@@ -74,7 +74,6 @@ fn reason_given(board: Board, from: Cell, to: Cell) -> Refusal? {
 }
 
 test "any straight drag names the first thing in its plate's way" (seed: u16, side: Direction) {
-  set_time_limit(120s)
   board = played(seed, [])
   lake = board.sketch.puzzle
   for clue in lake.clues {

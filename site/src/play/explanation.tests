@@ -86,7 +86,6 @@ test "a seam that a note makes false is explained from the note's side" {
 }
 
 test "Nyiragongo 11's hints cite a note once against four plates, and never argue from two seams" {
-  set_time_limit(120s)
   var board = Board(Lake.wild(:nyiragongo, 11).puzzle()), said = List<Text>()
   answer = solver.answer_to(board.sketch.puzzle)
   while hint.find(board, answer) is some(found) {

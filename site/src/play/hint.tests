@@ -35,17 +35,14 @@ fn cites(hint: Hint, noted: Cell) -> Bool {
 }
 
 test "hints lead to the answer, whatever the player has done" (seed: u16, moves: List<Move>) {
-  set_time_limit(120s)
   expect_hints_to_finish(played(seed, moves))
 }
 
 test "hints alone finish a lake at every volcano" {
-  set_time_limit(120s)
   expect_hints_to_finish(Board(Lake.wild(each(Volcano.all), each(1..=6)).puzzle()))
 }
 
 test "no note is left unused, even where one note opens another way on" {
-  set_time_limit(120s)
   expect_hints_to_finish(Board(Lake.wild(:nyiragongo, each(16, 50)).puzzle()))
 }
 
@@ -53,7 +50,6 @@ test "hints finish a lake with any notes at all on its cells" (
   seed: u16,
   notes: List<List<Direction>>,
 ) {
-  set_time_limit(120s)
   var board = played(seed, [])
   for index, cell in board.sketch.bare_cells().keys() {
     if not notes.is_empty() { board.sketch.note(cell, notes[index % notes.size]) }

@@ -199,11 +199,9 @@ fn expect_true_hints(take board: Board) {
 }
 
 test "every hint is true, whatever the player has done" (seed: u16, moves: List<Move>) {
-  set_time_limit(120s)
   expect_true_hints(played(seed, moves))
 }
 
 test "every hint is true, from a blank lake at each volcano" {
-  set_time_limit(120s)
   expect_true_hints(Board(Lake.wild(each(Volcano.all), each(1..=2)).puzzle()))
 }

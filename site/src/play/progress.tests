@@ -21,7 +21,6 @@ fn reloaded(board: Board) -> Board {
 }
 
 test "any board that a player could make comes back as it was" (seed: u16, moves: List<Move>) {
-  set_time_limit(120s)
   board = played(seed, moves)
   resumed = reloaded(board)
   expect if verdict.is_solved(board.sketch) {
@@ -36,7 +35,6 @@ test "taking a bare cell and letting it go changes no note or direction, even ac
   moves: List<Move>,
   noted: List<Direction>,
 ) {
-  set_time_limit(120s)
   start = played(seed, moves)
   for id, plate in start.sketch.plates {
     for cell in start.sketch.bare_cells().filter(bare => plate.touches(bare)) {
@@ -109,7 +107,6 @@ test "any JSON in place of a draft or a slug costs nothing else" (damage: json.S
 test "wherever the text is cut, what came before is kept, and nothing is made up" (
   solved: (Lake, Lake, Lake),
 ) {
-  set_time_limit(120s)
   var board = Board { sketch: pond() }
   board.toggle_border(Edge { near: at(1, 1), side: :west })
   board.cross_off_note(at(1, 1), :north)

@@ -18,7 +18,6 @@ test "each tool aims at its own things, and all at numbers and seams" {
 }
 
 test "no seam takes a tap within three tenths of a cell's center" (number: LakeNumber, tool: Tool) {
-  set_time_limit(120s)
   lake = Lake.wild(:erebus, number).puzzle()
   for cell in lake.cells {
     for side in Direction.all {
@@ -32,7 +31,6 @@ test "no seam takes a tap within three tenths of a cell's center" (number: LakeN
 }
 
 test "with Border, an edge can be tapped right up to a seam's line" (number: LakeNumber) {
-  set_time_limit(120s)
   lake = Lake.wild(:erebus, number).puzzle()
   for edge in inner_edges(lake.cells) {
     if lake.seam_at(edge) is not none { continue }
@@ -65,7 +63,6 @@ fn inked(points: [Point], width: F64) -> List<Point> {
 }
 
 test "whatever is drawn of a seam can be tapped, with any tool" (number: LakeNumber, tool: Tool) {
-  set_time_limit(120s)
   lake = Lake.wild(:erebus, number).puzzle()
   for seam in lake.seams {
     for sign in signs(seam) + signs(seam.flipped()) {

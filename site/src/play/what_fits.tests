@@ -54,7 +54,6 @@ test "Keep what fits does just what copying the chart by hand would" (
   seed: u16,
   moves: List<Move>,
 ) {
-  set_time_limit(120s)
   board = played(seed, moves)
   for seam in board.sketch.puzzle.seams {
     var kept = copy board, by_hand = copy board
