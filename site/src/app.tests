@@ -4,6 +4,19 @@ import ./player { first_visit }
 
 with test_tabs
 
+test "the first lesson goes from blank to adrift as README.md shows" {
+  set_time_limit(120s)  // It plays a whole lake.
+  you = first_visit()
+  you.drag([(2.5, 2.5), (2.5, 1.5), (3.5, 1.5), (3.5, 0.5)])
+  expect you.sizes() == [1, 4]
+  you.drag([(2.5, 0.5), (1.5, 0.5), (1.5, 1.5), (0.5, 1.5), (0.5, 2.5)])
+  you.tap(1.5, 2.5)
+  expect you.sizes() == [5, 5]
+  you.steer(2.5, 0.5, "north")
+  you.steer(2.5, 2.5, "south")
+  expect you.tab.texts(css(".coach h2, .coach button")) == ["The lake is adrift", "On to Lesson 2"]
+}
+
 test "the tally counts what's done, and a false seam is marked on the lake" {
   you = first_visit()
   expect you.tab.texts(css(".tally div")) == ["Plates 0/2", "Drifts 0/2", "Seams 0/2"]
