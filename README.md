@@ -79,9 +79,9 @@ or what the page draws.
 - Whatever the player, a hint or a saved game does, each plate stays connected, keeps its number,
   stays on the lake, overlaps no other, doesn't outgrow its size and never lies on both sides of a
   seam. Its cells share a direction because only the plate has one.
-- A plate always has a direction left, and has exactly those that its own compass and every note
-  under it allow. Laying out cells or borders changes no note and no compass, so a plate that has
-  the same cells again has the same directions.
+- Plates and notes have just the directions that [Directions](#directions) gives them, after any
+  choosing or crossing off. Laying out cells or borders changes no note and no compass, so a plate
+  that has the same cells again has the same directions.
 - A plate spreads to a new cell exactly when it has room, and the cell is on the lake, touches it,
   has no number, isn't across a seam from it and has no note that would leave it no direction. It
   gains just that cell, and a refusal leaves the board as it was.
@@ -89,7 +89,6 @@ or what the page draws.
   gain or lose it. Choosing or crossing off a plate's direction moves no cell and changes no other
   plate. Noting a cell changes no plate, border or other note. Following a hint changes only the
   plate, note or border that it names.
-- Choosing and crossing off leave just the directions and notes that [Directions](#directions) says.
 - Keep what fits leaves each side of its seam exactly the directions that were in a lit pair, or
   changes nothing if no pair was. Plates and notes that all agreed with the answer still do. It moves
   no cell or border, and changes only the plates and the bare cells' notes on the seam's two sides.
@@ -156,10 +155,10 @@ or what the page draws.
   notes. Drafts are resumed after random moves, and between taking a cell and letting it go.
 - **A link opens the lake that it names, or says that it didn't.** That's tried with any capitals in
   random lakes' names, and on examples of garbled links.
-- **The page does what this file says.** Tests play the example above, and check which moves gestures
-  and keys make, that the two agree, and touch, Undo, addresses, saving and two tabs at once. They
-  press Keep what fits and undo it. They read back the page's figures and sample its pixels,
-  including a hint's dashes and dots and a note's arrows. The sparks have no test.
+- **Gestures and keys make the right moves, and the two agree.** Tests play the example above, and
+  try touch, Undo, Keep what fits, addresses, saving and two tabs at once. They read back the page's
+  figures and sample its pixels, including a hint's dashes and dots and a note's arrows. The sparks
+  have no test.
 - **The picture comes back** after a real restart of Chromium's graphics, with and without
   acceleration, and after any one canvas is wiped. The GPU in that test is made of software.
 - **Forced colors hide nothing,** dark or light. No two states of an arrow, a lake in the list, a
@@ -187,7 +186,7 @@ A plate has a compass of its own, and a bare cell's compass is its *note*.
 - A plate has only the directions that its own compass and all the notes under it allow. A bare cell
   with all four directions left has no note.
 - A plate or a note always keeps a direction. Crossing off the last one brings back all four, except
-  any that a note under the plate forbids.
+  any that a note under the plate forbids, and so leaves a bare cell no note.
 - A plate's compass marks what its notes rule out. Choosing such a direction rubs out just the notes
   that forbid it, but crossing off never changes a note under a plate.
 - Choosing the way that a plate already drifts reopens its other directions, unless its notes alone
@@ -219,8 +218,8 @@ A plate has a compass of its own, and a bare cell's compass is its *note*.
   side that's in a plate narrows that plate, and a bare side gets a note, or has its note narrowed.
 - It goes only by the board, so it carries a wrong guess across the seam as it does a right one. It
   doesn't go on to other seams or to neighbors, though it may solve the lake.
-- It only crosses off what the chart shows. A note under a plate stays as it is, and what only that
-  note rules out still comes back if the cell is let go.
+- It only crosses off what the chart shows, so it leaves alone a note under a plate, and any
+  direction that only that note rules out.
 - The chart stays open, and shows what's left. The button is disabled when it would change nothing,
   which includes a seam with no lit pair.
 - D presses it. A hint has only its own button, which D presses instead.
